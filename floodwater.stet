@@ -1,0 +1,1 @@
+// Runs shallow water through a virtual street, for a renderer in C++.
