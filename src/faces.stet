@@ -1,0 +1,150 @@
+// Works out how much water crosses each face, which is the side that two cells share.
+//
+// This is the shallow water equations on a staggered grid, with momentum carried upwind as Stelling
+// and Duinmeijer (2003) do. Speeds are floats, but they only propose a flow. What crosses is a
+// whole number of units, which `most_allowed` limits, so no rule rests on how floats round.
+
+import ./units { CellSize, Depth, Height, max_depth, max_height, meter }
+
+// In meters a second, along each axis. That's faster than a flood runs down a street.
+const top_speed = 5
+
+// A step has to be so short that something at this speed would cross at most one cell. Water then
+// crosses at most a quarter of one, so a cell can feed all four of its faces at once.
+pub const grid_speed = 4 * top_speed * meter
+
+// Only this much of the water's depth flows. Any more would make waves that outrun the step.
+const max_flowing_depth = 8 * meter
+
+const gravity = 9.81
+
+// The drag coefficient of asphalt, and the viscosity of water in square meters a second.
+const bed_drag = 0.006
+const viscosity = 1e-6
+
+// The share of its speed that water loses in a second, so that a deep pool comes to rest.
+const settling = 0.05
+
+// How far each step draws a face's speed toward its neighbors', which damps ripples that are too
+// short for the grid to show.
+const smoothing: F32 = 0.01
+
+// A lower speed counts as none. Left to fade, it would become a subnormal float, and those are
+// slow.
+const least_speed: F32 = 1e-12
+
+// The height of what stands on a face. It's `open` if nothing does, and no water can top `sealed`.
+pub type Crest = i32 where open <= it <= sealed
+pub const open = -max_height
+pub const sealed = max_height + max_depth
+
+// The units that cross a face in one step. It's positive toward the cell with the higher index.
+pub type Flow = i32 where -max_flowing_depth / 4 <= it <= max_flowing_depth / 4
+
+// The constants above, for lengths in micrometers and speeds in cells a step.
+pub data Physics { top_speed: F32, gravity: F32, bed_drag: F32, viscosity: F32, settling: F32 }
+
+pub fn Physics.new(cell_size: CellSize, step_seconds: F64) -> Physics {
+  micrometer = 1.0 / F64(meter)
+  seconds_per_meter = step_seconds / (F64(cell_size) * micrometer)
+  Physics {
+    top_speed: F32(F64(top_speed) * seconds_per_meter),
+    gravity: F32(gravity * micrometer * seconds_per_meter * seconds_per_meter),
+    bed_drag: F32(bed_drag * F64(cell_size)),
+    viscosity: F32(3.0 * viscosity * step_seconds / (micrometer * micrometer)),
+    settling: F32(settling * step_seconds),
+  }
+}
+
+// Returns the share of its speed that water keeps through a step. That's 1 / (1 + drag), which can
+// slow the thinnest film to a stop but never turn it around.
+inline fn Physics.kept(self, speed: F32, depth: F32) -> F32 {
+  squared = depth * depth
+  squared / ((squared * (1.0 + @settling) + @viscosity) + @bed_drag * speed.abs() * depth)
+}
+
+// The faces that one axis crosses. Face `i` lies between cells `i - along` and `i`, and the faces
+// beside it are `across` away.
+pub data Axis { along: Size, across: Size, crests: List<Crest> }
+
+// How the water is moving through one axis's faces. Both lists run on past the last cell, and
+// `speeds` also starts `across` early, so that every face has neighbors to read.
+pub data Motion { speeds: List<F32>, flows: List<Flow> }
+
+pub fn Motion.still(cells: Size, columns: Size) -> Motion {
+  Motion {
+    speeds: List.filled(cells + 2 * columns + 2, F32(0)),
+    flows: List.filled(cells + columns + 1, Flow(0)),
+  }
+}
+
+// Returns a step's rounding. It's spread evenly from 0 to 1 over the steps, so a trickle of a tenth
+// of a unit moves one unit in every tenth step. If flows were always rounded down, the last
+// millimeters of a flood would never run off.
+pub fn rounding_at(step: u8) -> F32 { F32(step *% 159) / 256.0 }
+
+// Returns how far a cell's water stands above a sill.
+inline fn head(ground: Height, depth: Depth, sill: Crest) -> i32 {
+  max(ground + depth, sill) - sill
+}
+
+// Returns the most that one face may pass in a step: a quarter of what the giver has above the
+// sill, or a quarter of the taker's room.
+inline fn most_allowed(giver_head: i32, taker_depth: Depth) -> i32 {
+  min(min(giver_head, max_flowing_depth), max_depth - taker_depth) >> 2
+}
+
+// Writes the next step's motion along `axis`. `now` is this step's, and `cross_flows` are the other
+// axis's. `rounding` is the part of a unit that's added to each flow before it's rounded toward
+// zero.
+pub simd fn accelerate(
+  physics: Physics,
+  rounding: F32,
+  ground: [Height],
+  depths: [Depth],
+  axis: Axis,
+  now: Motion,
+  cross_flows: [Flow],
+  edit next: Motion,
+) {
+  require ground.size == depths.size, axis.crests.size == depths.size
+  require now.flows.size == depths.size + axis.along + axis.across
+  require cross_flows.size == now.flows.size, next.flows.size == now.flows.size
+  require now.speeds.size >= now.flows.size + axis.across, next.speeds.size == now.speeds.size
+
+  Axis { along, across, crests } = axis
+  for i in along..depths.size {
+    behind = i - along
+    sill = max(max(ground[behind], ground[i]), crests[i])
+    head_behind = head(ground[behind], depths[behind], sill)
+    head_ahead = head(ground[i], depths[i], sill)
+
+    // Water that runs in from each side brings its speed with it. These are all doubled.
+    from_behind = F32(max(now.flows[behind] + now.flows[i], 0))
+    from_ahead = F32(max(-now.flows[i + along] - now.flows[i], 0))
+    from_left = F32(max(cross_flows[behind] + cross_flows[i], 0))
+    from_right = F32(max(-cross_flows[behind + across] - cross_flows[i + across], 0))
+    inflow = (from_behind + from_ahead) + (from_left + from_right)
+    held = F32(max(head_behind + head_ahead, 1))
+    per_held = 1.0 / if inflow > held { inflow } else { held }
+
+    at = i + across
+    speed = now.speeds[at]
+    carried = (now.speeds[at - along] - speed) * (from_behind * per_held + smoothing)
+      + (now.speeds[at + along] - speed) * (from_ahead * per_held + smoothing)
+      + (now.speeds[at - across] - speed) * (from_left * per_held)
+      + (now.speeds[at + across] - speed) * (from_right * per_held)
+    pushed = speed + carried + physics.gravity * F32(head_behind - head_ahead)
+
+    free = (pushed * physics.kept(speed, 0.5 * held)).clamp(-physics.top_speed, physics.top_speed)
+
+    upstream_head = min(if free > 0.0 { head_behind } else { head_ahead }, max_flowing_depth)
+    exact = free * F32(upstream_head) + rounding.copysign(free)
+    wanted = i32(exact.to_int_clamped(-max_flowing_depth, max_flowing_depth))
+    next.speeds[at] = if (upstream_head > 0) & (free.abs() > least_speed) { free } else { 0.0 }
+    next.flows[i] = max(
+      min(wanted, most_allowed(head_behind, depths[i])),
+      -most_allowed(head_ahead, depths[behind]),
+    )
+  }
+}

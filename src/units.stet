@@ -1,0 +1,16 @@
+// Lengths are whole micrometers. A unit of water covers one cell to a depth of one micrometer, so a
+// cell's depth is also the amount that it holds.
+
+pub const meter = 1_000_000
+
+// These two limits keep the height of the water's surface within 32 bits.
+pub const max_height = 1000 * meter
+pub const max_depth = 1000 * meter
+
+pub type Height = i32 where -max_height <= it <= max_height
+pub type Depth = i32 where 0 <= it <= max_depth
+
+// The limit keeps a whole grid's water within 64 bits.
+pub type CellCount = Int where 1 <= it <= 65_535
+
+pub type CellSize = Int where meter / 1000 <= it <= 1000 * meter

@@ -1,0 +1,90 @@
+// The water on a grid of cells, which are stored row by row.
+
+import ./faces { Axis, Crest, Flow, Motion, Physics }
+import ./units { CellCount, Depth, Height }
+
+pub type Water {
+  pub readonly columns: CellCount,
+  pub readonly rows: CellCount,
+  pub readonly ground: List<Height>,
+  pub readonly depths: List<Depth>,
+  pub readonly x_axis: Axis,
+  pub readonly y_axis: Axis,
+  pub readonly x_motion: Motion,
+  pub readonly y_motion: Motion,
+
+  // Counts the steps, around and around.
+  phase: u8 = 0,
+
+  // A step writes the next motion here, and then swaps it in.
+  x_spare: Motion,
+  y_spare: Motion,
+}
+
+pub fn Water.new(
+  columns: CellCount,
+  rows: CellCount,
+  take ground: List<Height>,
+  take depths: List<Depth>,
+) -> Water {
+  require ground.size == columns * rows, depths.size == ground.size
+
+  cells = ground.size
+  still = Motion.still(cells, columns)
+  y_crests = List.filled(cells, Crest(faces.open))
+
+  // The end of one row is stored next to the start of another, so the face between them is sealed.
+  var x_crests = copy y_crests
+  for first in 0..cells by columns { x_crests[first] = faces.sealed }
+
+  Water {
+    columns,
+    rows,
+    ground,
+    depths,
+    x_axis: Axis { along: 1, across: columns, crests: x_crests },
+    y_axis: Axis { along: columns, across: 1, crests: y_crests },
+    x_motion: still,
+    y_motion: still,
+    x_spare: still,
+    y_spare: still,
+  }
+}
+
+// Moves the water on by one step.
+pub fn Water.step(edit self, physics: Physics) {
+  rounding = faces.rounding_at(@phase)
+  @phase = @phase +% 1
+  faces.accelerate(
+    physics,
+    rounding,
+    @ground,
+    @depths,
+    @x_axis,
+    @x_motion,
+    @y_motion.flows,
+    edit @x_spare,
+  )
+  faces.accelerate(
+    physics,
+    rounding,
+    @ground,
+    @depths,
+    @y_axis,
+    @y_motion,
+    @x_motion.flows,
+    edit @y_spare,
+  )
+  swap(edit @x_motion, edit @x_spare)
+  swap(edit @y_motion, edit @y_spare)
+  transfer(edit @depths, @columns, @x_motion.flows, @y_motion.flows)
+}
+
+// Takes each face's flow out of the cell on one side of it, and adds it to the other.
+simd fn transfer(edit depths: [Depth], columns: Size, x_flows: [Flow], y_flows: [Flow]) {
+  require x_flows.size == depths.size + columns + 1, y_flows.size == x_flows.size
+
+  for i in 0..depths.size {
+    depths[i] += (x_flows[i] - x_flows[i + 1]) + (y_flows[i] - y_flows[i + columns])
+  }
+}
