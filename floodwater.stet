@@ -1,1 +1,102 @@
 // Runs shallow water through a virtual street, for a renderer in C++.
+//
+// Lengths and heights are whole micrometers. A unit of water covers one cell to a depth of one
+// micrometer. Cells are listed row by row, with x running along a row and y from row to row.
+
+import ./src/pace { FrameRate, Pace }
+import ./src/problem { Problem }
+import ./src/units { CellCount, CellSize, Depth, Height }
+import ./src/water { Water }
+
+// A meter, in micrometers.
+export const meter = units.meter
+
+// The street as it is at frame 0. Nothing here is used after the call that it's passed to.
+pub data Scene {
+  columns: Int,
+  rows: Int,
+
+  // The width of a cell, which is square.
+  cell_size: Int,
+  frame_rate: FrameRate,
+
+  // The height of the ground in each cell, including curbs and buildings.
+  ground: [i32],
+
+  // The depth of the water in each cell. Leave it empty for a dry street.
+  water: [i32],
+}
+
+// All that there is to draw at one moment. Each of the first four lists has an item for every cell.
+pub data Frame {
+  // The height of the water's surface, or of the ground where that's dry.
+  surface: List<i32> = [],
+  depth: List<i32> = [],
+
+  // In meters a second.
+  current_x: List<F32> = [],
+  current_y: List<F32> = [],
+
+  number: Int = 0,
+  columns: Int = 0,
+  rows: Int = 0,
+
+  // The units of water in the whole street.
+  total: Int = 0,
+}
+
+// A street and its water.
+pub type Flood { pace: Pace, water: Water, frame_number: Int = 0 }
+
+export fn Flood.new(scene: Scene) -> Flood fails Problem {
+  columns = CellCount.of(scene.columns) else fail :bad_grid_size
+  rows = CellCount.of(scene.rows) else fail :bad_grid_size
+  cell_size = CellSize.of(scene.cell_size) else fail :bad_cell_size
+  pace = Pace.new(cell_size, scene.frame_rate)
+  ground = checked_ground(scene.ground, columns * rows)
+  depths = checked_depths(scene.water, ground.size)
+  Flood { pace, water: Water.new(columns, rows, ground, depths) }
+}
+
+fn checked_ground(heights: [i32], cells: Size) -> List<Height> fails Problem {
+  if heights.size != cells { fail :wrong_ground_count }
+
+  var ground = List<Height>()
+  for cell, height in heights { ground.push(Height.of(height) else fail :bad_ground(cell)) }
+  ground
+}
+
+fn checked_depths(water: [i32], cells: Size) -> List<Depth> fails Problem {
+  if water.is_empty() { return List.filled(cells, Depth(0)) }
+  if water.size != cells { fail :wrong_water_count }
+
+  var depths = List<Depth>()
+  for cell, depth in water { depths.push(Depth.of(depth) else fail :bad_water(cell)) }
+  depths
+}
+
+// Moves on to the next frame.
+export fn Flood.advance(edit self) {
+  physics = @pace.physics()
+  for _ in 0..@pace.steps_per_frame { @water.step(physics) }
+  @frame_number += 1
+}
+
+// Overwrites `frame` with the present moment. Start with a Frame of zeros, and pass the same one
+// each time, so that its memory is reused.
+export fn Flood.read_frame(self, edit frame: Frame) {
+  cells = @water.depths.size
+  resize(edit frame.surface, cells, 0)
+  resize(edit frame.depth, cells, 0)
+  resize(edit frame.current_x, cells, 0.0)
+  resize(edit frame.current_y, cells, 0.0)
+
+  frame.total = @water.write_levels(edit frame.surface, edit frame.depth)
+  @water.write_currents(@pace.cell_speed(), edit frame.current_x, edit frame.current_y)
+  (frame.number, frame.columns, frame.rows) = (@frame_number, @water.columns, @water.rows)
+}
+
+fn resize<T: Plain>(edit items: List<T>, size: Size, filler: T) {
+  items.truncate(size)
+  items.grow_to(size, filler)
+}

@@ -78,6 +78,10 @@ pub fn Motion.still(cells: Size, columns: Size) -> Motion {
   }
 }
 
+pub fn Motion.fits(self, cells: Size, columns: Size) -> Bool {
+  @speeds.size == cells + 2 * columns + 2 and @flows.size == cells + columns + 1
+}
+
 // Returns a step's rounding. It's spread evenly from 0 to 1 over the steps, so a trickle of a tenth
 // of a unit moves one unit in every tenth step. If flows were always rounded down, the last
 // millimeters of a flood would never run off.
@@ -147,4 +151,21 @@ pub simd fn accelerate(
       -most_allowed(head_ahead, depths[behind]),
     )
   }
+}
+
+// Returns the current at a cell's center along `axis`, in cells a step.
+pub inline fn Motion.current_at(self, axis: Axis, cell: Size, depth: Depth) -> F32 {
+  require cell + axis.along < @flows.size, @flows.size + axis.across <= @speeds.size
+
+  per_depth = if depth > 0 { 1.0 / F32(depth) } else { 0.0 }
+  far = cell + axis.along
+  near_speed = felt_speed(@speeds[cell + axis.across], @flows[cell], per_depth)
+  0.5 * (near_speed + felt_speed(@speeds[far + axis.across], @flows[far], per_depth))
+}
+
+// A thin, fast sheet over a curb hardly stirs the deep water beside it, so a cell feels no more of
+// a face's speed than its flow accounts for. The extra unit is what rounding may have left out.
+inline fn felt_speed(speed: F32, flow: Flow, per_depth: F32) -> F32 {
+  limit = F32(flow.abs() + 1) * per_depth
+  (if speed.abs() < limit { speed } else { limit }).copysign(speed)
 }

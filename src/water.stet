@@ -20,6 +20,18 @@ pub type Water {
   x_spare: Motion,
   y_spare: Motion,
 }
+  where depths.size == columns * rows,
+    ground.size == depths.size,
+    x_axis.along == 1,
+    x_axis.across == columns,
+    x_axis.crests.size == depths.size,
+    y_axis.along == columns,
+    y_axis.across == 1,
+    y_axis.crests.size == depths.size,
+    x_motion.fits(depths.size, columns),
+    x_spare.fits(depths.size, columns),
+    y_motion.fits(depths.size, columns),
+    y_spare.fits(depths.size, columns)
 
 pub fn Water.new(
   columns: CellCount,
@@ -86,5 +98,29 @@ simd fn transfer(edit depths: [Depth], columns: Size, x_flows: [Flow], y_flows: 
 
   for i in 0..depths.size {
     depths[i] += (x_flows[i] - x_flows[i + 1]) + (y_flows[i] - y_flows[i + columns])
+  }
+}
+
+// Writes each cell's surface and depth, and returns the total.
+pub simd fn Water.write_levels(self, edit surface: [i32], edit depths: [i32]) -> Int {
+  require surface.size == @depths.size, depths.size == @depths.size
+
+  var total = 0
+  for cell, depth in @depths {
+    surface[cell] = @ground[cell] + depth
+    depths[cell] = depth
+    total += depth
+  }
+
+  total
+}
+
+// Writes each cell's current, where `cell_speed` stands for one cell a step.
+pub simd fn Water.write_currents(self, cell_speed: F32, edit along_x: [F32], edit along_y: [F32]) {
+  require along_x.size == @depths.size, along_y.size == @depths.size
+
+  for cell, depth in @depths {
+    along_x[cell] = cell_speed * @x_motion.current_at(@x_axis, cell, depth)
+    along_y[cell] = cell_speed * @y_motion.current_at(@y_axis, cell, depth)
   }
 }

@@ -1,0 +1,113 @@
+// Floodwater for C++20. These classes free what the library makes, and throw what it refuses.
+// floodwater.h, which the build writes, describes each struct and field.
+#pragma once
+
+#include <cstdint>
+#include <span>
+#include <stdexcept>
+#include <string>
+#include <vector>
+
+// Without this, gcc warns of each class that holds one of the library's structs.
+#ifndef STET_HIDES_NOTHING
+#define STET_HIDES_NOTHING
+#endif
+#include "floodwater.h"
+
+namespace floodwater {
+
+// Lengths are whole micrometers.
+inline constexpr int meter = floodwater_meter;
+inline constexpr int cm = meter / 100;
+inline constexpr int mm = meter / 1000;
+
+using FrameRate = floodwater_FrameRate;
+
+// The street as it is at frame 0. Cells are listed row by row.
+struct Scene {
+  int64_t columns = 0;
+  int64_t rows = 0;
+  int64_t cell_size = 0;
+  FrameRate frame_rate = {.frames = 50, .seconds = 1};
+  std::vector<int32_t> ground = {};
+  std::vector<int32_t> water = {};  // Empty for a dry street.
+};
+
+// Thrown for a bad scene or cue. The call that throws it has changed nothing.
+class Refused : public std::invalid_argument {
+ public:
+  explicit Refused(const floodwater_Problem &why) : invalid_argument(message(why)), problem(why) {}
+
+  floodwater_Problem problem;
+
+ private:
+  static std::string message(const floodwater_Problem &problem) {
+    floodwater_Text text = floodwater_Problem_message(&problem);
+    std::string copy(text.data, text.size);
+    floodwater_drop_Text(&text);
+    return copy;
+  }
+};
+
+// All that there is to draw at one moment. It owns its memory, so one thread can draw it while
+// another advances the flood.
+class Frame {
+ public:
+  Frame() = default;
+  Frame(const Frame &) = delete;
+  Frame &operator=(const Frame &) = delete;
+  ~Frame() { floodwater_drop_Frame(&raw_); }
+
+  int64_t number() const { return raw_.number; }
+  int64_t columns() const { return raw_.columns; }
+  int64_t rows() const { return raw_.rows; }
+
+  // In units of water.
+  int64_t total() const { return raw_.total; }
+
+  // These are good until the frame is next overwritten.
+  std::span<const int32_t> surface() const { return {raw_.surface.data, raw_.surface.size}; }
+  std::span<const int32_t> depth() const { return {raw_.depth.data, raw_.depth.size}; }
+  std::span<const float> current_x() const { return {raw_.current_x.data, raw_.current_x.size}; }
+  std::span<const float> current_y() const { return {raw_.current_y.data, raw_.current_y.size}; }
+
+ private:
+  friend class Flood;
+  floodwater_Frame raw_ = {};
+};
+
+// A street and its water. While a call is changing one, no other thread may use it.
+class Flood {
+ public:
+  explicit Flood(const Scene &scene) {
+    floodwater_Scene raw = {
+        .columns = scene.columns,
+        .rows = scene.rows,
+        .cell_size = scene.cell_size,
+        .frame_rate = scene.frame_rate,
+        .ground = {scene.ground.data(), scene.ground.size()},
+        .water = {scene.water.data(), scene.water.size()},
+    };
+    floodwater_FloodOrProblem made = floodwater_Flood_new(&raw);
+    if (made.kind == floodwater_FloodOrProblem_failed) throw Refused(made.failed);
+    raw_ = made.ok;
+  }
+
+  Flood(const Flood &) = delete;
+  Flood &operator=(const Flood &) = delete;
+  ~Flood() { floodwater_drop_Flood(&raw_); }
+
+  // Moves on to the next frame, and writes it to `frame`.
+  void advance(Frame &frame) {
+    floodwater_Flood_advance(&raw_);
+    read(frame);
+  }
+
+  // Writes the present moment to `frame`.
+  void read(Frame &frame) const { floodwater_Flood_read_frame(&raw_, &frame.raw_); }
+
+ private:
+  floodwater_Flood raw_;
+};
+
+}  // namespace floodwater

@@ -1,0 +1,83 @@
+// Tests the built library through floodwater.hpp.
+#include <algorithm>
+#include <cstdio>
+#include <cstdlib>
+#include <numeric>
+
+#include "floodwater.hpp"
+
+using namespace floodwater;
+
+#define EXPECT(condition) expect(condition, #condition, __LINE__)
+
+namespace {
+
+void expect(bool holds, const char *condition, int line) {
+  if (holds) return;
+  std::fprintf(stderr, "tests.cpp:%d: failed: %s\n", line, condition);
+  std::exit(1);
+}
+
+Scene flat_street(int columns, int rows) {
+  return {.columns = columns, .rows = rows, .cell_size = 10 * cm,
+          .ground = std::vector<int32_t>(columns * rows)};
+}
+
+int64_t sum(std::span<const int32_t> depths) {
+  return std::accumulate(depths.begin(), depths.end(), int64_t{0});
+}
+
+// Returns the reason that `call` was refused.
+std::string refusal(auto call) {
+  try {
+    call();
+  } catch (const Refused &refused) {
+    return refused.what();
+  }
+  return "it wasn't refused";
+}
+
+void a_heap_of_water_spreads_evenly() {
+  Scene scene = flat_street(41, 41);
+  const int center = 20 * 41 + 20;
+  scene.water.resize(41 * 41);
+  scene.water[center] = 5 * meter;
+
+  Flood flood(scene);
+  Frame frame;
+  for (int i = 0; i < 25; i++) flood.advance(frame);
+
+  EXPECT(frame.number() == 25 && frame.columns() == 41 && frame.rows() == 41);
+  EXPECT(frame.total() == 5 * meter && sum(frame.depth()) == 5 * meter);
+  EXPECT(std::ranges::equal(frame.surface(), frame.depth()));
+  EXPECT(frame.depth()[center + 5] > 0 && frame.depth()[0] == 0);
+  EXPECT(std::abs(frame.depth()[center + 5] - frame.depth()[center - 5 * 41]) < 10);
+  EXPECT(frame.current_x()[center + 5] > 0 && frame.current_y()[center - 5 * 41] < 0);
+}
+
+void a_frame_reuses_its_memory() {
+  Flood flood(flat_street(30, 20));
+  Frame frame;
+  flood.read(frame);
+  const int32_t *surface = frame.surface().data();
+  flood.advance(frame);
+  EXPECT(frame.surface().data() == surface && frame.surface().size() == 600);
+}
+
+void a_bad_scene_is_refused() {
+  EXPECT(refusal([] { Flood flood(Scene{}); }).starts_with("the grid needs"));
+
+  Scene scene = flat_street(3, 3);
+  scene.ground[4] = INT32_MIN;
+  EXPECT(refusal([&] { Flood flood(scene); }) ==
+         "the ground in cell 4 is more than 1,000 m from height 0");
+}
+
+}  // namespace
+
+int main() {
+  a_heap_of_water_spreads_evenly();
+  a_frame_reuses_its_memory();
+  a_bad_scene_is_refused();
+  std::puts("The C++ tests passed.");
+}
