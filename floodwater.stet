@@ -3,6 +3,8 @@
 // Lengths and heights are whole micrometers. A unit of water covers one cell to a depth of one
 // micrometer. Cells are listed row by row, with x running along a row and y from row to row.
 
+import ./src/cues { Action, Cue }
+import ./src/openings { Exchange, Opening, Valve }
 import ./src/pace { FrameRate, Pace }
 import ./src/problem { Problem }
 import ./src/units { CellCount, CellSize, Depth, Height }
@@ -25,6 +27,7 @@ pub data Scene {
 
   // The depth of the water in each cell. Leave it empty for a dry street.
   water: [i32],
+  openings: [Opening],
 }
 
 // All that there is to draw at one moment. Each of the first four lists has an item for every cell.
@@ -41,12 +44,20 @@ pub data Frame {
   columns: Int = 0,
   rows: Int = 0,
 
-  // The units of water in the whole street.
+  // The units of water in the whole street, and those that came and went since the frame before.
   total: Int = 0,
+  poured: Int = 0,
+  drained: Int = 0,
 }
 
 // A street and its water.
-pub type Flood { pace: Pace, water: Water, frame_number: Int = 0 }
+pub type Flood {
+  pace: Pace,
+  water: Water,
+  valves: List<Valve>,
+  frame_number: Int = 0,
+  exchange: Exchange = Exchange {},
+}
 
 export fn Flood.new(scene: Scene) -> Flood fails Problem {
   columns = CellCount.of(scene.columns) else fail :bad_grid_size
@@ -55,7 +66,9 @@ export fn Flood.new(scene: Scene) -> Flood fails Problem {
   pace = Pace.new(cell_size, scene.frame_rate)
   ground = checked_ground(scene.ground, columns * rows)
   depths = checked_depths(scene.water, ground.size)
-  Flood { pace, water: Water.new(columns, rows, ground, depths) }
+  water = Water.new(columns, rows, ground, depths)
+  valves = openings.valves_for(scene.openings, water)
+  Flood { pace, water, valves }
 }
 
 fn checked_ground(heights: [i32], cells: Size) -> List<Height> fails Problem {
@@ -75,11 +88,28 @@ fn checked_depths(water: [i32], cells: Size) -> List<Depth> fails Problem {
   depths
 }
 
-// Moves on to the next frame.
-export fn Flood.advance(edit self) {
+// Plays the cues for the present frame, in the order that they're listed, and moves on to the next
+// frame. Pass the whole cue sheet each time, since the flood doesn't keep it. It needn't be sorted.
+export fn Flood.advance(edit self, sheet: [Cue]) fails Problem {
+  cues.check(sheet, @valves.size)
+  for cue in sheet {
+    if cue.frame == @frame_number { @play(cue.action) }
+  }
+
   physics = @pace.physics()
-  for _ in 0..@pace.steps_per_frame { @water.step(physics) }
+  @exchange = Exchange {}
+  for _ in 0..@pace.steps_per_frame {
+    for edit valve in @valves { valve.run(@pace, edit @water, edit @exchange) }
+    @water.step(physics)
+  }
+
   @frame_number += 1
+}
+
+fn Flood.play(edit self, action: Action) {
+  match action {
+    :set_rate(change) => @valves[change.opening].rate = change.rate
+  }
 }
 
 // Overwrites `frame` with the present moment. Start with a Frame of zeros, and pass the same one
@@ -94,6 +124,7 @@ export fn Flood.read_frame(self, edit frame: Frame) {
   frame.total = @water.write_levels(edit frame.surface, edit frame.depth)
   @water.write_currents(@pace.cell_speed(), edit frame.current_x, edit frame.current_y)
   (frame.number, frame.columns, frame.rows) = (@frame_number, @water.columns, @water.rows)
+  (frame.poured, frame.drained) = (@exchange.poured, @exchange.drained)
 }
 
 fn resize<T: Plain>(edit items: List<T>, size: Size, filler: T) {

@@ -1,3 +1,6 @@
+import ./src/cues { RateChange }
+import ./src/openings { OpeningKind }
+
 // Describes a scene in lists that a test can change. It starts flat and dry, with cells of 10 cm,
 // at 50 frames a second.
 type Street {
@@ -7,6 +10,7 @@ type Street {
   frame_rate: FrameRate = FrameRate { frames: 50, seconds: 1 },
   ground: List<i32>,
   water: List<i32> = [],
+  openings: List<Opening> = [],
 }
 
 fn Street.new(columns: Int, rows: Int) -> Street {
@@ -21,6 +25,7 @@ fn Street.flood(self) -> Flood {
     frame_rate: @frame_rate,
     ground: @ground,
     water: @water,
+    openings: @openings,
   })
 }
 
@@ -31,8 +36,8 @@ fn Flood.frame(self) -> Frame {
 }
 
 // Advances by some frames, and returns the last.
-fn Flood.run(edit self, frames: Int) -> Frame {
-  for _ in 0..frames { @advance() }
+fn Flood.run(edit self, frames: Int, sheet: [Cue] = []) -> Frame {
+  for _ in 0..frames { @advance(sheet) }
   @frame()
 }
 
@@ -97,4 +102,103 @@ test "a frame rate that's out of range is refused" {
     ..Street(1, 1),
     frame_rate: FrameRate { frames, seconds },
   }.flood() fails :bad_frame_rate
+}
+
+fn opening_at(kind: OpeningKind, column: Int, rate: Int) -> Opening {
+  Opening { kind, column, row: 0, columns: 1, rows: 1, rate }
+}
+
+fn set_rate(frame: Int, opening: Int, rate: Int) -> Cue {
+  Cue { frame, action: :set_rate(RateChange { opening, rate }) }
+}
+
+test "an inlet pours exactly its rate, however slow that is" {
+  rate = each(1, 7, 123_457)
+  var street = Street { ..Street(4, 3), cell_size: meter }
+  street.frame_rate = FrameRate { frames: 30, seconds: 7 }
+  street.openings = [Opening { kind: :inlet, column: 1, row: 1, columns: 3, rows: 2, rate }]
+  var flood = street.flood()
+  expect flood.run(30).total == 7 * 6 * rate
+}
+
+test "an opening covers only its own cells" {
+  // The cells under it are a pit, which keeps what's poured there.
+  var street = Street { ..Street(4, 3), ground: [9, 9, 9, 9, 9, 0, 0, 9, 9, 9, 9, 9] }
+  street.openings = [Opening { kind: :inlet, column: 1, row: 1, columns: 2, rows: 1, rate: 200 }]
+  var flood = street.flood()
+  frame = flood.run(1)
+  expect frame.depth == [0, 0, 0, 0, 0, 4, 4, 0, 0, 0, 0, 0]
+  expect (frame.poured, frame.drained) == (8, 0)
+}
+
+test "a drain takes only what's there, and doesn't make up for it later" {
+  var street = Street { ..Street(1, 1), water: [30] }
+  street.openings = [opening_at(:inlet, 0, 0), opening_at(:drain, 0, 1000)]
+  var flood = street.flood()
+  expect [flood.run(1).drained, flood.run(1).drained, flood.run(1).drained] == [20, 10, 0]
+
+  frame = flood.run(1, [set_rate(3, 0, 5000)])
+  expect (frame.poured, frame.drained, frame.total) == (100, 20, 80)
+}
+
+test "an inlet stops at a full cell, and counts only what went in" {
+  var street = Street { ..Street(1, 1), water: [999_999_995] }
+  street.openings = [opening_at(:inlet, 0, 1000 * meter)]
+  var flood = street.flood()
+  frame = flood.run(1)
+  expect (frame.poured, frame.total) == (5, 1000 * meter)
+}
+
+test "each cue plays on its frame, and of two on one frame the later wins" {
+  var flood = Street { ..Street(1, 1), openings: [opening_at(:inlet, 0, 0)] }.flood()
+  sheet = [
+    set_rate(3, 0, 0),
+    set_rate(1, 0, 5000),
+    set_rate(Int.max_value(), 0, 9000),
+    set_rate(1, 0, 500),
+  ]
+
+  for expected in [0, 10, 10, 0, 0] { expect flood.run(1, sheet).poured == expected }
+}
+
+test "a cue for a frame that has passed does nothing" {
+  var flood = Street { ..Street(1, 1), openings: [opening_at(:inlet, 0, 0)] }.flood()
+  _ = flood.run(2)
+  expect flood.run(5, [set_rate(1, 0, 5000)]).total == 0
+}
+
+test "a bad cue is refused before it's due, and the good ones beside it don't play" {
+  var flood = Street { ..Street(1, 1), openings: [opening_at(:inlet, 0, 0)] }.flood()
+  bad = each(
+    set_rate(9, 1, 0),
+    set_rate(9, -1, 0),
+    set_rate(9, 0, -1),
+    set_rate(9, 0, 1000 * meter + 1),
+    set_rate(-1, 0, 0),
+  )
+
+  expect flood.advance([set_rate(0, 0, 5000), bad]) fails :bad_cue(1)
+  frame = flood.run(1)
+  expect (frame.number, frame.total) == (1, 0)
+}
+
+test "an opening that's off the grid or out of range is refused" {
+  good = Opening { kind: :drain, column: 1, row: 1, columns: 2, rows: 1, rate: 0 }
+  bad = each(
+    Opening { ..good, column: 2 },
+    Opening { ..good, row: -1 },
+    Opening { ..good, columns: 0 },
+    Opening { ..good, rows: Int.max_value() },
+    Opening { ..good, rate: -1 },
+  )
+
+  expect Street { ..Street(3, 2), openings: [good, bad] }.flood() fails :bad_opening(1)
+}
+
+test "openings whose water couldn't be counted are refused" {
+  rain = Opening { kind: :inlet, column: 0, row: 0, columns: 512, rows: 512, rate: 1 }
+  expect Street {
+    ..Street(512, 512),
+    openings: List.filled(16_385, rain),
+  }.flood() fails :too_many_openings
 }

@@ -22,6 +22,17 @@ inline constexpr int cm = meter / 100;
 inline constexpr int mm = meter / 1000;
 
 using FrameRate = floodwater_FrameRate;
+using Opening = floodwater_Opening;
+using Cue = floodwater_Cue;
+
+inline constexpr floodwater_OpeningKind inlet = floodwater_OpeningKind_inlet;
+inline constexpr floodwater_OpeningKind drain = floodwater_OpeningKind_drain;
+
+// A cue that sets an opening's rate, in units a second for each of its cells.
+inline Cue set_rate(int64_t frame, int64_t opening, int64_t rate) {
+  return {.frame = frame,
+          .action = {.kind = floodwater_Action_set_rate, .set_rate = {opening, rate}}};
+}
 
 // The street as it is at frame 0. Cells are listed row by row.
 struct Scene {
@@ -31,6 +42,7 @@ struct Scene {
   FrameRate frame_rate = {.frames = 50, .seconds = 1};
   std::vector<int32_t> ground = {};
   std::vector<int32_t> water = {};  // Empty for a dry street.
+  std::vector<Opening> openings = {};
 };
 
 // Thrown for a bad scene or cue. The call that throws it has changed nothing.
@@ -64,6 +76,8 @@ class Frame {
 
   // In units of water.
   int64_t total() const { return raw_.total; }
+  int64_t poured() const { return raw_.poured; }
+  int64_t drained() const { return raw_.drained; }
 
   // These are good until the frame is next overwritten.
   std::span<const int32_t> surface() const { return {raw_.surface.data, raw_.surface.size}; }
@@ -87,6 +101,7 @@ class Flood {
         .frame_rate = scene.frame_rate,
         .ground = {scene.ground.data(), scene.ground.size()},
         .water = {scene.water.data(), scene.water.size()},
+        .openings = {scene.openings.data(), scene.openings.size()},
     };
     floodwater_FloodOrProblem made = floodwater_Flood_new(&raw);
     if (made.kind == floodwater_FloodOrProblem_failed) throw Refused(made.failed);
@@ -97,9 +112,10 @@ class Flood {
   Flood &operator=(const Flood &) = delete;
   ~Flood() { floodwater_drop_Flood(&raw_); }
 
-  // Moves on to the next frame, and writes it to `frame`.
-  void advance(Frame &frame) {
-    floodwater_Flood_advance(&raw_);
+  // Plays the sheet's cues for the present frame, moves on to the next, and writes that to `frame`.
+  void advance(std::span<const Cue> sheet, Frame &frame) {
+    auto outcome = floodwater_Flood_advance(&raw_, {sheet.data(), sheet.size()});
+    if (outcome.kind == floodwater_NothingOrProblem_failed) throw Refused(outcome.failed);
     read(frame);
   }
 

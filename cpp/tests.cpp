@@ -45,7 +45,7 @@ void a_heap_of_water_spreads_evenly() {
 
   Flood flood(scene);
   Frame frame;
-  for (int i = 0; i < 25; i++) flood.advance(frame);
+  for (int i = 0; i < 25; i++) flood.advance({}, frame);
 
   EXPECT(frame.number() == 25 && frame.columns() == 41 && frame.rows() == 41);
   EXPECT(frame.total() == 5 * meter && sum(frame.depth()) == 5 * meter);
@@ -60,7 +60,7 @@ void a_frame_reuses_its_memory() {
   Frame frame;
   flood.read(frame);
   const int32_t *surface = frame.surface().data();
-  flood.advance(frame);
+  flood.advance({}, frame);
   EXPECT(frame.surface().data() == surface && frame.surface().size() == 600);
 }
 
@@ -73,11 +73,43 @@ void a_bad_scene_is_refused() {
          "the ground in cell 4 is more than 1,000 m from height 0");
 }
 
+void only_inlets_and_drains_change_the_total() {
+  Scene scene = flat_street(20, 10);
+  scene.frame_rate = {.frames = 60000, .seconds = 1001};
+  scene.openings = {
+      {.kind = inlet, .column = 0, .row = 0, .columns = 2, .rows = 10, .rate = 0},
+      {.kind = drain, .column = 18, .row = 4, .columns = 2, .rows = 2, .rate = meter},
+  };
+  const std::vector<Cue> sheet = {set_rate(10, 0, 50 * cm), set_rate(70, 0, 0)};
+
+  Flood flood(scene);
+  Frame frame;
+  int64_t poured = 0, drained = 0;
+  while (frame.number() < 300) {
+    flood.advance(sheet, frame);
+    poured += frame.poured();
+    drained += frame.drained();
+    EXPECT(sum(frame.depth()) == poured - drained && frame.total() == poured - drained);
+  }
+  EXPECT(poured == 20 * 500'500 && drained > 0);  // 60 frames last 1.001 seconds.
+}
+
+void a_bad_cue_is_refused() {
+  Flood flood(flat_street(3, 3));
+  Frame frame;
+  const std::vector<Cue> sheet = {set_rate(100, 0, 1)};
+  EXPECT(refusal([&] { flood.advance(sheet, frame); }).starts_with("cue 0 names something"));
+  flood.advance({}, frame);
+  EXPECT(frame.number() == 1);
+}
+
 }  // namespace
 
 int main() {
   a_heap_of_water_spreads_evenly();
   a_frame_reuses_its_memory();
   a_bad_scene_is_refused();
+  only_inlets_and_drains_change_the_total();
+  a_bad_cue_is_refused();
   std::puts("The C++ tests passed.");
 }

@@ -3,7 +3,7 @@
 
 import ./faces { Physics }
 import ./problem { Problem }
-import ./units { CellSize, meter }
+import ./units { CellSize, max_depth, meter }
 
 // So many frames in so many seconds, such as 50 in 1, or 60,000 in 1,001.
 pub data FrameRate { frames: Int, seconds: Int }
@@ -35,3 +35,12 @@ pub fn Pace.physics(self) -> Physics { Physics.new(@cell_size, @step_seconds()) 
 
 // Returns a speed of one cell a step, in meters a second.
 pub fn Pace.cell_speed(self) -> F32 { F32(F64(@cell_size) / F64(meter) / @step_seconds()) }
+
+// Returns one step's share of an amount per second, and a remainder to pass in for the next step.
+// So the shares add up exactly, however small the amount is.
+pub fn Pace.share_of(self, per_second: Int, remainder: Size) -> (Int, Size) {
+  require 0 <= per_second <= max_depth, remainder < @frames * @steps_per_frame
+
+  due = per_second * @seconds + remainder
+  (due / (@frames * @steps_per_frame), due % (@frames * @steps_per_frame))
+}

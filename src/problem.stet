@@ -7,6 +7,9 @@ pub type Problem =
   | wrong_water_count
   | bad_ground(Int)
   | bad_water(Int)
+  | bad_opening(Int)
+  | too_many_openings
+  | bad_cue(Int)
 
 Problem is Shown {
   fn text(self) -> Text {
@@ -18,6 +21,10 @@ Problem is Shown {
       :wrong_water_count => "the water needs one depth for each cell, or none at all"
       :bad_ground(cell) => "the ground in cell {cell} is more than 1,000 m from height 0"
       :bad_water(cell) => "the water in cell {cell} isn't from 0 to 1,000 m deep"
+      :bad_opening(index) => "opening {index} is empty or off the grid, or its rate is out of range"
+      :too_many_openings => "the openings cover more than 2^32 cells between them"
+      :bad_cue(index) =>
+        "cue {index} names something that isn't there, or has a number out of range"
     }
   }
 }

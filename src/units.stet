@@ -14,3 +14,10 @@ pub type Depth = i32 where 0 <= it <= max_depth
 pub type CellCount = Int where 1 <= it <= 65_535
 
 pub type CellSize = Int where meter / 1000 <= it <= 1000 * meter
+
+// A line between columns or rows, where 0 is the grid's first edge.
+pub type GridLine = Int where 0 <= it <= 65_535
+
+// The cells between four lines.
+pub data Area { left: GridLine, top: GridLine, right: GridLine, bottom: GridLine }
+  where left < right, top < bottom

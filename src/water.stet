@@ -1,7 +1,7 @@
 // The water on a grid of cells, which are stored row by row.
 
 import ./faces { Axis, Crest, Flow, Motion, Physics }
-import ./units { CellCount, Depth, Height }
+import ./units { Area, CellCount, Depth, Height, max_depth }
 
 pub type Water {
   pub readonly columns: CellCount,
@@ -99,6 +99,33 @@ simd fn transfer(edit depths: [Depth], columns: Size, x_flows: [Flow], y_flows: 
   for i in 0..depths.size {
     depths[i] += (x_flows[i] - x_flows[i + 1]) + (y_flows[i] - y_flows[i + columns])
   }
+}
+
+// Adds `change` to each cell of an area, or as much of it as the cell has to give or has room for.
+// Returns how much the total changed by.
+pub fn Water.adjust(edit self, area: Area, change: i32) -> Int {
+  require area.right <= @columns, area.bottom <= @rows, -max_depth <= change <= max_depth
+
+  var total = 0
+  for row in area.top..area.bottom {
+    first = row * @columns
+    total += adjust_cells(edit @depths[first + area.left..first + area.right], change)
+  }
+
+  total
+}
+
+simd fn adjust_cells(edit depths: [Depth], change: i32) -> Int {
+  require depths.size <= 65_535, -max_depth <= change <= max_depth
+
+  var total = 0
+  for edit depth in depths {
+    possible = change.clamp(-depth, max_depth - depth)
+    depth += possible
+    total += possible
+  }
+
+  total
 }
 
 // Writes each cell's surface and depth, and returns the total.

@@ -1,0 +1,71 @@
+// Inlets and drains, which are the only ways for water to come and go.
+
+import ./pace { Pace }
+import ./problem { Problem }
+import ./units { Area, Depth, max_depth }
+import ./water { Water }
+
+pub type OpeningKind = inlet | drain
+
+// A rectangle of cells where water comes or goes, such as a burst main, a grate or the rain.
+pub data Opening {
+  kind: OpeningKind,
+
+  // Its first cell, and its size in cells.
+  column: Int,
+  row: Int,
+  columns: Int,
+  rows: Int,
+
+  // The units a second for each of its cells, until a cue sets another rate. 0 is shut.
+  rate: Int,
+}
+
+pub type Rate = Int where 0 <= it <= max_depth
+
+// This keeps the units that pass in one frame within 64 bits.
+const max_total_cells = 1 << 32
+
+pub type Valve {
+  pub readonly kind: OpeningKind,
+  pub readonly area: Area,
+  pub rate: Rate,
+
+  // The part of a unit that's due, as `Pace.share_of` counts it.
+  remainder: Size = 0,
+}
+
+// The units that came in by inlets, and left by drains.
+pub data Exchange { poured: Int = 0, drained: Int = 0 }
+
+pub fn valves_for(openings: [Opening], water: Water) -> List<Valve> fails Problem {
+  var valves = List<Valve>(), cells = 0
+  for index, opening in openings {
+    area = area_of(opening, water) else fail :bad_opening(index)
+    rate = Rate.of(opening.rate) else fail :bad_opening(index)
+    cells += opening.columns * opening.rows
+    if cells > max_total_cells { fail :too_many_openings }
+    valves.push(Valve { kind: opening.kind, area, rate })
+  }
+
+  valves
+}
+
+fn area_of(opening: Opening, water: Water) -> Area? {
+  Opening { column, row, columns, rows, .. } = opening
+  if not (0 <= column < water.columns and 1 <= columns <= water.columns - column) { return none }
+  if not (0 <= row < water.rows and 1 <= rows <= water.rows - row) { return none }
+  Area { left: column, top: row, right: column + columns, bottom: row + rows }
+}
+
+// Passes one step's water, and adds it to `exchange`.
+pub fn Valve.run(edit self, pace: Pace, edit water: Water, edit exchange: Exchange) {
+  (due, remainder) = pace.share_of(@rate, @remainder)
+  @remainder = remainder
+  if due == 0 { return }
+
+  match @kind {
+    :inlet => exchange.poured += water.adjust(@area, Depth(due))
+    :drain => exchange.drained -= water.adjust(@area, -Depth(due))
+  }
+}
