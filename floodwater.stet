@@ -3,7 +3,8 @@
 // Lengths and heights are whole micrometers. A unit of water covers one cell to a depth of one
 // micrometer. Cells are listed row by row, with x running along a row and y from row to row.
 
-import ./src/cues { Action, Cue }
+import ./src/barriers { Barrier, Wall }
+import ./src/cues { Cue }
 import ./src/openings { Exchange, Opening, Valve }
 import ./src/pace { FrameRate, Pace }
 import ./src/problem { Problem }
@@ -28,6 +29,7 @@ pub data Scene {
   // The depth of the water in each cell. Leave it empty for a dry street.
   water: [i32],
   openings: [Opening],
+  barriers: [Barrier],
 }
 
 // All that there is to draw at one moment. Each of the first four lists has an item for every cell.
@@ -55,6 +57,7 @@ pub type Flood {
   pace: Pace,
   water: Water,
   valves: List<Valve>,
+  walls: List<Wall>,
   frame_number: Int = 0,
   exchange: Exchange = Exchange {},
 }
@@ -66,9 +69,11 @@ export fn Flood.new(scene: Scene) -> Flood fails Problem {
   pace = Pace.new(cell_size, scene.frame_rate)
   ground = checked_ground(scene.ground, columns * rows)
   depths = checked_depths(scene.water, ground.size)
-  water = Water.new(columns, rows, ground, depths)
+  var water = Water.new(columns, rows, ground, depths)
   valves = openings.valves_for(scene.openings, water)
-  Flood { pace, water, valves }
+  walls = barriers.walls_for(scene.barriers, water)
+  barriers.place(walls, edit water)
+  Flood { pace, water, valves, walls }
 }
 
 fn checked_ground(heights: [i32], cells: Size) -> List<Height> fails Problem {
@@ -91,10 +96,8 @@ fn checked_depths(water: [i32], cells: Size) -> List<Depth> fails Problem {
 // Plays the cues for the present frame, in the order that they're listed, and moves on to the next
 // frame. Pass the whole cue sheet each time, since the flood doesn't keep it. It needn't be sorted.
 export fn Flood.advance(edit self, sheet: [Cue]) fails Problem {
-  cues.check(sheet, @valves.size)
-  for cue in sheet {
-    if cue.frame == @frame_number { @play(cue.action) }
-  }
+  cues.check(sheet, @valves.size, @walls.size)
+  @play(sheet)
 
   physics = @pace.physics()
   @exchange = Exchange {}
@@ -106,10 +109,21 @@ export fn Flood.advance(edit self, sheet: [Cue]) fails Problem {
   @frame_number += 1
 }
 
-fn Flood.play(edit self, action: Action) {
-  match action {
-    :set_rate(change) => @valves[change.opening].rate = change.rate
+fn Flood.play(edit self, sheet: [Cue]) {
+  var has_moved_wall = false
+  for cue in sheet {
+    if cue.frame != @frame_number { continue }
+
+    match cue.action {
+      :set_rate(change) => @valves[change.opening].rate = change.rate
+      :set_top(change) => {
+        @walls[change.barrier].top = Height(change.top)
+        has_moved_wall = true
+      }
+    }
   }
+
+  if has_moved_wall { barriers.place(@walls, edit @water) }
 }
 
 // Overwrites `frame` with the present moment. Start with a Frame of zeros, and pass the same one

@@ -1,4 +1,5 @@
-import ./src/cues { RateChange }
+import ./src/barriers { Corner }
+import ./src/cues { RateChange, TopChange }
 import ./src/openings { OpeningKind }
 
 // Describes a scene in lists that a test can change. It starts flat and dry, with cells of 10 cm,
@@ -11,6 +12,7 @@ type Street {
   ground: List<i32>,
   water: List<i32> = [],
   openings: List<Opening> = [],
+  barriers: List<Barrier> = [],
 }
 
 fn Street.new(columns: Int, rows: Int) -> Street {
@@ -26,6 +28,7 @@ fn Street.flood(self) -> Flood {
     ground: @ground,
     water: @water,
     openings: @openings,
+    barriers: @barriers,
   })
 }
 
@@ -175,6 +178,7 @@ test "a bad cue is refused before it's due, and the good ones beside it don't pl
     set_rate(9, 0, -1),
     set_rate(9, 0, 1000 * meter + 1),
     set_rate(-1, 0, 0),
+    set_top(9, 0, 0),
   )
 
   expect flood.advance([set_rate(0, 0, 5000), bad]) fails :bad_cue(1)
@@ -201,4 +205,92 @@ test "openings whose water couldn't be counted are refused" {
     ..Street(512, 512),
     openings: List.filled(16_385, rain),
   }.flood() fails :too_many_openings
+}
+
+fn barrier(from: (Int, Int), to: (Int, Int), top: Int) -> Barrier {
+  Barrier {
+    from: Corner { column: from.0, row: from.1 },
+    to: Corner { column: to.0, row: to.1 },
+    top,
+  }
+}
+
+fn set_top(frame: Int, barrier: Int, top: Int) -> Cue {
+  Cue { frame, action: :set_top(TopChange { barrier, top }) }
+}
+
+test "the far side of a barrier is dry until the water tops it, and no longer" {
+  var street = Street { ..Street(6, 1), barriers: [barrier((3, 0), (3, 1), 100_000)] }
+  street.openings = [opening_at(:inlet, 0, 100_000)]
+  var flood = street.flood()
+  loop {
+    frame = flood.run(1)
+    if frame.surface[2] > 100_000 { break }
+    expect frame.depth[3..] == [0, 0, 0]
+  }
+
+  expect flood.run(25).depth[3] > 0
+}
+
+test "a cue opens a gate, and another shuts it" {
+  var street = Street { ..Street(1, 4), water: [500_000, 500_000, 0, 0] }
+  street.barriers = [barrier((0, 2), (1, 2), meter)]
+  var flood = street.flood()
+  sheet = [set_top(10, 0, 0), set_top(12, 0, meter)]
+  expect flood.run(10, sheet).depth == street.water
+
+  escaped = flood.run(2, sheet).depth[2..].sum(it => Int(it))
+  expect escaped > 0
+  expect flood.run(50, sheet).depth[2..].sum(it => Int(it)) == escaped
+}
+
+test "lowering a barrier leaves another in the same place standing" {
+  var street = Street { ..Street(2, 1), water: [500_000, 0] }
+  street.barriers = List.filled(2, barrier((1, 0), (1, 1), meter))
+  var flood = street.flood()
+  expect flood.run(10, [set_top(0, each(0, 1), 0)]).depth == street.water
+}
+
+test "lowering a barrier on the grid's edge doesn't open the edge" {
+  var street = Street { ..Street(2, 2), water: [0, 500_000, 0, 0] }
+  street.barriers = [
+    barrier((1, 0), (1, 2), meter),
+    barrier((0, 0), (0, 2), meter),
+    barrier((2, 0), (2, 2), meter),
+    barrier((0, 2), (2, 2), meter),
+  ]
+
+  var flood = street.flood()
+  frame = flood.run(10, [set_top(0, 1, 0), set_top(0, 2, 0), set_top(0, 3, 0)])
+  expect frame.depth[0] == 0 and frame.depth[2] == 0 and frame.depth[3] > 0
+}
+
+test "a barrier at any slant holds back exactly the cells on one side of its line" {
+  (near, far, is_tall, is_reversed) =
+    (each(1, 2, 5), each(1, 3, 4, 5), each(true, false), each(true, false))
+  (start, end) = if is_tall { ((near, 0), (far, 6)) } else { ((0, near), (6, far)) }
+  var street = Street(6, 6)
+  street.barriers = [
+    if is_reversed { barrier(end, start, meter) } else { barrier(start, end, meter) },
+  ]
+  street.water = List.filled_by(36, cell => if cell == 0 { 900_000 } else { 0 })
+  var flood = street.flood()
+
+  for cell, depth in flood.run(150).depth {
+    (across, along) = if is_tall { (cell % 6, cell / 6) } else { (cell / 6, cell % 6) }
+    past_line = 6 * (2 * across + 1) - (12 * near + (far - near) * (2 * along + 1))
+    if past_line != 0 { expect (depth == 0) == (past_line > 0) }
+  }
+}
+
+test "a barrier that's off the grid or out of range is refused" {
+  bad = each(
+    barrier((0, 0), (4, 0), 0),
+    barrier((0, -1), (0, 1), 0),
+    barrier((0, 0), (1, 1), 1000 * meter + 1),
+  )
+  expect Street { ..Street(3, 2), barriers: [bad] }.flood() fails :bad_barrier(0)
+
+  var flood = Street { ..Street(3, 2), barriers: [barrier((0, 0), (3, 2), 0)] }.flood()
+  expect flood.advance([set_top(0, 0, Int.min_value())]) fails :bad_cue(0)
 }

@@ -23,6 +23,7 @@ inline constexpr int mm = meter / 1000;
 
 using FrameRate = floodwater_FrameRate;
 using Opening = floodwater_Opening;
+using Barrier = floodwater_Barrier;
 using Cue = floodwater_Cue;
 
 inline constexpr floodwater_OpeningKind inlet = floodwater_OpeningKind_inlet;
@@ -34,6 +35,11 @@ inline Cue set_rate(int64_t frame, int64_t opening, int64_t rate) {
           .action = {.kind = floodwater_Action_set_rate, .set_rate = {opening, rate}}};
 }
 
+// A cue that raises or lowers a barrier. A top that's at or below the ground opens it.
+inline Cue set_top(int64_t frame, int64_t barrier, int64_t top) {
+  return {.frame = frame, .action = {.kind = floodwater_Action_set_top, .set_top = {barrier, top}}};
+}
+
 // The street as it is at frame 0. Cells are listed row by row.
 struct Scene {
   int64_t columns = 0;
@@ -43,6 +49,7 @@ struct Scene {
   std::vector<int32_t> ground = {};
   std::vector<int32_t> water = {};  // Empty for a dry street.
   std::vector<Opening> openings = {};
+  std::vector<Barrier> barriers = {};
 };
 
 // Thrown for a bad scene or cue. The call that throws it has changed nothing.
@@ -102,6 +109,7 @@ class Flood {
         .ground = {scene.ground.data(), scene.ground.size()},
         .water = {scene.water.data(), scene.water.size()},
         .openings = {scene.openings.data(), scene.openings.size()},
+        .barriers = {scene.barriers.data(), scene.barriers.size()},
     };
     floodwater_FloodOrProblem made = floodwater_Flood_new(&raw);
     if (made.kind == floodwater_FloodOrProblem_failed) throw Refused(made.failed);

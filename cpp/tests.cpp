@@ -103,6 +103,20 @@ void a_bad_cue_is_refused() {
   EXPECT(frame.number() == 1);
 }
 
+void a_gate_holds_until_its_cue() {
+  Scene scene = flat_street(2, 1);
+  scene.water = {50 * cm, 0};
+  scene.barriers = {{.from = {1, 0}, .to = {1, 1}, .top = 60 * cm}};
+  const std::vector<Cue> sheet = {set_top(20, 0, 0)};
+
+  Flood flood(scene);
+  Frame frame;
+  while (frame.number() < 22) {
+    flood.advance(sheet, frame);
+    EXPECT((frame.depth()[1] > 0) == (frame.number() > 20));
+  }
+}
+
 }  // namespace
 
 int main() {
@@ -111,5 +125,6 @@ int main() {
   a_bad_scene_is_refused();
   only_inlets_and_drains_change_the_total();
   a_bad_cue_is_refused();
+  a_gate_holds_until_its_cue();
   std::puts("The C++ tests passed.");
 }

@@ -1,23 +1,30 @@
 import ./openings { Rate }
 import ./problem { Problem }
+import ./units { Height }
 
 // Something that happens on the way from frame `frame` to the next.
 pub data Cue { frame: Int, action: Action }
 
-pub type Action = set_rate(RateChange)
+pub type Action = set_rate(RateChange) | set_top(TopChange)
 
 // `opening` is a position in the scene's list.
 pub data RateChange { opening: Int, rate: Int }
 
+// Raises or lowers a barrier at once. `barrier` is a position in the scene's list.
+pub data TopChange { barrier: Int, top: Int }
+
 // Refuses a cue sheet if any cue on it is bad, so that a mistake shows up before it's due.
-pub fn check(cues: [Cue], openings: Size) fails Problem {
-  if cues.find_where(cue => not cue.is_valid(openings)) is some(index) { fail :bad_cue(index) }
+pub fn check(cues: [Cue], openings: Size, barriers: Size) fails Problem {
+  if cues.find_where(cue => not cue.is_valid(openings, barriers)) is some(index) {
+    fail :bad_cue(index)
+  }
 }
 
-pub fn Cue.is_valid(self, openings: Size) -> Bool {
+pub fn Cue.is_valid(self, openings: Size, barriers: Size) -> Bool {
   if @frame < 0 { return false }
 
   match @action {
     :set_rate(change) => 0 <= change.opening < openings and Rate.of(change.rate) is not none
+    :set_top(change) => 0 <= change.barrier < barriers and Height.of(change.top) is not none
   }
 }

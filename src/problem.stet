@@ -9,6 +9,7 @@ pub type Problem =
   | bad_water(Int)
   | bad_opening(Int)
   | too_many_openings
+  | bad_barrier(Int)
   | bad_cue(Int)
 
 Problem is Shown {
@@ -23,6 +24,7 @@ Problem is Shown {
       :bad_water(cell) => "the water in cell {cell} isn't from 0 to 1,000 m deep"
       :bad_opening(index) => "opening {index} is empty or off the grid, or its rate is out of range"
       :too_many_openings => "the openings cover more than 2^32 cells between them"
+      :bad_barrier(index) => "barrier {index} runs off the grid, or its top is out of range"
       :bad_cue(index) =>
         "cue {index} names something that isn't there, or has a number out of range"
     }

@@ -1,7 +1,7 @@
 // The water on a grid of cells, which are stored row by row.
 
 import ./faces { Axis, Crest, Flow, Motion, Physics }
-import ./units { Area, CellCount, Depth, Height, max_depth }
+import ./units { Area, CellCount, Depth, GridLine, Height, max_depth }
 
 pub type Water {
   pub readonly columns: CellCount,
@@ -126,6 +126,36 @@ simd fn adjust_cells(edit depths: [Depth], change: i32) -> Int {
   }
 
   total
+}
+
+pub type Direction = x | y
+
+// The side by which water enters the cell at `column` and `row`, when it moves along `crossed_by`.
+pub data Face { crossed_by: Direction, column: GridLine, row: GridLine }
+
+// Takes away whatever stands on a face. The grid's outer faces stay sealed.
+pub fn Water.open_face(edit self, face: Face) {
+  index = @inner_face_index(face) else return
+  match face.crossed_by {
+    :x => @x_axis.crests[index] = faces.open
+    :y => @y_axis.crests[index] = faces.open
+  }
+}
+
+// Makes what stands on a face at least as high as `top`.
+pub fn Water.raise_face(edit self, face: Face, top: Height) {
+  index = @inner_face_index(face) else return
+  match face.crossed_by {
+    :x => @x_axis.crests[index] = max(@x_axis.crests[index], top)
+    :y => @y_axis.crests[index] = max(@y_axis.crests[index], top)
+  }
+}
+
+// Returns none unless the face has a cell on each side.
+fn Water.inner_face_index(self, face: Face) -> Size? {
+  is_first = if face.crossed_by == :x { face.column == 0 } else { face.row == 0 }
+  if is_first or face.column >= @columns or face.row >= @rows { return none }
+  face.row * @columns + face.column
 }
 
 // Writes each cell's surface and depth, and returns the total.
