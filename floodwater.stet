@@ -8,6 +8,7 @@ import ./src/cues { Cue }
 import ./src/openings { Exchange, Opening, Valve }
 import ./src/pace { FrameRate, Pace }
 import ./src/problem { Problem }
+import ./src/props { Body, Pose, Prop }
 import ./src/units { CellCount, CellSize, Depth, Height }
 import ./src/water { Water }
 
@@ -30,6 +31,7 @@ pub data Scene {
   water: [i32],
   openings: [Opening],
   barriers: [Barrier],
+  props: [Prop],
 }
 
 // All that there is to draw at one moment. Each of the first four lists has an item for every cell.
@@ -41,6 +43,9 @@ pub data Frame {
   // In meters a second.
   current_x: List<F32> = [],
   current_y: List<F32> = [],
+
+  // In the scene's order.
+  props: List<Pose> = [],
 
   number: Int = 0,
   columns: Int = 0,
@@ -58,6 +63,7 @@ pub type Flood {
   water: Water,
   valves: List<Valve>,
   walls: List<Wall>,
+  bodies: List<Body>,
   frame_number: Int = 0,
   exchange: Exchange = Exchange {},
 }
@@ -73,7 +79,8 @@ export fn Flood.new(scene: Scene) -> Flood fails Problem {
   valves = openings.valves_for(scene.openings, water)
   walls = barriers.walls_for(scene.barriers, water)
   barriers.place(walls, edit water)
-  Flood { pace, water, valves, walls }
+  bodies = props.bodies_for(scene.props, water, cell_size)
+  Flood { pace, water, valves, walls, bodies }
 }
 
 fn checked_ground(heights: [i32], cells: Size) -> List<Height> fails Problem {
@@ -104,6 +111,7 @@ export fn Flood.advance(edit self, sheet: [Cue]) fails Problem {
   for _ in 0..@pace.steps_per_frame {
     for edit valve in @valves { valve.run(@pace, edit @water, edit @exchange) }
     @water.step(physics)
+    props.drift(edit @bodies, @water, @pace)
   }
 
   @frame_number += 1
@@ -137,6 +145,9 @@ export fn Flood.read_frame(self, edit frame: Frame) {
 
   frame.total = @water.write_levels(edit frame.surface, edit frame.depth)
   @water.write_currents(@pace.cell_speed(), edit frame.current_x, edit frame.current_y)
+  frame.props.clear()
+  for body in @bodies { frame.props.push(body.pose(@water, @pace.cell_size)) }
+
   (frame.number, frame.columns, frame.rows) = (@frame_number, @water.columns, @water.rows)
   (frame.poured, frame.drained) = (@exchange.poured, @exchange.drained)
 }

@@ -13,6 +13,7 @@ type Street {
   water: List<i32> = [],
   openings: List<Opening> = [],
   barriers: List<Barrier> = [],
+  props: List<Prop> = [],
 }
 
 fn Street.new(columns: Int, rows: Int) -> Street {
@@ -29,6 +30,7 @@ fn Street.flood(self) -> Flood {
     water: @water,
     openings: @openings,
     barriers: @barriers,
+    props: @props,
   })
 }
 
@@ -293,4 +295,114 @@ test "a barrier that's off the grid or out of range is refused" {
 
   var flood = Street { ..Street(3, 2), barriers: [barrier((0, 0), (3, 2), 0)] }.flood()
   expect flood.advance([set_top(0, 0, Int.min_value())]) fails :bad_cue(0)
+}
+
+// A prop in the first row of cells.
+fn crate(x: Int, size: Int, draft: Int) -> Prop {
+  Prop { x, y: 50_000, size_x: size, size_y: min(size, 100_000), draft }
+}
+
+// A channel that's 6 m long and 30 cm deep, with a steady stream along it.
+fn stream() -> Street {
+  Street {
+    ..Street(60, 1),
+    water: List.filled(60, i32(300_000)),
+    openings: [opening_at(:inlet, 0, meter), opening_at(:drain, 59, meter)],
+  }
+}
+
+test "a prop rests on the ground until the water is as deep as its draft, and then rises with it" {
+  var street = Street { ..Street(1, 1), ground: [5000], props: [crate(50_000, 99_999, 60)] }
+  street.openings = [opening_at(:inlet, 0, 1000)]
+  var flood = street.flood()
+  expect flood.run(2).props == [Pose { x: 50_000, y: 50_000, z: 5000, is_afloat: false }]
+  expect flood.run(1).props == [Pose { x: 50_000, y: 50_000, z: 5000, is_afloat: true }]
+  expect flood.run(1).props == [Pose { x: 50_000, y: 50_000, z: 5020, is_afloat: true }]
+}
+
+test "a stream carries a light prop at its own speed, and leaves a heavy one" {
+  var flood = Street {
+    ..stream(),
+    props: [crate(meter, 200_000, 50_000), crate(500_000, 200_000, meter)],
+  }.flood()
+
+  before = flood.run(100)
+  after = flood.run(350)
+
+  // The inlet's 0.1 square meters a second, in water that's 0.3 m deep, is a third of a meter a
+  // second.
+  speed = F64(after.props[0].x - before.props[0].x) / F64(7 * meter)
+  expect speed.is_near(1.0 / 3.0, 0.04)
+  expect after.props[1] == Pose { x: 500_000, y: 50_000, z: 0, is_afloat: false }
+}
+
+test "a prop is carried against either axis too" {
+  is_along_x = each(true, false)
+  var street = if is_along_x { Street(20, 1) } else { Street(1, 20) }
+  street.water = List.filled_by(20, cell => if cell >= 10 { 400_000 } else { 100_000 })
+  (x, y) = if is_along_x { (meter, 50_000) } else { (50_000, meter) }
+  street.props = [Prop { x, y, size_x: 50_000, size_y: 50_000, draft: 20_000 }]
+  var flood = street.flood()
+  pose = flood.run(25).props[0]
+  expect if is_along_x {
+    pose.x < x - 100_000 and pose.y == y
+  } else {
+    pose.y < y - 100_000 and pose.x == x
+  }
+}
+
+test "a prop of any size crosses a sunken barrier or curb only if its keel clears it" {
+  (size, draft, is_curb) = (each(1, 300_000), each(50_000, 250_000), each(true, false))
+  var street = Street { ..stream(), props: [crate(1_500_000, size, draft)] }
+  if is_curb {
+    (street.ground[20], street.water[20]) = (150_000, 150_000)
+  } else {
+    street.barriers = [barrier((20, 0), (20, 1), 150_000)]
+  }
+
+  var flood = street.flood()
+  front = flood.run(300).props[0].x + size / 2
+  expect if draft == 50_000 { front > 2_500_000 } else { 1_990_000 < front <= 2_000_000 }
+}
+
+test "props queue up behind one that's aground" {
+  props = [
+    crate(meter, 200_000, 50_000),
+    crate(2 * meter, 200_000, meter),
+    crate(500_000, 200_000, 50_000),
+  ]
+  var flood = Street { ..stream(), props }.flood()
+  poses = flood.run(400).props
+  expect 1_790_000 < poses[0].x <= 1_800_000
+  expect 200_000 <= poses[0].x - poses[2].x < 210_000
+}
+
+test "a prop stops at the grid's edge" {
+  var flood = Street { ..stream(), props: [crate(5_500_000, 300_000, 50_000)] }.flood()
+  expect 5_840_000 < flood.run(300).props[0].x <= 5_850_000
+}
+
+test "falling water strands a prop on the highest thing under it" {
+  var street = Street { ..Street(2, 1), water: [300_000, 300_000] }
+  street.props = [crate(100_000, 200_000, 50_000)]
+  street.barriers = [barrier((1, 0), (1, 1), 120_000)]
+  street.openings = [opening_at(:drain, 0, meter), opening_at(:drain, 1, meter)]
+  var flood = street.flood()
+  expect flood.frame().props[0].z == 250_000
+  expect flood.run(50).props == [Pose { x: 100_000, y: 50_000, z: 120_000, is_afloat: false }]
+}
+
+test "a prop that's off the grid or out of range is refused" {
+  bad = each(
+    crate(49_999, 100_000, 1),
+    crate(250_001, 100_000, 1),
+    crate(Int.min_value(), 10, 1),
+    crate(100_000, 0, 1),
+    crate(100_000, 10, 0),
+  )
+
+  expect Street {
+    ..Street(3, 1),
+    props: [crate(250_000, 100_000, 1), bad],
+  }.flood() fails :bad_prop(1)
 }

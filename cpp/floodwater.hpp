@@ -24,6 +24,8 @@ inline constexpr int mm = meter / 1000;
 using FrameRate = floodwater_FrameRate;
 using Opening = floodwater_Opening;
 using Barrier = floodwater_Barrier;
+using Prop = floodwater_Prop;
+using Pose = floodwater_Pose;
 using Cue = floodwater_Cue;
 
 inline constexpr floodwater_OpeningKind inlet = floodwater_OpeningKind_inlet;
@@ -50,6 +52,7 @@ struct Scene {
   std::vector<int32_t> water = {};  // Empty for a dry street.
   std::vector<Opening> openings = {};
   std::vector<Barrier> barriers = {};
+  std::vector<Prop> props = {};
 };
 
 // Thrown for a bad scene or cue. The call that throws it has changed nothing.
@@ -91,6 +94,7 @@ class Frame {
   std::span<const int32_t> depth() const { return {raw_.depth.data, raw_.depth.size}; }
   std::span<const float> current_x() const { return {raw_.current_x.data, raw_.current_x.size}; }
   std::span<const float> current_y() const { return {raw_.current_y.data, raw_.current_y.size}; }
+  std::span<const Pose> props() const { return {raw_.props.data, raw_.props.size}; }
 
  private:
   friend class Flood;
@@ -110,6 +114,7 @@ class Flood {
         .water = {scene.water.data(), scene.water.size()},
         .openings = {scene.openings.data(), scene.openings.size()},
         .barriers = {scene.barriers.data(), scene.barriers.size()},
+        .props = {scene.props.data(), scene.props.size()},
     };
     floodwater_FloodOrProblem made = floodwater_Flood_new(&raw);
     if (made.kind == floodwater_FloodOrProblem_failed) throw Refused(made.failed);

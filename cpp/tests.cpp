@@ -117,6 +117,20 @@ void a_gate_holds_until_its_cue() {
   }
 }
 
+void a_wave_lifts_a_bin_and_carries_it() {
+  Scene scene = flat_street(80, 5);
+  scene.openings = {{.kind = inlet, .column = 0, .row = 0, .columns = 2, .rows = 5, .rate = meter}};
+  scene.props = {{.x = meter, .y = 25 * cm, .size_x = 30 * cm, .size_y = 30 * cm, .draft = 5 * cm}};
+
+  Flood flood(scene);
+  Frame frame;
+  flood.advance({}, frame);
+  EXPECT(frame.props().size() == 1 && !frame.props()[0].is_afloat && frame.props()[0].x == meter);
+  while (frame.number() < 150) flood.advance({}, frame);
+  const Pose bin = frame.props()[0];
+  EXPECT(bin.is_afloat && bin.z > 0 && bin.x > 2 * meter && bin.y == 25 * cm);
+}
+
 }  // namespace
 
 int main() {
@@ -126,5 +140,6 @@ int main() {
   only_inlets_and_drains_change_the_total();
   a_bad_cue_is_refused();
   a_gate_holds_until_its_cue();
+  a_wave_lifts_a_bin_and_carries_it();
   std::puts("The C++ tests passed.");
 }

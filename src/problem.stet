@@ -10,6 +10,7 @@ pub type Problem =
   | bad_opening(Int)
   | too_many_openings
   | bad_barrier(Int)
+  | bad_prop(Int)
   | bad_cue(Int)
 
 Problem is Shown {
@@ -25,6 +26,8 @@ Problem is Shown {
       :bad_opening(index) => "opening {index} is empty or off the grid, or its rate is out of range"
       :too_many_openings => "the openings cover more than 2^32 cells between them"
       :bad_barrier(index) => "barrier {index} runs off the grid, or its top is out of range"
+      :bad_prop(index) =>
+        "prop {index} isn't wholly on the grid, or its size or draft is out of range"
       :bad_cue(index) =>
         "cue {index} names something that isn't there, or has a number out of range"
     }

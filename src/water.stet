@@ -158,6 +158,42 @@ fn Water.inner_face_index(self, face: Face) -> Size? {
   face.row * @columns + face.column
 }
 
+pub fn Water.cell_at(self, column: Size, row: Size) -> Size {
+  require column < @columns, row < @rows
+
+  row * @columns + column
+}
+
+pub fn Water.surface_at(self, cell: Size) -> Int {
+  require cell < @depths.size
+
+  @ground[cell] + @depths[cell]
+}
+
+// In cells a step.
+pub fn Water.current_at(self, cell: Size) -> (F32, F32) {
+  require cell < @depths.size
+
+  depth = @depths[cell]
+  (@x_motion.current_at(@x_axis, cell, depth), @y_motion.current_at(@y_axis, cell, depth))
+}
+
+// Returns the height of the highest ground in an area, or barrier between two of its cells.
+pub simd fn Water.highest_in(self, area: Area) -> Int {
+  require area.right <= @columns, area.bottom <= @rows
+
+  var highest: i32 = faces.open
+  for row in area.top..area.bottom {
+    (start, end) = (row * @columns + area.left, row * @columns + area.right)
+    for height in @ground[start..end] { highest = max(highest, height) }
+    for crest in @x_axis.crests[start + 1..end] { highest = max(highest, crest) }
+    if row == area.top { continue }
+    for crest in @y_axis.crests[start..end] { highest = max(highest, crest) }
+  }
+
+  highest
+}
+
 // Writes each cell's surface and depth, and returns the total.
 pub simd fn Water.write_levels(self, edit surface: [i32], edit depths: [i32]) -> Int {
   require surface.size == @depths.size, depths.size == @depths.size

@@ -1,0 +1,158 @@
+// Props ride on the water, and don't push back on it.
+
+import ./pace { Pace }
+import ./problem { Problem }
+import ./units { Area, CellSize, max_depth, meter }
+import ./water { Direction, Water }
+
+// Something that floats, such as a bin or a car. Its footprint is a rectangle that doesn't turn.
+pub data Prop {
+  // The center of its footprint, from the grid's first corner.
+  x: Int,
+  y: Int,
+  size_x: Int,
+  size_y: Int,
+
+  // How deep it lies when it floats, and so how much water it takes to lift it.
+  draft: Int,
+}
+
+// Where a prop is. `x` and `y` are its center, and `z` is the height of its underside.
+pub data Pose { x: Int, y: Int, z: Int, is_afloat: Bool }
+
+// About how long a prop takes to pick up the current's speed.
+const lag_seconds = 0.5
+
+type Distance = Int where 0 <= it <= 65_535 * 1000 * meter
+type Draft = Int where 1 <= it <= max_depth
+
+// The stretch of one axis that a footprint covers, which doesn't include `end`.
+type Span { start: Distance, end: Distance } where start < end
+
+fn Span.center(self) -> Distance { @start + (@end - @start) / 2 }
+
+fn Span.overlaps(self, other: Span) -> Bool { @start < other.end and other.start < @end }
+
+// Returns none unless the span lies within `0..limit`.
+fn span_within(start: Int, end: Int, limit: Distance) -> Span? {
+  if 0 <= start < end <= limit { Span { start, end } } else { none }
+}
+
+type Footprint { x: Span, y: Span }
+
+fn Footprint.overlaps(self, other: Footprint) -> Bool {
+  @x.overlaps(other.x) and @y.overlaps(other.y)
+}
+
+fn Footprint.along(self, direction: Direction) -> Span {
+  if direction == :x { @x } else { @y }
+}
+
+fn Footprint.with_span(self, direction: Direction, span: Span) -> Footprint {
+  if direction == :x { Footprint { x: span, y: @y } } else { Footprint { x: @x, y: span } }
+}
+
+// Returns every cell that the footprint covers any of.
+fn Footprint.area(self, cell_size: CellSize) -> Area {
+  Area {
+    left: @x.start / cell_size,
+    top: @y.start / cell_size,
+    right: (@x.end - 1) / cell_size + 1,
+    bottom: (@y.end - 1) / cell_size + 1,
+  }
+}
+
+fn Footprint.center_cell(self, water: Water, cell_size: CellSize) -> Size {
+  water.cell_at(@x.center() / cell_size, @y.center() / cell_size)
+}
+
+// A prop in the street. Its speeds are in cells a step.
+pub type Body { footprint: Footprint, draft: Draft, x_speed: F32 = 0.0, y_speed: F32 = 0.0 }
+
+pub fn bodies_for(props: [Prop], water: Water, cell_size: CellSize) -> List<Body> fails Problem {
+  var bodies = List<Body>()
+  for index, prop in props {
+    x = span_around(prop.x, prop.size_x, water.columns * cell_size) else fail :bad_prop(index)
+    y = span_around(prop.y, prop.size_y, water.rows * cell_size) else fail :bad_prop(index)
+    draft = Draft.of(prop.draft) else fail :bad_prop(index)
+    bodies.push(Body { footprint: Footprint { x, y }, draft })
+  }
+
+  bodies
+}
+
+fn span_around(center: Int, size: Int, limit: Distance) -> Span? {
+  if not (0 <= center <= limit and 1 <= size <= limit) { return none }
+  start = center - size / 2
+  span_within(start, start + size, limit)
+}
+
+// A prop floats in the water at its center, or else rests on the highest thing under it.
+pub fn Body.pose(self, water: Water, cell_size: CellSize) -> Pose {
+  floor = water.highest_in(@footprint.area(cell_size))
+  keel = water.surface_at(@footprint.center_cell(water, cell_size)) - @draft
+  Pose {
+    x: @footprint.x.center(),
+    y: @footprint.y.center(),
+    z: max(floor, keel),
+    is_afloat: keel >= floor,
+  }
+}
+
+// Moves each prop on by one step.
+pub fn drift(edit bodies: [Body], water: Water, pace: Pace) {
+  for index in 0..bodies.size { bodies[index] = bodies[index].drifted(bodies, water, pace) }
+}
+
+fn Body.drifted(self, all: [Body], water: Water, pace: Pace) -> Body {
+  cell_size = pace.cell_size
+  pose = @pose(water, cell_size)
+  if not pose.is_afloat { return Body { footprint: @footprint, draft: @draft } }
+
+  grip = F32(pace.step_seconds() / (pace.step_seconds() + lag_seconds))
+  (x_current, y_current) = water.current_at(@footprint.center_cell(water, cell_size))
+  x_speed = @x_speed + (x_current - @x_speed) * grip
+  y_speed = @y_speed + (y_current - @y_speed) * grip
+
+  // Each axis is tried by itself, so a prop slides along what it can't pass.
+  var next = Body { footprint: @footprint, draft: @draft }
+  if slid(next.footprint, :x, x_speed, pose.z, all, water, cell_size) is some(footprint) {
+    (next.footprint, next.x_speed) = (footprint, x_speed)
+  }
+
+  if slid(next.footprint, :y, y_speed, pose.z, all, water, cell_size) is some(footprint) {
+    (next.footprint, next.y_speed) = (footprint, y_speed)
+  }
+
+  next
+}
+
+// Returns where a step at `speed` takes a footprint, or none if it would run into the grid's edge,
+// another prop, or anything that's higher than `keel`.
+fn slid(
+  from: Footprint,
+  direction: Direction,
+  speed: F32,
+  keel: Int,
+  all: [Body],
+  water: Water,
+  cell_size: CellSize,
+) -> Footprint? {
+  distance = (speed * F32(cell_size)).to_int_clamped(-cell_size, cell_size)
+  limit = cell_size * if direction == :x { water.columns } else { water.rows }
+  before = from.along(direction)
+  after = try span_within(before.start + distance, before.end + distance, limit)
+
+  // The whole path is tested, or a small prop could hop a barrier.
+  path = from.with_span(direction, Span {
+    start: min(before.start, after.start),
+    end: max(before.end, after.end),
+  })
+
+  if water.highest_in(path.area(cell_size)) > keel { return none }
+  if all.any(other => other.footprint.overlaps(path) and not other.footprint.overlaps(from)) {
+    return none
+  }
+
+  from.with_span(direction, after)
+}
