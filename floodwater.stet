@@ -156,3 +156,13 @@ fn resize<T: Plain>(edit items: List<T>, size: Size, filler: T) {
   items.truncate(size)
   items.grow_to(size, filler)
 }
+
+// A moment to come back to. It's a whole copy of the flood, so it can outlive that, and be restored
+// any number of times.
+pub type Mark { flood: Flood }
+
+export fn Flood.mark(self) -> Mark { Mark { flood: self } }
+
+// Puts everything back as it was at the mark, including the frame number. A mark from another flood
+// brings its scene with it.
+export fn Flood.restore(edit self, mark: Mark) { self = mark.flood }

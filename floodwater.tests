@@ -406,3 +406,88 @@ test "a prop that's off the grid or out of range is refused" {
     props: [crate(250_000, 100_000, 1), bad],
   }.flood() fails :bad_prop(1)
 }
+
+// A small street that has one of everything, with rates that leave remainders.
+fn busy_street() -> Street {
+  Street {
+    ..Street(6, 3),
+    frame_rate: FrameRate { frames: 60_000, seconds: 1001 },
+    ground: List.filled_by(18, cell => i32(cell * 7919 % 5 * 10_000)),
+    water: List.filled_by(18, cell => if cell % 6 < 2 { 300_000 } else { 0 }),
+    openings: [opening_at(:inlet, 0, 333_337), opening_at(:drain, 5, 77_777)],
+    barriers: [barrier((3, 0), (4, 3), 120_000)],
+    props: [crate(150_000, 80_000, 20_000), crate(450_000, 30_000, 5000)],
+  }
+}
+
+type Setting = Int where 0 <= it <= meter
+type Direction = wait | inlet(Setting) | drain(Setting) | gate(Setting)
+type Script = List<Direction> where it.size <= 20
+
+// Gives a cue on each frame from `start`.
+fn sheet_for(script: [Direction], start: Int) -> List<Cue> {
+  var sheet = List<Cue>()
+  for offset, direction in script {
+    match direction {
+      :wait => {}
+      :inlet(rate) => sheet.push(set_rate(start + offset, 0, rate))
+      :drain(rate) => sheet.push(set_rate(start + offset, 1, rate))
+      :gate(top) => sheet.push(set_top(start + offset, 0, top))
+    }
+  }
+
+  sheet
+}
+
+// Returns the present frame and the next 25.
+fn Flood.record(edit self, sheet: [Cue]) -> List<Frame> {
+  var frames: List<Frame> = [@frame()]
+  for _ in 0..25 { frames.push(@run(1, sheet)) }
+  frames
+}
+
+test "the same cues from a mark give the same take" (
+  lead_in: Script,
+  script: Script,
+  other: Script,
+) {
+  var flood = busy_street().flood()
+  _ = flood.run(lead_in.size, sheet_for(lead_in, 0))
+  mark = flood.mark()
+  first_take = flood.record(sheet_for(script, lead_in.size))
+
+  flood.restore(mark)
+  _ = flood.record(sheet_for(other, lead_in.size))
+
+  flood.restore(mark)
+  expect flood.record(sheet_for(script, lead_in.size)) == first_take
+}
+
+test "marks can be restored in any order, and in another flood" {
+  var flood = busy_street().flood(), other = Street(1, 1).flood()
+  start = flood.mark()
+  middle_frame = flood.run(10)
+  middle = flood.mark()
+  end_frame = flood.run(10)
+
+  flood.restore(start)
+  expect flood.frame() == busy_street().flood().frame()
+  flood.restore(middle)
+  expect flood.frame() == middle_frame
+  other.restore(middle)
+  expect other.run(10) == end_frame
+}
+
+test "whatever the cues, the water adds up and no prop sinks into the ground" (script: Script) {
+  street = busy_street()
+  var flood = street.flood()
+  frames = flood.record(sheet_for(script, 0))
+  for number in 1..frames.size {
+    frame = frames[number]
+    expect frame.total == frame.depth.sum(it => Int(it))
+    expect frame.total == frames[number - 1].total + frame.poured - frame.drained
+    for pose in frame.props {
+      expect pose.z >= street.ground[pose.y / 100_000 * 6 + pose.x / 100_000]
+    }
+  }
+}

@@ -3,6 +3,7 @@
 #pragma once
 
 #include <cstdint>
+#include <memory>
 #include <span>
 #include <stdexcept>
 #include <string>
@@ -101,6 +102,23 @@ class Frame {
   floodwater_Frame raw_ = {};
 };
 
+// A moment to come back to, from Flood::mark. Its copies share their memory.
+class Mark {
+  friend class Flood;
+
+  struct Saved {
+    explicit Saved(const floodwater_Flood &flood) { floodwater_Flood_mark(&flood, &raw); }
+    Saved(const Saved &) = delete;
+    ~Saved() { floodwater_drop_Mark(&raw); }
+
+    floodwater_Mark raw;
+  };
+
+  explicit Mark(const floodwater_Flood &flood) : saved_(std::make_shared<const Saved>(flood)) {}
+
+  std::shared_ptr<const Saved> saved_;
+};
+
 // A street and its water. While a call is changing one, no other thread may use it.
 class Flood {
  public:
@@ -134,6 +152,11 @@ class Flood {
 
   // Writes the present moment to `frame`.
   void read(Frame &frame) const { floodwater_Flood_read_frame(&raw_, &frame.raw_); }
+
+  Mark mark() const { return Mark(raw_); }
+
+  // Puts everything back as it was at the mark, including the frame number.
+  void restore(const Mark &mark) { floodwater_Flood_restore(&raw_, &mark.saved_->raw); }
 
  private:
   floodwater_Flood raw_;

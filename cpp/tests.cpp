@@ -1,8 +1,10 @@
 // Tests the built library through floodwater.hpp.
 #include <algorithm>
+#include <cfenv>
 #include <cstdio>
 #include <cstdlib>
 #include <numeric>
+#include <thread>
 
 #include "floodwater.hpp"
 
@@ -131,6 +133,72 @@ void a_wave_lifts_a_bin_and_carries_it() {
   EXPECT(bin.is_afloat && bin.z > 0 && bin.x > 2 * meter && bin.y == 25 * cm);
 }
 
+Scene busy_street() {
+  Scene scene = flat_street(60, 40);
+  for (size_t cell = 0; cell < scene.ground.size(); cell++) scene.ground[cell] = cell * 7919 % 13 * mm;
+  scene.openings = {{.kind = inlet, .column = 0, .row = 5, .columns = 4, .rows = 30, .rate = meter}};
+  scene.barriers = {{.from = {20, 0}, .to = {30, 40}, .top = 20 * cm}};
+  scene.props = {{.x = meter, .y = meter, .size_x = 30 * cm, .size_y = 40 * cm, .draft = 5 * cm}};
+  return scene;
+}
+
+template <typename T>
+void append_bits(std::string &bytes, std::span<const T> items) {
+  bytes.append(reinterpret_cast<const char *>(items.data()), items.size_bytes());
+}
+
+// Returns all that the renderer would be given up to frame 90.
+std::string take(Flood &flood) {
+  const std::vector<Cue> sheet = {set_top(50, 0, 0), set_rate(70, 0, 333'333)};
+  std::string bytes;
+  Frame frame;
+  for (flood.read(frame); frame.number() < 90; flood.advance(sheet, frame)) {
+    append_bits(bytes, frame.surface());
+    append_bits(bytes, frame.current_x());
+    append_bits(bytes, frame.current_y());
+    for (const Pose &pose : frame.props()) {
+      append_bits<int64_t>(bytes, std::vector<int64_t>{pose.x, pose.y, pose.z, pose.is_afloat});
+    }
+  }
+  return bytes;
+}
+
+Mark mark_at_frame_30(Flood &flood) {
+  Frame frame;
+  while (frame.number() < 30) flood.advance({}, frame);
+  return flood.mark();
+}
+
+void a_take_repeats_bit_for_bit() {
+  Flood flood(busy_street());
+  const Mark mark = mark_at_frame_30(flood);
+  const std::string first = take(flood);
+  flood.restore(mark);
+  EXPECT(take(flood) == first);
+
+  // A renderer may change how its own floats round.
+  std::fesetround(FE_UPWARD);
+  flood.restore(mark);
+  EXPECT(take(flood) == first);
+  EXPECT(std::fegetround() == FE_UPWARD);
+  std::fesetround(FE_TONEAREST);
+}
+
+void several_threads_replay_one_mark_at_once() {
+  Flood flood(busy_street());
+  const Mark mark = mark_at_frame_30(flood);
+  const std::string expected = take(flood);
+
+  std::vector<std::jthread> threads;
+  for (int i = 0; i < 4; i++) {
+    threads.emplace_back([&] {
+      Flood own(flat_street(1, 1));
+      own.restore(mark);
+      EXPECT(take(own) == expected);
+    });
+  }
+}
+
 }  // namespace
 
 int main() {
@@ -141,5 +209,7 @@ int main() {
   a_bad_cue_is_refused();
   a_gate_holds_until_its_cue();
   a_wave_lifts_a_bin_and_carries_it();
+  a_take_repeats_bit_for_bit();
+  several_threads_replay_one_mark_at_once();
   std::puts("The C++ tests passed.");
 }
