@@ -43,6 +43,10 @@ inline Cue set_top(int64_t frame, int64_t barrier, int64_t top) {
   return {.frame = frame, .action = {.kind = floodwater_Action_set_top, .set_top = {barrier, top}}};
 }
 
+// Limits the threads that share the work of this thread's calls. With 1 no thread is started, and 0
+// means one for each core, which is the default. The frames are the same for any limit.
+inline void limit_threads(int most) { floodwater_limit_threads(most); }
+
 // The street as it is at frame 0. Cells are listed row by row.
 struct Scene {
   int64_t columns = 0;

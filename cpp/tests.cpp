@@ -133,9 +133,11 @@ void a_wave_lifts_a_bin_and_carries_it() {
   EXPECT(bin.is_afloat && bin.z > 0 && bin.x > 2 * meter && bin.y == 25 * cm);
 }
 
+// It's large enough for the library to share it between threads.
 Scene busy_street() {
-  Scene scene = flat_street(60, 40);
-  for (size_t cell = 0; cell < scene.ground.size(); cell++) scene.ground[cell] = cell * 7919 % 13 * mm;
+  Scene scene = flat_street(200, 150);
+  for (int cell = 0; cell < 200 * 150; cell++) scene.ground[cell] = cell * 7919 % 13 * mm;
+  scene.water.assign(200 * 150, 2 * cm);
   scene.openings = {{.kind = inlet, .column = 0, .row = 5, .columns = 4, .rows = 30, .rate = meter}};
   scene.barriers = {{.from = {20, 0}, .to = {30, 40}, .top = 20 * cm}};
   scene.props = {{.x = meter, .y = meter, .size_x = 30 * cm, .size_y = 40 * cm, .draft = 5 * cm}};
@@ -175,6 +177,11 @@ void a_take_repeats_bit_for_bit() {
   const std::string first = take(flood);
   flood.restore(mark);
   EXPECT(take(flood) == first);
+
+  limit_threads(1);
+  flood.restore(mark);
+  EXPECT(take(flood) == first);
+  limit_threads(0);
 
   // A renderer may change how its own floats round.
   std::fesetround(FE_UPWARD);

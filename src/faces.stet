@@ -4,6 +4,7 @@
 // and Duinmeijer (2003) do. Speeds are floats, but they only propose a flow. What crosses is a
 // whole number of units, which `most_allowed` limits, so no rule rests on how floats round.
 
+import parallel
 import ./units { CellSize, Depth, Height, max_depth, max_height, meter }
 
 // In meters a second, along each axis. That's faster than a flood runs down a street.
@@ -32,6 +33,9 @@ const smoothing: F32 = 0.01
 // A lower speed counts as none. Left to fade, it would become a subnormal float, and those are
 // slow.
 const least_speed: F32 = 1e-12
+
+// How many faces or cells one thread works on at a time.
+pub const band_size = 4096
 
 // The height of what stands on a face. It's `open` if nothing does, and no water can top `sealed`.
 pub type Crest = i32 where open <= it <= sealed
@@ -101,7 +105,7 @@ inline fn most_allowed(giver_head: i32, taker_depth: Depth) -> i32 {
 // Writes the next step's motion along `axis`. `now` is this step's, and `cross_flows` are the other
 // axis's. `rounding` is the part of a unit that's added to each flow before it's rounded toward
 // zero.
-pub simd fn accelerate(
+pub fn accelerate(
   physics: Physics,
   rounding: F32,
   ground: [Height],
@@ -111,13 +115,49 @@ pub simd fn accelerate(
   cross_flows: [Flow],
   edit next: Motion,
 ) {
-  require ground.size == depths.size, axis.crests.size == depths.size
+  require ground.size == depths.size, axis.crests.size == depths.size, axis.along <= depths.size
   require now.flows.size == depths.size + axis.along + axis.across
   require cross_flows.size == now.flows.size, next.flows.size == now.flows.size
   require now.speeds.size >= now.flows.size + axis.across, next.speeds.size == now.speeds.size
 
+  edit speeds = next.speeds[axis.along + axis.across..depths.size + axis.across]
+  edit flows = next.flows[axis.along..depths.size]
+  parallel.each_index(flows.size.ceil_div(band_size), band => {
+    accelerate_band(
+      physics,
+      rounding,
+      ground,
+      depths,
+      axis,
+      now,
+      cross_flows,
+      axis.along + band * band_size,
+      edit speeds.chunk_up_to(band, band_size),
+      edit flows.chunk_up_to(band, band_size),
+    )
+  })
+}
+
+// Writes the next speeds and flows of the faces from `first` on.
+simd fn accelerate_band(
+  physics: Physics,
+  rounding: F32,
+  ground: [Height],
+  depths: [Depth],
+  axis: Axis,
+  now: Motion,
+  cross_flows: [Flow],
+  first: Size,
+  edit speeds: [F32],
+  edit flows: [Flow],
+) {
+  require ground.size == depths.size, axis.crests.size == depths.size
+  require now.flows.size == depths.size + axis.along + axis.across
+  require cross_flows.size == now.flows.size, now.speeds.size >= now.flows.size + axis.across
+  require axis.along <= first, first + flows.size <= depths.size, speeds.size == flows.size
+
   Axis { along, across, crests } = axis
-  for i in along..depths.size {
+  for i in first..first + flows.size {
     behind = i - along
     sill = max(max(ground[behind], ground[i]), crests[i])
     head_behind = head(ground[behind], depths[behind], sill)
@@ -145,8 +185,8 @@ pub simd fn accelerate(
     upstream_head = min(if free > 0.0 { head_behind } else { head_ahead }, max_flowing_depth)
     exact = free * F32(upstream_head) + rounding.copysign(free)
     wanted = i32(exact.to_int_clamped(-max_flowing_depth, max_flowing_depth))
-    next.speeds[at] = if (upstream_head > 0) & (free.abs() > least_speed) { free } else { 0.0 }
-    next.flows[i] = max(
+    speeds[i - first] = if (upstream_head > 0) & (free.abs() > least_speed) { free } else { 0.0 }
+    flows[i - first] = max(
       min(wanted, most_allowed(head_behind, depths[i])),
       -most_allowed(head_ahead, depths[behind]),
     )

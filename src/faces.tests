@@ -119,6 +119,12 @@ test "it agrees with the plain version at any height and depth" (cells: [(Height
   expect agrees_with_plain(4, 3, cells, 10)
 }
 
+test "it agrees with the plain version where one band meets the next" {
+  cells = List.filled_by(67 * 65, i => (Height(i * 7919 % 13 * 9000), Depth(i * 31 % 7 * 50_000)))
+  expect cells.size - 67 > band_size
+  expect agrees_with_plain(67, 65, cells, 3)
+}
+
 test "every rounding is used once in 256 steps" {
   roundings = List.filled_by(256, step => rounding_at(u8(step)))
   expect roundings.sorted_by(it => it) == List.filled_by(256, n => F32(n) / 256.0)

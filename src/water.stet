@@ -93,11 +93,25 @@ pub fn Water.step(edit self, physics: Physics) {
 }
 
 // Takes each face's flow out of the cell on one side of it, and adds it to the other.
-simd fn transfer(edit depths: [Depth], columns: Size, x_flows: [Flow], y_flows: [Flow]) {
+fn transfer(edit depths: [Depth], columns: Size, x_flows: [Flow], y_flows: [Flow]) {
   require x_flows.size == depths.size + columns + 1, y_flows.size == x_flows.size
 
-  for i in 0..depths.size {
-    depths[i] += (x_flows[i] - x_flows[i + 1]) + (y_flows[i] - y_flows[i + columns])
+  depths.parallel_chunks(faces.band_size, (first, edit band) => {
+    transfer_band(edit band, first, columns, x_flows, y_flows)
+  })
+}
+
+simd fn transfer_band(
+  edit band: [Depth],
+  first: Size,
+  columns: Size,
+  x_flows: [Flow],
+  y_flows: [Flow],
+) {
+  require first + band.size + columns < x_flows.size, y_flows.size == x_flows.size
+
+  for i in first..first + band.size {
+    band[i - first] += (x_flows[i] - x_flows[i + 1]) + (y_flows[i] - y_flows[i + columns])
   }
 }
 
