@@ -102,6 +102,31 @@ inline fn most_allowed(giver_head: i32, taker_depth: Depth) -> i32 {
   min(min(giver_head, max_flowing_depth), max_depth - taker_depth) >> 2
 }
 
+// How far the water in `cell`, which is on one side of `face`, stands above all that's in its way.
+pub spec fn above_rim(ground: [Height], depths: [Depth], axis: Axis, face: Int, cell: Int) -> Int {
+  require axis.along <= face < depths.size, 0 <= cell < depths.size
+  require ground.size == depths.size, axis.crests.size == depths.size
+
+  rim = max(axis.crests[face], max(ground[face - axis.along], ground[face]))
+  max(ground[cell] + depths[cell] - rim, 0)
+}
+
+// Whether a flow takes at most a quarter of what's above the rim, and fills at most a quarter of
+// the room beyond it. Nothing may cross a face that lacks a cell on either side.
+pub spec fn is_allowed(
+  ground: [Height],
+  depths: [Depth],
+  axis: Axis,
+  face: Int,
+  flow: Int,
+) -> Bool {
+  require ground.size == depths.size, axis.crests.size == depths.size
+
+  if not axis.along <= face < depths.size { return flow == 0 }
+  (giver, taker) = if flow > 0 { (face - axis.along, face) } else { (face, face - axis.along) }
+  4 * flow.abs() <= min(above_rim(ground, depths, axis, face, giver), max_depth - depths[taker])
+}
+
 // Writes the next step's motion along `axis`. `now` is this step's, and `cross_flows` are the other
 // axis's. `rounding` is the part of a unit that's added to each flow before it's rounded toward
 // zero.
@@ -119,10 +144,18 @@ pub fn accelerate(
   require now.flows.size == depths.size + axis.along + axis.across
   require cross_flows.size == now.flows.size, next.flows.size == now.flows.size
   require now.speeds.size >= now.flows.size + axis.across, next.speeds.size == now.speeds.size
+  claim next.flows.size == now.flows.size and next.speeds.size == now.speeds.size
+  claim every face, flow in next.flows { is_allowed(ground, depths, axis, face, flow) }
 
+  next.flows[..axis.along].fill(0)
+  next.flows[depths.size..].fill(0)
   edit speeds = next.speeds[axis.along + axis.across..depths.size + axis.across]
   edit flows = next.flows[axis.along..depths.size]
   parallel.each_index(flows.size.ceil_div(band_size), band => {
+    invariant every k in 0..min(band * band_size, flows.size) {
+      is_allowed(ground, depths, axis, axis.along + k, flows[k])
+    }
+
     accelerate_band(
       physics,
       rounding,
@@ -155,9 +188,12 @@ simd fn accelerate_band(
   require now.flows.size == depths.size + axis.along + axis.across
   require cross_flows.size == now.flows.size, now.speeds.size >= now.flows.size + axis.across
   require axis.along <= first, first + flows.size <= depths.size, speeds.size == flows.size
+  claim every k, flow in flows { is_allowed(ground, depths, axis, first + k, flow) }
 
   Axis { along, across, crests } = axis
   for i in first..first + flows.size {
+    invariant every k in 0..i - first { is_allowed(ground, depths, axis, first + k, flows[k]) }
+
     behind = i - along
     sill = max(max(ground[behind], ground[i]), crests[i])
     head_behind = head(ground[behind], depths[behind], sill)
