@@ -69,6 +69,12 @@ pub type Flood {
 }
 
 export fn Flood.new(scene: Scene) -> Flood fails Problem {
+  claim if succeeds {
+    every cell, depth in result.water.depths {
+      depth == if scene.water.is_empty() { 0 } else { scene.water[cell] }
+    }
+  }
+
   columns = CellCount.of(scene.columns) else fail :bad_grid_size
   rows = CellCount.of(scene.rows) else fail :bad_grid_size
   cell_size = CellSize.of(scene.cell_size) else fail :bad_cell_size
@@ -102,7 +108,20 @@ fn checked_depths(water: [i32], cells: Size) -> List<Depth> fails Problem {
 
 // Plays the cues for the present frame, in the order that they're listed, and moves on to the next
 // frame. Pass the whole cue sheet each time, since the flood doesn't keep it. It needn't be sorted.
-export fn Flood.advance(edit self, sheet: [Cue]) fails Problem {
+export fn Flood.advance(edit self, sheet: [Cue]) fails Problem uses nothing {
+  // Only a bad cue is refused, and then nothing changes.
+  claim fails == old sheet.any(cue => not cue.is_valid(@valves.size, @walls.size))
+  claim if fails { identical(self, old self) } else { @frame_number == old @frame_number + 1 }
+
+  // The total changes only by what open inlets poured and open drains took.
+  claim if succeeds {
+    @water.total() == (old @water).total() + @exchange.poured - @exchange.drained
+      and @exchange.poured >= 0
+      and @exchange.drained >= 0
+      and (@exchange.poured == 0 or any valve in @valves { valve.is_open(:inlet) })
+      and (@exchange.drained == 0 or any valve in @valves { valve.is_open(:drain) })
+  }
+
   cues.check(sheet, @valves.size, @walls.size)
   @play(sheet)
 
@@ -137,6 +156,12 @@ fn Flood.play(edit self, sheet: [Cue]) {
 // Overwrites `frame` with the present moment. Start with a Frame of zeros, and pass the same one
 // each time, so that its memory is reused.
 export fn Flood.read_frame(self, edit frame: Frame) {
+  claim frame.total == @water.total() and frame.depth.size == @water.depths.size
+  claim frame.poured == @exchange.poured and frame.drained == @exchange.drained
+  claim every cell, depth in @water.depths {
+    frame.depth[cell] == depth and frame.surface[cell] == @water.ground[cell] + depth
+  }
+
   cells = @water.depths.size
   resize(edit frame.surface, cells, 0)
   resize(edit frame.depth, cells, 0)
@@ -161,8 +186,16 @@ fn resize<T: Plain>(edit items: List<T>, size: Size, filler: T) {
 // any number of times.
 pub type Mark { flood: Flood }
 
-export fn Flood.mark(self) -> Mark { Mark { flood: self } }
+export fn Flood.mark(self) -> Mark {
+  claim identical(result.flood, self)
+
+  Mark { flood: self }
+}
 
 // Puts everything back as it was at the mark, including the frame number. A mark from another flood
 // brings its scene with it.
-export fn Flood.restore(edit self, mark: Mark) { self = mark.flood }
+export fn Flood.restore(edit self, mark: Mark) {
+  claim identical(self, mark.flood)
+
+  self = mark.flood
+}

@@ -38,6 +38,10 @@ pub type Valve {
 // The units that came in by inlets, and left by drains.
 pub data Exchange { poured: Int = 0, drained: Int = 0 }
 
+pub spec fn Exchange.net(self) -> Int { @poured - @drained }
+
+pub spec fn Valve.is_open(self, kind: OpeningKind) -> Bool { @kind == kind and @rate > 0 }
+
 pub fn valves_for(openings: [Opening], water: Water) -> List<Valve> fails Problem {
   var valves = List<Valve>(), cells = 0
   for index, opening in openings {
@@ -60,6 +64,14 @@ fn area_of(opening: Opening, water: Water) -> Area? {
 
 // Passes one step's water, and adds it to `exchange`.
 pub fn Valve.run(edit self, pace: Pace, edit water: Water, edit exchange: Exchange) {
+  claim water.total() - exchange.net() == (old water).total() - (old exchange).net()
+
+  // An inlet only pours, a drain only drains, and one that's shut does nothing.
+  claim exchange.poured >= old exchange.poured and exchange.drained >= old exchange.drained
+  claim @is_open(:inlet) or exchange.poured == old exchange.poured
+  claim @is_open(:drain) or exchange.drained == old exchange.drained
+  claim @kind == old @kind and @rate == old @rate
+
   (due, remainder) = pace.share_of(@rate, @remainder)
   @remainder = remainder
   if due == 0 { return }

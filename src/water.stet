@@ -40,6 +40,7 @@ pub fn Water.new(
   take depths: List<Depth>,
 ) -> Water {
   require ground.size == columns * rows, depths.size == ground.size
+  claim result.ground == ground and result.depths == depths
 
   cells = ground.size
   still = Motion.still(cells, columns)
@@ -227,9 +228,13 @@ simd fn transfer_band(
 // Returns how much the total changed by.
 pub fn Water.adjust(edit self, area: Area, change: i32) -> Int {
   require area.right <= @columns, area.bottom <= @rows, -max_depth <= change <= max_depth
+  claim @total() == (old self).total() + result
+  claim if change >= 0 { result >= 0 } else { result <= 0 }
 
   var total = 0
   for row in area.top..area.bottom {
+    invariant @total() == (old self).total() + total
+
     first = row * @columns
     total += adjust_cells(edit @depths[first + area.left..first + area.right], change)
   }
@@ -239,11 +244,15 @@ pub fn Water.adjust(edit self, area: Area, change: i32) -> Int {
 
 simd fn adjust_cells(edit depths: [Depth], change: i32) -> Int {
   require depths.size <= 65_535, -max_depth <= change <= max_depth
+  claim depths.sum() == (old depths).sum() + result
+  claim if change >= 0 { result >= 0 } else { result <= 0 }
 
   var total = 0
-  for edit depth in depths {
-    possible = change.clamp(-depth, max_depth - depth)
-    depth += possible
+  for cell in 0..depths.size {
+    invariant depths.sum() == (old depths).sum() + total
+
+    possible = change.clamp(-depths[cell], max_depth - depths[cell])
+    depths[cell] += possible
     total += possible
   }
 
@@ -319,9 +328,15 @@ pub simd fn Water.highest_in(self, area: Area) -> Int {
 // Writes each cell's surface and depth, and returns the total.
 pub simd fn Water.write_levels(self, edit surface: [i32], edit depths: [i32]) -> Int {
   require surface.size == @depths.size, depths.size == @depths.size
+  claim result == @total()
+  claim every cell, depth in @depths {
+    depths[cell] == depth and surface[cell] == @ground[cell] + depth
+  }
 
   var total = 0
   for cell, depth in @depths {
+    invariant total == @depths[..cell].sum()
+
     surface[cell] = @ground[cell] + depth
     depths[cell] = depth
     total += depth
