@@ -3,6 +3,9 @@
 // Lengths and heights are whole micrometers. A unit of water covers one cell to a depth of one
 // micrometer. Cells are listed row by row, with x running along a row and y from row to row.
 
+// A panic would abort the renderer, so each index and sum has to be proved safe.
+must only panic explicitly
+
 import ./src/barriers { Barrier, Wall }
 import ./src/cues { Cue }
 import ./src/openings { Exchange, Opening, Valve }
@@ -67,6 +70,8 @@ pub type Flood {
   frame_number: Int = 0,
   exchange: Exchange = Exchange {},
 }
+  claim every valve in @valves { valve.fits(@water, @pace) }
+  claim props.all_on_grid(@bodies, @water, @pace.cell_size)
 
 export fn Flood.new(scene: Scene) -> Flood fails Problem {
   claim if succeeds {
@@ -137,6 +142,8 @@ export fn Flood.advance(edit self, sheet: [Cue]) fails Problem uses nothing {
 }
 
 fn Flood.play(edit self, sheet: [Cue]) {
+  proved require every cue in sheet { cue.is_valid(@valves.size, @walls.size) }
+
   var has_moved_wall = false
   for cue in sheet {
     if cue.frame != @frame_number { continue }

@@ -42,7 +42,19 @@ pub spec fn Exchange.net(self) -> Int { @poured - @drained }
 
 pub spec fn Valve.is_open(self, kind: OpeningKind) -> Bool { @kind == kind and @rate > 0 }
 
+pub spec fn Valve.fits(self, water: Water, pace: Pace) -> Bool {
+  @area.right <= water.columns
+    and @area.bottom <= water.rows
+    and @remainder < pace.frames * pace.steps_per_frame
+}
+
 pub fn valves_for(openings: [Opening], water: Water) -> List<Valve> fails Problem {
+  claim if succeeds {
+    every valve in result {
+      every pace: Pace { valve.fits(water, pace) }
+    }
+  }
+
   var valves = List<Valve>(), cells = 0
   for index, opening in openings {
     area = area_of(opening, water) else fail :bad_opening(index)
@@ -64,6 +76,8 @@ fn area_of(opening: Opening, water: Water) -> Area? {
 
 // Passes one step's water, and adds it to `exchange`.
 pub fn Valve.run(edit self, pace: Pace, edit water: Water, edit exchange: Exchange) {
+  proved require @fits(water, pace)
+  claim @fits(water, pace)
   claim water.total() - exchange.net() == (old water).total() - (old exchange).net()
 
   // An inlet only pours, a drain only drains, and one that's shut does nothing.
@@ -77,7 +91,11 @@ pub fn Valve.run(edit self, pace: Pace, edit water: Water, edit exchange: Exchan
   if due == 0 { return }
 
   match @kind {
-    :inlet => exchange.poured += water.adjust(@area, Depth(due))
-    :drain => exchange.drained -= water.adjust(@area, -Depth(due))
+    :inlet => exchange.poured = tally(exchange.poured, water.adjust(@area, Depth(due)))
+    :drain => exchange.drained = tally(exchange.drained, -water.adjust(@area, -Depth(due)))
   }
+}
+
+fn tally(so_far: Int, units: Int) -> Int {
+  so_far.checked_add(units) else panic("`max_total_cells` keeps a frame's units within 64 bits")
 }

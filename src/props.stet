@@ -54,6 +54,8 @@ fn Footprint.with_span(self, direction: Direction, span: Span) -> Footprint {
 
 // Returns every cell that the footprint covers any of.
 fn Footprint.area(self, cell_size: CellSize) -> Area {
+  proved require @x.end <= 65_535 * cell_size and @y.end <= 65_535 * cell_size
+
   Area {
     left: @x.start / cell_size,
     top: @y.start / cell_size,
@@ -63,13 +65,25 @@ fn Footprint.area(self, cell_size: CellSize) -> Area {
 }
 
 fn Footprint.center_cell(self, water: Water, cell_size: CellSize) -> Size {
+  proved require @is_on(water, cell_size)
+
   water.cell_at(@x.center() / cell_size, @y.center() / cell_size)
 }
 
 // A prop in the street. Its speeds are in cells a step.
 pub type Body { footprint: Footprint, draft: Draft, x_speed: F32 = 0.0, y_speed: F32 = 0.0 }
 
+spec fn Footprint.is_on(self, water: Water, cell_size: CellSize) -> Bool {
+  @x.end <= water.columns * cell_size and @y.end <= water.rows * cell_size
+}
+
+pub spec fn all_on_grid(bodies: [Body], water: Water, cell_size: CellSize) -> Bool {
+  every body in bodies { body.footprint.is_on(water, cell_size) }
+}
+
 pub fn bodies_for(props: [Prop], water: Water, cell_size: CellSize) -> List<Body> fails Problem {
+  claim if succeeds { all_on_grid(result, water, cell_size) }
+
   var bodies = List<Body>()
   for index, prop in props {
     x = span_around(prop.x, prop.size_x, water.columns * cell_size) else fail :bad_prop(index)
@@ -87,9 +101,25 @@ fn span_around(center: Int, size: Int, limit: Distance) -> Span? {
   span_within(start, start + size, limit)
 }
 
+spec fn Body.depth_at_center(self, water: Water, cell_size: CellSize) -> Int {
+  require @footprint.is_on(water, cell_size)
+
+  (column, row) = (@footprint.x.center() / cell_size, @footprint.y.center() / cell_size)
+  water.depths[row * water.columns + column]
+}
+
 // A prop floats in the water at its center, or else rests on the highest thing under it.
 pub fn Body.pose(self, water: Water, cell_size: CellSize) -> Pose {
-  floor = water.highest_in(@footprint.area(cell_size))
+  proved require @footprint.is_on(water, cell_size)
+  claim if result.is_afloat { @depth_at_center(water, cell_size) >= @draft }
+
+  area = @footprint.area(cell_size)
+  floor = water.highest_in(area)
+  spec column = @footprint.x.center() / cell_size
+  spec row = @footprint.y.center() / cell_size
+  prove area.left <= column < area.right and area.top <= row < area.bottom
+  prove water.ground_at(column, row) <= floor
+
   keel = water.surface_at(@footprint.center_cell(water, cell_size)) - @draft
   Pose {
     x: @footprint.x.center(),
@@ -101,10 +131,24 @@ pub fn Body.pose(self, water: Water, cell_size: CellSize) -> Pose {
 
 // Moves each prop on by one step.
 pub fn drift(edit bodies: [Body], water: Water, pace: Pace) {
+  proved require all_on_grid(bodies, water, pace.cell_size)
+  claim all_on_grid(bodies, water, pace.cell_size)
+
+  // No current moves a prop that's in less water than its draft.
+  claim every index, before in old bodies {
+    if before.depth_at_center(water, pace.cell_size) < before.draft {
+      bodies[index].footprint == before.footprint
+    }
+  }
+
   for index in 0..bodies.size { bodies[index] = bodies[index].drifted(bodies, water, pace) }
 }
 
 fn Body.drifted(self, all: [Body], water: Water, pace: Pace) -> Body {
+  proved require @footprint.is_on(water, pace.cell_size)
+  claim result.footprint.is_on(water, pace.cell_size)
+  claim if @depth_at_center(water, pace.cell_size) < @draft { result.footprint == @footprint }
+
   cell_size = pace.cell_size
   pose = @pose(water, cell_size)
   if not pose.is_afloat { return Body { footprint: @footprint, draft: @draft } }
@@ -138,6 +182,9 @@ fn slid(
   water: Water,
   cell_size: CellSize,
 ) -> Footprint? {
+  proved require from.is_on(water, cell_size)
+  claim if result is some(to) { to.is_on(water, cell_size) }
+
   distance = (speed * F32(cell_size)).to_int_clamped(-cell_size, cell_size)
   limit = cell_size * if direction == :x { water.columns } else { water.rows }
   before = from.along(direction)

@@ -309,12 +309,25 @@ pub fn Water.current_at(self, cell: Size) -> (F32, F32) {
   (@x_motion.current_at(@x_axis, cell, depth), @y_motion.current_at(@y_axis, cell, depth))
 }
 
+pub spec fn Water.ground_at(self, column: Int, row: Int) -> Int {
+  require 0 <= column < @columns, 0 <= row < @rows
+
+  @ground[row * @columns + column]
+}
+
 // Returns the height of the highest ground in an area, or barrier between two of its cells.
 pub simd fn Water.highest_in(self, area: Area) -> Int {
   require area.right <= @columns, area.bottom <= @rows
+  claim every row in area.top..area.bottom {
+    every column in area.left..area.right { @ground_at(column, row) <= result }
+  }
 
   var highest: i32 = faces.open
   for row in area.top..area.bottom {
+    invariant every done in area.top..row {
+      every column in area.left..area.right { @ground_at(column, done) <= highest }
+    }
+
     (start, end) = (row * @columns + area.left, row * @columns + area.right)
     for height in @ground[start..end] { highest = max(highest, height) }
     for crest in @x_axis.crests[start + 1..end] { highest = max(highest, crest) }
