@@ -1,3 +1,4 @@
+import sim
 import ./src/barriers { Corner }
 import ./src/cues { RateChange, TopChange }
 import ./src/openings { OpeningKind }
@@ -488,6 +489,37 @@ test "whatever the cues, the water adds up and no prop sinks into the ground" (s
     expect frame.total == frames[number - 1].total + frame.poured - frame.drained
     for pose in frame.props {
       expect pose.z >= street.ground[pose.y / 100_000 * 6 + pose.x / 100_000]
+    }
+  }
+}
+
+type Line = Int where 2 <= it <= 6
+
+test "no surge carries a prop through a slanting fence, or into another prop" (
+  near: Line,
+  far: Line,
+) {
+  var street = Street { ..Street(8, 6), barriers: [barrier((near, 0), (far, 6), 10 * meter)] }
+  street.water = List.filled_by(48, cell => if cell % 8 < 2 { i32(Sim.below(meter)) } else { 0 })
+  size = 1 + Sim.below(190_000)
+  street.props = List.filled_by(3, i => Prop {
+    x: 100_000,
+    y: 100_000 + i * 200_000,
+    size_x: size,
+    size_y: size,
+    draft: 1000,
+  })
+
+  var flood = street.flood()
+  for frame in flood.record([]) {
+    for i, pose in frame.props {
+      // The center of the prop's cell is on the near side of the fence's line.
+      (column, row) = (pose.x / 100_000, pose.y / 100_000)
+      expect 6 * (2 * column + 1) <= 12 * near + (far - near) * (2 * row + 1)
+      expect pose.z < 10 * meter
+      for other in frame.props[..i] {
+        expect max((pose.x - other.x).abs(), (pose.y - other.y).abs()) >= size
+      }
     }
   }
 }

@@ -206,6 +206,38 @@ void several_threads_replay_one_mark_at_once() {
   }
 }
 
+// Runs a grid with every other number at its limit.
+void run_at_the_limits(int columns, int rows, int64_t cell_size) {
+  const int most = 1000 * meter;
+  Scene scene = flat_street(columns, rows);
+  scene.cell_size = cell_size;
+  scene.frame_rate = {.frames = 1'000'000, .seconds = 1'000'000};
+  for (int cell = 0; cell < columns * rows; cell++) {
+    scene.ground[cell] = cell % 3 == 0 ? most : -most;
+    scene.water.push_back(cell % 2 == 0 ? most : 0);
+  }
+  scene.openings = {{inlet, 0, 0, columns, rows, most}, {drain, 0, 0, columns, rows / 2, most}};
+  scene.barriers = {{{0, rows}, {columns, 0}, most}};
+  scene.props = {{columns * cell_size - 1, rows * cell_size - 1, 1, 1, 1}};
+
+  Flood flood(scene);
+  Frame frame;
+  int64_t total = sum(scene.water);
+  while (frame.number() < 3) {
+    flood.advance({}, frame);
+    total += frame.poured() - frame.drained();
+    EXPECT(sum(frame.depth()) == total && std::ranges::min(frame.depth()) >= 0);
+    for (float speed : frame.current_x()) EXPECT(std::abs(speed) < 5.001f);
+    for (float speed : frame.current_y()) EXPECT(std::abs(speed) < 5.001f);
+  }
+}
+
+void the_limits_can_be_reached() {
+  run_at_the_limits(65'535, 64, 1000 * meter);
+  run_at_the_limits(64, 65'535, 1000 * meter);
+  run_at_the_limits(10, 10, 1 * mm);
+}
+
 }  // namespace
 
 int main() {
@@ -218,5 +250,6 @@ int main() {
   a_wave_lifts_a_bin_and_carries_it();
   a_take_repeats_bit_for_bit();
   several_threads_replay_one_mark_at_once();
+  the_limits_can_be_reached();
   std::puts("The C++ tests passed.");
 }
