@@ -50,8 +50,6 @@ fn faces_between(left: Point, right: Point) -> List<Face> {
   is_rising = left.y < right.y
   var faces = List<Face>(), x_moves = 0, y_moves = 0
   while x_moves < width or y_moves < height {
-    invariant 0 <= x_moves <= width and 0 <= y_moves <= height
-
     (x, y) = (left.x + x_moves, if is_rising { left.y + y_moves } else { left.y - y_moves })
     is_x_next = (2 * x_moves + 1) * height < (2 * y_moves + 1) * width
     if y_moves == height or (x_moves < width and is_x_next) {

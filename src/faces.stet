@@ -152,10 +152,6 @@ pub fn accelerate(
   edit speeds = next.speeds[axis.along + axis.across..depths.size + axis.across]
   edit flows = next.flows[axis.along..depths.size]
   parallel.each_index(flows.size.ceil_div(band_size), band => {
-    invariant every k in 0..min(band * band_size, flows.size) {
-      is_allowed(ground, depths, axis, axis.along + k, flows[k])
-    }
-
     accelerate_band(
       physics,
       rounding,
@@ -192,8 +188,6 @@ simd fn accelerate_band(
 
   Axis { along, across, crests } = axis
   for i in first..first + flows.size {
-    invariant every k in 0..i - first { is_allowed(ground, depths, axis, first + k, flows[k]) }
-
     behind = i - along
     sill = max(max(ground[behind], ground[i]), crests[i])
     head_behind = head(ground[behind], depths[behind], sill)

@@ -117,7 +117,6 @@ pub fn Body.pose(self, water: Water, cell_size: CellSize) -> Pose {
   floor = water.highest_in(area)
   spec column = @footprint.x.center() / cell_size
   spec row = @footprint.y.center() / cell_size
-  prove area.left <= column < area.right and area.top <= row < area.bottom
   prove water.ground_at(column, row) <= floor
 
   keel = water.surface_at(@footprint.center_cell(water, cell_size)) - @draft

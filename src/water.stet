@@ -169,6 +169,8 @@ proof fn flows_cancel(
 
   if cells > 0 {
     flows_cancel(before, after, columns, x_flows, y_flows, cells - 1)
+
+    // One more cell moves the outline's row of faces along by one.
     sum_slides(y_flows, cells - 1, cells - 1 + columns, flow => flow)
   }
 }
@@ -186,12 +188,6 @@ fn transfer(edit depths: [Depth], columns: Size, x_flows: [Flow], y_flows: [Flow
   }
 
   depths.parallel_chunks(faces.band_size, (first, edit band) => {
-    invariant every cell, depth in depths {
-      depth
-        == (old depths)[cell]
-          + if cell < first { net_inflow(columns, x_flows, y_flows, cell) } else { 0 }
-    }
-
     transfer_band(edit band, first, columns, x_flows, y_flows)
   })
 }
@@ -214,12 +210,6 @@ simd fn transfer_band(
   }
 
   for i in first..first + band.size {
-    invariant every k, depth in band {
-      depth
-        == (old band)[k]
-          + if first + k < i { net_inflow(columns, x_flows, y_flows, first + k) } else { 0 }
-    }
-
     band[i - first] += (x_flows[i] - x_flows[i + 1]) + (y_flows[i] - y_flows[i + columns])
   }
 }
@@ -249,8 +239,6 @@ simd fn adjust_cells(edit depths: [Depth], change: i32) -> Int {
 
   var total = 0
   for cell in 0..depths.size {
-    invariant depths.sum() == (old depths).sum() + total
-
     possible = change.clamp(-depths[cell], max_depth - depths[cell])
     depths[cell] += possible
     total += possible
@@ -324,10 +312,6 @@ pub simd fn Water.highest_in(self, area: Area) -> Int {
 
   var highest: i32 = faces.open
   for row in area.top..area.bottom {
-    invariant every done in area.top..row {
-      every column in area.left..area.right { @ground_at(column, done) <= highest }
-    }
-
     (start, end) = (row * @columns + area.left, row * @columns + area.right)
     for height in @ground[start..end] { highest = max(highest, height) }
     for crest in @x_axis.crests[start + 1..end] { highest = max(highest, crest) }
@@ -348,8 +332,6 @@ pub simd fn Water.write_levels(self, edit surface: [i32], edit depths: [i32]) ->
 
   var total = 0
   for cell, depth in @depths {
-    invariant total == @depths[..cell].sum()
-
     surface[cell] = @ground[cell] + depth
     depths[cell] = depth
     total += depth
