@@ -2,7 +2,7 @@
 Runs shallow water through a virtual street on a presenter's cues, for a renderer in C++. You supply ground heights, inlets, drains, barriers, props and a cue sheet. Each frame gives back the water's surface, its currents and where the props are. Mark any moment, and the same cues from there give the same take.
 
 ## Try it
-You need Stet, and gcc or clang with C++20.
+You need Stet, and a GNU-compatible compiler with C++20, such as gcc 12.
 ```sh
 stet release floodwater.stet --lib c -o out
 cc -O2 -c out/floodwater_rt.c -o out/floodwater_rt.o
@@ -76,5 +76,5 @@ Making or restoring a mark takes about as long as two frames of 10 cm cells.
 - That the water moves realistically. Tests compare it with the textbook answers for a burst dam, a wave and a weir, and with a plain version of the solver.
 - That cues play on their frames, and that openings pass their exact rates.
 - That props are lifted and carried, and stop at walls, curbs and each other.
-- Which scenes are refused, the currents, and the C++ classes.
+- Which scenes and cues count as bad, the currents, and the C++ classes.
 - That the built library's takes match bit for bit, on one thread or several, and under another rounding mode. That's been run only on x86-64.

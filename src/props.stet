@@ -134,6 +134,7 @@ pub fn drift(edit bodies: [Body], water: Water, pace: Pace) {
   claim all_on_grid(bodies, water, pace.cell_size)
 
   // No current moves a prop that's in less water than its draft.
+  claim every index, before in old bodies { bodies[index].draft == before.draft }
   claim every index, before in old bodies {
     if before.depth_at_center(water, pace.cell_size) < before.draft {
       bodies[index].footprint == before.footprint
