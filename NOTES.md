@@ -33,6 +33,7 @@ Cues and marks
 - A cue for frame n acts between frames n and n + 1. The sheet needn't be sorted, and of two cues for one thing on one frame, the later in the sheet wins.
 - A cue for a frame that has passed does nothing, until a mark from before it is restored.
 - One bad cue refuses the whole sheet, even if it isn't due yet.
+- A cue or an opening whose `kind` isn't one of its constants is bad. The C++ classes refuse it, but the C functions under them abort.
 - A mark holds the rates and barrier tops of its moment, but not the cue sheet. It can be restored into any flood, which then takes on the mark's scene.
 
 Limits, which keep the arithmetic within its integers

@@ -76,6 +76,29 @@ class Refused : public std::invalid_argument {
   }
 };
 
+// A `kind` is a byte, which can hold anything. The library aborts on one that it doesn't know, so
+// these refuse it first.
+namespace detail {
+
+inline void check_kinds(std::span<const Opening> openings) {
+  for (int64_t i = 0; i < std::ssize(openings); i++) {
+    if (openings[i].kind != inlet && openings[i].kind != drain) {
+      throw Refused({.kind = floodwater_Problem_bad_opening, .bad_opening = i});
+    }
+  }
+}
+
+inline void check_kinds(std::span<const Cue> sheet) {
+  for (int64_t i = 0; i < std::ssize(sheet); i++) {
+    const auto kind = sheet[i].action.kind;
+    if (kind != floodwater_Action_set_rate && kind != floodwater_Action_set_top) {
+      throw Refused({.kind = floodwater_Problem_bad_cue, .bad_cue = i});
+    }
+  }
+}
+
+}  // namespace detail
+
 // All that there is to draw at one moment. It owns its memory, so one thread can draw it while
 // another advances the flood.
 class Frame {
@@ -127,6 +150,7 @@ class Mark {
 class Flood {
  public:
   explicit Flood(const Scene &scene) {
+    detail::check_kinds(scene.openings);
     floodwater_Scene raw = {
         .columns = scene.columns,
         .rows = scene.rows,
@@ -149,6 +173,7 @@ class Flood {
 
   // Plays the sheet's cues for the present frame, moves on to the next, and writes that to `frame`.
   void advance(std::span<const Cue> sheet, Frame &frame) {
+    detail::check_kinds(sheet);
     auto outcome = floodwater_Flood_advance(&raw_, {sheet.data(), sheet.size()});
     if (outcome.kind == floodwater_NothingOrProblem_failed) throw Refused(outcome.failed);
     read(frame);

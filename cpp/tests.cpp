@@ -105,6 +105,23 @@ void a_bad_cue_is_refused() {
   EXPECT(frame.number() == 1);
 }
 
+void an_unknown_kind_is_refused() {
+  for (uint8_t kind : {2, 255}) {
+    Scene scene = flat_street(1, 1);
+    scene.openings = {{inlet, 0, 0, 1, 1, 0}, {kind, 0, 0, 1, 1, 0}};
+    EXPECT(refusal([&] { Flood flood(scene); }).starts_with("opening 1 "));
+
+    scene.openings.pop_back();
+    Flood flood(scene);
+    Frame frame;
+    std::vector<Cue> sheet = {set_rate(0, 0, meter), set_rate(100, 0, 0)};
+    sheet[1].action.kind = kind;
+    EXPECT(refusal([&] { flood.advance(sheet, frame); }).starts_with("cue 1 "));
+    flood.advance({}, frame);
+    EXPECT(frame.number() == 1 && frame.total() == 0);
+  }
+}
+
 void a_gate_holds_until_its_cue() {
   Scene scene = flat_street(2, 1);
   scene.water = {50 * cm, 0};
@@ -246,6 +263,7 @@ int main() {
   a_bad_scene_is_refused();
   only_inlets_and_drains_change_the_total();
   a_bad_cue_is_refused();
+  an_unknown_kind_is_refused();
   a_gate_holds_until_its_cue();
   a_wave_lifts_a_bin_and_carries_it();
   a_take_repeats_bit_for_bit();
