@@ -118,6 +118,8 @@ export fn Flood.advance(edit self, sheet: [Cue]) fails Problem uses nothing {
   claim fails == old sheet.any(cue => not cue.is_valid(@valves.size, @walls.size))
   claim if fails { identical(self, old self) } else { @frame_number == old @frame_number + 1 }
 
+  claim if succeeds { @has_played(sheet, old self) }
+
   // The total changes only by what open inlets poured and open drains took.
   claim if succeeds {
     @water.total() == (old @water).total() + @exchange.poured - @exchange.drained
@@ -141,11 +143,36 @@ export fn Flood.advance(edit self, sheet: [Cue]) fails Problem uses nothing {
   @frame_number += 1
 }
 
+// Whether each rate and top is what the sheet's cues for the earlier flood's frame make it, and the
+// openings and barriers are otherwise as they were.
+spec fn Flood.has_played(self, sheet: [Cue], earlier: Flood) -> Bool {
+  are_valves_cued(@valves, earlier.valves, sheet, earlier.frame_number)
+    and are_walls_cued(@walls, earlier.walls, sheet, earlier.frame_number)
+}
+
+spec fn are_valves_cued(valves: [Valve], earlier: [Valve], sheet: [Cue], frame: Int) -> Bool {
+  valves.size == earlier.size and every index, was in earlier {
+    valves[index].rate == cues.rate_after(sheet, frame, index, was.rate)
+      and valves[index].kind == was.kind
+      and valves[index].area == was.area
+  }
+}
+
+spec fn are_walls_cued(walls: [Wall], earlier: [Wall], sheet: [Cue], frame: Int) -> Bool {
+  walls.size == earlier.size and every index, was in earlier {
+    walls[index].top == cues.top_after(sheet, frame, index, was.top)
+      and walls[index].faces == was.faces
+  }
+}
+
 fn Flood.play(edit self, sheet: [Cue]) {
   proved require every cue in sheet { cue.is_valid(@valves.size, @walls.size) }
+  claim @has_played(sheet, old self)
 
   var has_moved_wall = false
-  for cue in sheet {
+  for at, cue in sheet {
+    invariant @has_played(sheet[..at], old self)
+
     if cue.frame != @frame_number { continue }
 
     match cue.action {

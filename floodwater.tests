@@ -167,6 +167,17 @@ test "each cue plays on its frame, and of two on one frame the later wins" {
   for expected in [0, 10, 10, 0, 0] { expect flood.run(1, sheet).poured == expected }
 }
 
+test "a cue sets the rate of the opening that it names, and no other" {
+  named = each(0..3)
+  var street = Street { ..Street(5, 1), ground: [0, 9000, 0, 9000, 0] }
+  street.openings = List.filled_by(3, i => opening_at(:inlet, 2 * i, 200))
+  var flood = street.flood()
+  frame = flood.run(1, [set_rate(0, named, 1000)])
+  for i in 0..3 {
+    expect frame.depth[2 * i] == if i == named { 20 } else { 4 }
+  }
+}
+
 test "a cue for a frame that has passed does nothing" {
   var flood = Street { ..Street(1, 1), openings: [opening_at(:inlet, 0, 0)] }.flood()
   _ = flood.run(2)
@@ -245,6 +256,15 @@ test "a cue opens a gate, and another shuts it" {
   escaped = flood.run(2, sheet).depth[2..].sum(it => Int(it))
   expect escaped > 0
   expect flood.run(50, sheet).depth[2..].sum(it => Int(it)) == escaped
+}
+
+test "a cue moves the barrier that it names, and no other" {
+  named = each(0, 1)
+  var street = Street { ..Street(3, 1), water: [0, 500_000, 0] }
+  street.barriers = [barrier((1, 0), (1, 1), meter), barrier((2, 0), (2, 1), meter)]
+  var flood = street.flood()
+  frame = flood.run(5, [set_top(0, named, 0)])
+  expect frame.depth[2 * named] > 0 and frame.depth[2 - 2 * named] == 0
 }
 
 test "lowering a barrier leaves another in the same place standing" {

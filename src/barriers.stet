@@ -18,7 +18,7 @@ pub data Barrier {
   top: Int,
 }
 
-pub type Wall { faces: List<Face>, pub top: Height }
+pub type Wall { pub readonly faces: List<Face>, pub top: Height }
 
 pub fn walls_for(barriers: [Barrier], water: Water) -> List<Wall> fails Problem {
   var walls = List<Wall>()

@@ -28,3 +28,23 @@ pub fn Cue.is_valid(self, openings: Size, barriers: Size) -> Bool {
     :set_top(change) => 0 <= change.barrier < barriers and Height.of(change.top) is not none
   }
 }
+
+// An opening's rate once a frame's cues have played. The last one that names it sets that.
+pub spec fn rate_after(sheet: [Cue], frame: Int, opening: Int, rate_before: Int) -> Int {
+  cue = sheet.last() else return rate_before
+  if cue.frame == frame and cue.action is :set_rate(change) and change.opening == opening {
+    return change.rate
+  }
+
+  rate_after(sheet[..sheet.size - 1], frame, opening, rate_before)
+}
+
+// The same, for a barrier's top.
+pub spec fn top_after(sheet: [Cue], frame: Int, barrier: Int, top_before: Int) -> Int {
+  cue = sheet.last() else return top_before
+  if cue.frame == frame and cue.action is :set_top(change) and change.barrier == barrier {
+    return change.top
+  }
+
+  top_after(sheet[..sheet.size - 1], frame, barrier, top_before)
+}

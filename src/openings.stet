@@ -84,7 +84,7 @@ pub fn Valve.run(edit self, pace: Pace, edit water: Water, edit exchange: Exchan
   claim exchange.poured >= old exchange.poured and exchange.drained >= old exchange.drained
   claim @is_open(:inlet) or exchange.poured == old exchange.poured
   claim @is_open(:drain) or exchange.drained == old exchange.drained
-  claim @kind == old @kind and @rate == old @rate
+  claim @kind == old @kind and @area == old @area and @rate == old @rate
 
   (due, remainder) = pace.share_of(@rate, @remainder)
   @remainder = remainder
