@@ -80,6 +80,9 @@ export fn Flood.new(scene: Scene) -> Flood fails Problem {
     }
   }
 
+  claim if succeeds { result.frame_number == 0 and result.has_grid_of(scene) }
+  claim if succeeds { openings.are_as_given(result.valves, scene.openings) }
+
   columns = CellCount.of(scene.columns) else fail :bad_grid_size
   rows = CellCount.of(scene.rows) else fail :bad_grid_size
   cell_size = CellSize.of(scene.cell_size) else fail :bad_cell_size
@@ -92,6 +95,13 @@ export fn Flood.new(scene: Scene) -> Flood fails Problem {
   barriers.place(walls, edit water)
   bodies = props.bodies_for(scene.props, water, cell_size)
   Flood { pace, water, valves, walls, bodies }
+}
+
+spec fn Flood.has_grid_of(self, scene: Scene) -> Bool {
+  (@water.columns, @water.rows, @pace.cell_size) == (scene.columns, scene.rows, scene.cell_size)
+    and (@pace.frames, @pace.seconds) == (scene.frame_rate.frames, scene.frame_rate.seconds)
+    and @water.ground.size == scene.ground.size
+    and every cell, height in scene.ground { @water.ground[cell] == height }
 }
 
 fn checked_ground(heights: [i32], cells: Size) -> List<Height> fails Problem {
@@ -118,7 +128,9 @@ export fn Flood.advance(edit self, sheet: [Cue]) fails Problem uses nothing {
   claim fails == old sheet.any(cue => not cue.is_valid(@valves.size, @walls.size))
   claim if fails { identical(self, old self) } else { @frame_number == old @frame_number + 1 }
 
+  // The cues do what they say, and the rest of the street stays as it was.
   claim if succeeds { @has_played(sheet, old self) }
+  claim @pace == old @pace and @water.has_ground_of(old @water)
 
   // The total changes only by what open inlets poured and open drains took.
   claim if succeeds {

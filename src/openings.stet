@@ -3,7 +3,7 @@
 import ./pace { Pace }
 import ./problem { Problem }
 import ./units { Area, Depth, max_depth }
-import ./water { Water }
+import ./water { Water, adjusted }
 
 pub type OpeningKind = inlet | drain
 
@@ -48,6 +48,16 @@ pub spec fn Valve.fits(self, water: Water, pace: Pace) -> Bool {
     and @remainder < pace.frames * pace.steps_per_frame
 }
 
+// Whether each valve has the kind, the cells and the rate of its opening.
+pub spec fn are_as_given(valves: [Valve], openings: [Opening]) -> Bool {
+  valves.size == openings.size and every index, opening in openings {
+    Valve { kind, area, rate, remainder } = valves[index]
+    (kind, rate, remainder) == (opening.kind, opening.rate, 0)
+      and (area.left, area.right) == (opening.column, opening.column + opening.columns)
+      and (area.top, area.bottom) == (opening.row, opening.row + opening.rows)
+  }
+}
+
 pub fn valves_for(openings: [Opening], water: Water) -> List<Valve> fails Problem {
   claim if succeeds {
     every valve in result {
@@ -55,8 +65,12 @@ pub fn valves_for(openings: [Opening], water: Water) -> List<Valve> fails Proble
     }
   }
 
+  claim if succeeds { are_as_given(result, openings) }
+
   var valves = List<Valve>(), cells = 0
   for index, opening in openings {
+    invariant are_as_given(valves, openings[..index])
+
     area = area_of(opening, water) else fail :bad_opening(index)
     rate = Rate.of(opening.rate) else fail :bad_opening(index)
     cells += opening.columns * opening.rows
@@ -85,6 +99,15 @@ pub fn Valve.run(edit self, pace: Pace, edit water: Water, edit exchange: Exchan
   claim @is_open(:inlet) or exchange.poured == old exchange.poured
   claim @is_open(:drain) or exchange.drained == old exchange.drained
   claim @kind == old @kind and @area == old @area and @rate == old @rate
+
+  // Each of its cells gets a step's share of the rate, with the fraction of a unit carried over.
+  spec owed = (old @rate) * pace.seconds + old @remainder
+  spec steps = pace.frames * pace.steps_per_frame
+  spec change = if (old @kind) == :inlet { owed / steps } else { -(owed / steps) }
+  claim @remainder == owed % steps
+  claim every cell, was in old water.depths {
+    water.depths[cell] == if water.is_in(@area, cell) { adjusted(was, change) } else { was }
+  }
 
   (due, remainder) = pace.share_of(@rate, @remainder)
   @remainder = remainder

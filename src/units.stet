@@ -21,3 +21,7 @@ pub type GridLine = Int where 0 <= it <= 65_535
 // The cells between four lines.
 pub data Area { left: GridLine, top: GridLine, right: GridLine, bottom: GridLine }
   where left < right, top < bottom
+
+pub spec fn Area.has(self, column: Int, row: Int) -> Bool {
+  @left <= column < @right and @top <= row < @bottom
+}

@@ -66,6 +66,14 @@ pub fn Water.new(
 
 pub spec fn Water.total(self) -> Int { @depths.sum() }
 
+pub spec fn Water.has_ground_of(self, other: Water) -> Bool {
+  @columns == other.columns and @rows == other.rows and @ground == other.ground
+}
+
+pub spec fn Water.is_in(self, area: Area, cell: Int) -> Bool {
+  area.has(cell % @columns, cell / @columns)
+}
+
 // The units that left a cell in the last step, by all four faces.
 spec fn Water.given_away_by(self, cell: Int) -> Int {
   require 0 <= cell < @depths.size
@@ -220,10 +228,17 @@ pub fn Water.adjust(edit self, area: Area, change: i32) -> Int {
   require area.right <= @columns, area.bottom <= @rows, -max_depth <= change <= max_depth
   claim @total() == (old self).total() + result
   claim if change >= 0 { result >= 0 } else { result <= 0 }
+  claim every cell, was in old @depths {
+    @depths[cell] == if @is_in(area, cell) { adjusted(was, change) } else { was }
+  }
 
   var total = 0
   for row in area.top..area.bottom {
     invariant @total() == (old self).total() + total
+    invariant every cell, was in old @depths {
+      is_done = @is_in(area, cell) and cell / @columns < row
+      @depths[cell] == if is_done { adjusted(was, change) } else { was }
+    }
 
     first = row * @columns
     total += adjust_cells(edit @depths[first + area.left..first + area.right], change)
@@ -232,9 +247,12 @@ pub fn Water.adjust(edit self, area: Area, change: i32) -> Int {
   total
 }
 
+pub spec fn adjusted(depth: Int, change: Int) -> Int { min(max(depth + change, 0), max_depth) }
+
 simd fn adjust_cells(edit depths: [Depth], change: i32) -> Int {
   require depths.size <= 65_535, -max_depth <= change <= max_depth
   claim depths.sum() == (old depths).sum() + result
+  claim every cell, was in old depths { depths[cell] == adjusted(was, change) }
   claim if change >= 0 { result >= 0 } else { result <= 0 }
 
   var total = 0
