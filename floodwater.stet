@@ -73,6 +73,9 @@ pub type Flood {
   claim every valve in @valves { valve.fits(@water, @pace) }
   claim props.all_on_grid(@bodies, @water, @pace.cell_size)
 
+  // What holds back water and props at each face is the highest barrier there, at its present top.
+  claim barriers.stand_in(@walls, @water)
+
 export fn Flood.new(scene: Scene) -> Flood fails Problem {
   claim if succeeds {
     every cell, depth in result.water.depths {
@@ -105,6 +108,12 @@ spec fn Flood.has_grid_of(self, scene: Scene) -> Bool {
 }
 
 fn checked_ground(heights: [i32], cells: Size) -> List<Height> fails Problem {
+  claim if succeeds {
+    result.size == cells
+      and cells == heights.size
+      and every cell, height in heights { result[cell] == height }
+  }
+
   if heights.size != cells { fail :wrong_ground_count }
 
   var ground = List<Height>()
@@ -184,6 +193,7 @@ fn Flood.play(edit self, sheet: [Cue]) {
   var has_moved_wall = false
   for at, cue in sheet {
     invariant @has_played(sheet[..at], old self)
+    invariant has_moved_wall or @walls == old @walls
 
     if cue.frame != @frame_number { continue }
 

@@ -268,8 +268,9 @@ test "a cue moves the barrier that it names, and no other" {
 }
 
 test "lowering a barrier leaves another in the same place standing" {
-  var street = Street { ..Street(2, 1), water: [500_000, 0] }
-  street.barriers = List.filled(2, barrier((1, 0), (1, 1), meter))
+  (columns, rows) = each((2, 1), (1, 2))
+  var street = Street { ..Street(columns, rows), water: [500_000, 0] }
+  street.barriers = List.filled(2, barrier((columns - 1, rows - 1), (1, 1), meter))
   var flood = street.flood()
   expect flood.run(10, [set_top(0, each(0, 1), 0)]).depth == street.water
 }

@@ -1,6 +1,7 @@
 // Barriers stand on the faces between cells. They take up no room, so raising one displaces no
 // water.
 
+import ./faces { open }
 import ./problem { Problem }
 import ./units { GridLine, Height }
 import ./water { Face, Water }
@@ -64,13 +65,67 @@ fn faces_between(left: Point, right: Point) -> List<Face> {
   faces
 }
 
-// Stands the walls in the water at their present heights. Where they overlap, the highest counts.
-pub fn place(walls: [Wall], edit water: Water) {
-  for wall in walls {
-    for face in wall.faces { water.open_face(face) }
+// The top of the highest wall on a face, or `open` if it has none.
+pub spec fn top_on(walls: [Wall], face: Face) -> Int {
+  claim every wall in walls {
+    if wall.faces.has(face) { wall.top <= result }
   }
 
-  for wall in walls {
-    for face in wall.faces { water.raise_face(face, wall.top) }
+  claim result == open or any wall in walls { wall.faces.has(face) and wall.top == result }
+
+  wall = walls.last() else return open
+  others = top_on(walls[..walls.size - 1], face)
+  if wall.faces.has(face) { max(others, wall.top) } else { others }
+}
+
+pub spec fn is_walled(walls: [Wall], face: Face) -> Bool {
+  any wall in walls { wall.faces.has(face) }
+}
+
+// Whether what the solver has on each face is the highest wall there.
+pub spec fn stand_in(walls: [Wall], water: Water) -> Bool {
+  every face: Face {
+    if water.is_inner(face) { water.crest_at(face) == top_on(walls, face) }
+  }
+}
+
+// Stands the walls in the water at their present heights. Where they overlap, the highest counts.
+pub fn place(walls: [Wall], edit water: Water) {
+  proved require every face: Face {
+    if water.is_inner(face) and not is_walled(walls, face) { water.crest_at(face) == open }
+  }
+
+  claim stand_in(walls, water)
+
+  for index, wall in walls {
+    invariant every face: Face {
+      if water.is_inner(face) and not is_walled(walls[index..], face) {
+        water.crest_at(face) == open
+      }
+    }
+
+    for at, cleared in wall.faces {
+      invariant every face: Face {
+        is_left = wall.faces[at..].has(face) or is_walled(walls[index + 1..], face)
+        if water.is_inner(face) and not is_left { water.crest_at(face) == open }
+      }
+
+      water.open_face(cleared)
+    }
+  }
+
+  for index, wall in walls {
+    invariant stand_in(walls[..index], water)
+
+    for at, raised in wall.faces {
+      invariant every face: Face {
+        was = top_on(walls[..index], face)
+        if water.is_inner(face) {
+          water.crest_at(face) == if wall.faces[..at].has(face) { max(was, wall.top) } else { was }
+        }
+      }
+
+      water.raise_face(raised, wall.top)
+    }
   }
 }

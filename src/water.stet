@@ -32,6 +32,10 @@ pub type Water {
     x_spare.fits(depths.size, columns),
     y_motion.fits(depths.size, columns),
     y_spare.fits(depths.size, columns)
+  // No water can pass from the end of one row to the start of the next.
+  claim every cell, crest in @x_axis.crests {
+    if cell % @columns == 0 { crest == faces.sealed }
+  }
 
 pub fn Water.new(
   columns: CellCount,
@@ -41,6 +45,9 @@ pub fn Water.new(
 ) -> Water {
   require ground.size == columns * rows, depths.size == ground.size
   claim result.ground == ground and result.depths == depths
+  claim every face: Face {
+    if result.is_inner(face) { result.crest_at(face) == faces.open }
+  }
 
   cells = ground.size
   still = Motion.still(cells, columns)
@@ -48,7 +55,13 @@ pub fn Water.new(
 
   // The end of one row is stored next to the start of another, so the face between them is sealed.
   var x_crests = copy y_crests
-  for first in 0..cells by columns { x_crests[first] = faces.sealed }
+  for row in 0..rows {
+    invariant every cell, crest in x_crests {
+      crest == if cell % columns == 0 and cell / columns < row { faces.sealed } else { faces.open }
+    }
+
+    x_crests[row * columns] = faces.sealed
+  }
 
   Water {
     columns,
@@ -270,8 +283,32 @@ pub type Direction = x | y
 // The side by which water enters the cell at `column` and `row`, when it moves along `crossed_by`.
 pub data Face { crossed_by: Direction, column: GridLine, row: GridLine }
 
+// Whether a face has a cell on each side.
+pub spec fn Water.is_inner(self, face: Face) -> Bool {
+  match face.crossed_by {
+    :x => 0 < face.column < @columns and face.row < @rows
+    :y => face.column < @columns and 0 < face.row < @rows
+  }
+}
+
+// The height of what the solver has standing on a face.
+pub spec fn Water.crest_at(self, face: Face) -> Int {
+  require @is_inner(face)
+
+  match face.crossed_by {
+    :x => @x_axis.crests[face.row * @columns + face.column]
+    :y => @y_axis.crests[face.row * @columns + face.column]
+  }
+}
+
 // Takes away whatever stands on a face. The grid's outer faces stay sealed.
 pub fn Water.open_face(edit self, face: Face) {
+  claim every other: Face {
+    if @is_inner(other) {
+      @crest_at(other) == if other == face { faces.open } else { (old self).crest_at(other) }
+    }
+  }
+
   index = @inner_face_index(face) else return
   match face.crossed_by {
     :x => @x_axis.crests[index] = faces.open
@@ -281,6 +318,13 @@ pub fn Water.open_face(edit self, face: Face) {
 
 // Makes what stands on a face at least as high as `top`.
 pub fn Water.raise_face(edit self, face: Face, top: Height) {
+  claim every other: Face {
+    if @is_inner(other) {
+      was = (old self).crest_at(other)
+      @crest_at(other) == if other == face { max(was, top) } else { was }
+    }
+  }
+
   index = @inner_face_index(face) else return
   match face.crossed_by {
     :x => @x_axis.crests[index] = max(@x_axis.crests[index], top)
