@@ -23,6 +23,7 @@ Water
 
 Barriers
 - A barrier has no thickness, and its top is a height, not a distance above the ground. Where two overlap, the higher counts.
+- It stands between each two cells whose centers its line passes between. A center that's right on the line goes with the later columns.
 - A cue moves a top at once. To raise a gate slowly, give a cue on each frame.
 
 Props

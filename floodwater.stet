@@ -85,6 +85,7 @@ export fn Flood.new(scene: Scene) -> Flood fails Problem {
 
   claim if succeeds { result.frame_number == 0 and result.has_grid_of(scene) }
   claim if succeeds { openings.are_as_given(result.valves, scene.openings) }
+  claim if succeeds { barriers.are_as_given(result.walls, scene.barriers) }
 
   columns = CellCount.of(scene.columns) else fail :bad_grid_size
   rows = CellCount.of(scene.rows) else fail :bad_grid_size

@@ -307,6 +307,27 @@ test "a barrier at any slant holds back exactly the cells on one side of its lin
   }
 }
 
+type RingLine = Int where 1 <= it <= 6
+
+test "barriers that meet at their ends keep the water out of the ring that they make" (
+  corners: [(RingLine, RingLine); 3],
+) {
+  var street = Street(7, 7)
+  street.barriers = List.filled_by(3, i => barrier(corners[i], corners[(i + 1) % 3], 9 * meter))
+  is_border = List.filled_by(49, cell => cell % 7 % 6 == 0 or cell / 7 % 6 == 0)
+  street.water = is_border.map(it => if it { i32(meter) } else { 0 })
+  var flood = street.flood()
+
+  for cell, depth in flood.run(10).depth {
+    sides = street.barriers.map(it => {
+      (x, y) = (2 * (cell % 7 - it.from.column) + 1, 2 * (cell / 7 - it.from.row) + 1)
+      (x * (it.to.row - it.from.row) - y * (it.to.column - it.from.column)).sign()
+    })
+
+    if sides.sum().abs() == 3 { expect depth == 0 }
+  }
+}
+
 test "a barrier that's off the grid or out of range is refused" {
   bad = each(
     barrier((0, 0), (4, 0), 0),

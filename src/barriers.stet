@@ -19,17 +19,58 @@ pub data Barrier {
   top: Int,
 }
 
+// Whether a barrier's line passes between the centers of the two cells that share a face.
+pub spec fn Barrier.stands_on(self, face: Face) -> Bool {
+  divides(@from.column, @from.row, @to.column, @to.row, face)
+}
+
+spec fn divides(x0: Int, y0: Int, x1: Int, y1: Int, face: Face) -> Bool {
+  Face { crossed_by, column, row } = face
+  side = is_beyond(x0, y0, x1, y1, column, row)
+  match crossed_by {
+    :x => min(y0, y1) <= row < max(y0, y1) and side != is_beyond(x0, y0, x1, y1, column - 1, row)
+    :y => min(x0, x1) <= column < max(x0, x1) and side != is_beyond(x0, y0, x1, y1, column, row - 1)
+  }
+}
+
+// Which side of a line a cell's center is on. One that's right on the line goes with the later
+// columns.
+spec fn is_beyond(x0: Int, y0: Int, x1: Int, y1: Int, column: Int, row: Int) -> Bool {
+  if y0 == y1 { return row >= y0 }
+  cross = (2 * (column - x0) + 1) * (y1 - y0) - (2 * (row - y0) + 1) * (x1 - x0)
+  if y0 < y1 { cross >= 0 } else { cross <= 0 }
+}
+
 pub type Wall { pub readonly faces: List<Face>, pub top: Height }
 
+// Whether each wall has the top of its barrier, and just the faces that it stands on.
+pub spec fn are_as_given(walls: [Wall], barriers: [Barrier]) -> Bool {
+  walls.size == barriers.size and every index, barrier in barriers { walls[index].follows(barrier) }
+}
+
+spec fn Wall.follows(self, barrier: Barrier) -> Bool {
+  @top == barrier.top and every face: Face { @faces.has(face) == barrier.stands_on(face) }
+}
+
 pub fn walls_for(barriers: [Barrier], water: Water) -> List<Wall> fails Problem {
+  claim if succeeds { are_as_given(result, barriers) }
+
   var walls = List<Wall>()
   for index, barrier in barriers {
+    invariant are_as_given(walls, barriers[..index])
+
     top = Height.of(barrier.top) else fail :bad_barrier(index)
     from = point_at(barrier.from, water) else fail :bad_barrier(index)
     to = point_at(barrier.to, water) else fail :bad_barrier(index)
 
     // Tracing from the left makes the faces the same whichever end is given first.
     faces = if from.x <= to.x { faces_between(from, to) } else { faces_between(to, from) }
+    prove every face: Face {
+      divides(from.x, from.y, to.x, to.y, face) == divides(to.x, to.y, from.x, from.y, face)
+    } by {
+      either_end_first(from, to, face)
+    }
+
     walls.push(Wall { faces, top })
   }
 
@@ -46,23 +87,105 @@ fn point_at(corner: Corner, water: Water) -> Point? {
 // Walks from corner to corner along the grid lines, as near to a straight line as they allow.
 fn faces_between(left: Point, right: Point) -> List<Face> {
   require left.x <= right.x
+  claim every face: Face {
+    result.has(face) == divides(left.x, left.y, right.x, right.y, face)
+  }
 
   (width, height) = (right.x - left.x, (right.y - left.y).abs())
   is_rising = left.y < right.y
   var faces = List<Face>(), x_moves = 0, y_moves = 0
   while x_moves < width or y_moves < height {
+    invariant 0 <= x_moves <= width and 0 <= y_moves <= height
+    invariant is_near_line(width, height, x_moves, y_moves)
+    invariant every face: Face {
+      faces.has(face)
+        == (divides(left.x, left.y, right.x, right.y, face)
+          and is_passed(left, right, x_moves, y_moves, face))
+    }
+
     (x, y) = (left.x + x_moves, if is_rising { left.y + y_moves } else { left.y - y_moves })
     is_x_next = (2 * x_moves + 1) * height < (2 * y_moves + 1) * width
     if y_moves == height or (x_moves < width and is_x_next) {
+      prove every face: Face {
+        if face.crossed_by == :y and face.column == x {
+          divides(left.x, left.y, right.x, right.y, face) == (face.row == y)
+        }
+      } by {
+        one_face_in_column(left, right, x_moves, y_moves, face)
+      }
+
       faces.push(Face { crossed_by: :y, column: x, row: y })
       x_moves += 1
     } else {
+      prove every face: Face {
+        if face.crossed_by == :x and face.row == if is_rising { y } else { y - 1 } {
+          divides(left.x, left.y, right.x, right.y, face) == (face.column == x)
+        }
+      } by {
+        one_face_in_row(left, right, x_moves, y_moves, face)
+      }
+
       faces.push(Face { crossed_by: :x, column: x, row: if is_rising { y } else { y - 1 } })
       y_moves += 1
     }
   }
 
   faces
+}
+
+// Whether the line passes within half a cell of the corner that the walk has reached.
+spec fn is_near_line(width: Int, height: Int, x_moves: Int, y_moves: Int) -> Bool {
+  (width == 0 and height == 0)
+    or ((2 * y_moves - 1) * width <= (2 * x_moves + 1) * height
+      and (2 * x_moves - 1) * height < (2 * y_moves + 1) * width)
+}
+
+// Whether the walk has already crossed a face's column, or its row.
+spec fn is_passed(left: Point, right: Point, x_moves: Int, y_moves: Int, face: Face) -> Bool {
+  if face.crossed_by == :y { return face.column < left.x + x_moves }
+  if left.y < right.y { face.row < left.y + y_moves } else { face.row >= left.y - y_moves }
+}
+
+proof fn either_end_first(from: Point, to: Point, face: Face) {
+  claim divides(from.x, from.y, to.x, to.y, face) == divides(to.x, to.y, from.x, from.y, face)
+}
+
+// The line crosses the middle of a column just once, at the face that the walk takes.
+proof fn one_face_in_column(left: Point, right: Point, x_moves: Int, y_moves: Int, face: Face) {
+  spec width = right.x - left.x
+  spec height = (right.y - left.y).abs()
+  spec rows_along = if left.y < right.y { face.row - left.y } else { left.y - face.row }
+
+  require 0 <= x_moves < width, 0 <= y_moves <= height
+  require (2 * y_moves - 1) * width <= (2 * x_moves + 1) * height < (2 * y_moves + 1) * width
+  require face.crossed_by == :y, face.column == left.x + x_moves
+
+  claim divides(left.x, left.y, right.x, right.y, face) == (rows_along == y_moves)
+
+  if rows_along < y_moves { mul_monotonic(2 * rows_along + 1, 2 * y_moves - 1, width) }
+  if rows_along > y_moves { mul_monotonic(2 * y_moves + 1, 2 * rows_along - 1, width) }
+}
+
+// The same, for a row.
+proof fn one_face_in_row(left: Point, right: Point, x_moves: Int, y_moves: Int, face: Face) {
+  spec width = right.x - left.x
+  spec height = (right.y - left.y).abs()
+  spec columns_along = face.column - left.x
+
+  require 0 <= x_moves <= width, 0 <= y_moves < height
+  require (2 * x_moves - 1) * height < (2 * y_moves + 1) * width <= (2 * x_moves + 1) * height
+  require face.crossed_by == :x
+  require face.row == if left.y < right.y { left.y + y_moves } else { left.y - y_moves - 1 }
+
+  claim divides(left.x, left.y, right.x, right.y, face) == (columns_along == x_moves)
+
+  if columns_along < x_moves {
+    mul_monotonic(2 * columns_along + 1, 2 * x_moves - 1, height)
+  }
+
+  if columns_along > x_moves {
+    mul_monotonic(2 * x_moves + 1, 2 * columns_along - 1, height)
+  }
 }
 
 // The top of the highest wall on a face, or `open` if it has none.
