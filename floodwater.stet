@@ -8,10 +8,12 @@ must only panic explicitly
 
 import ./src/barriers { Barrier, Wall }
 import ./src/cues { Cue }
+import ./src/faces { Physics }
 import ./src/openings { Exchange, Opening, Valve }
 import ./src/pace { FrameRate, Pace }
 import ./src/problem { Problem }
 import ./src/props { Body, Pose, Prop }
+import ./src/rims
 import ./src/units { CellCount, CellSize, Depth, Height }
 import ./src/water { Water }
 
@@ -69,7 +71,11 @@ pub type Flood {
   bodies: List<Body>,
   frame_number: Int = 0,
   exchange: Exchange = Exchange {},
+
+  // The deepest that each cell has been in any step of the last frame. Only claims read this.
+  peaks: ProofOnly<List<Depth>>,
 }
+  claim @peaks.size == @water.depths.size
   claim every valve in @valves { valve.fits(@water, @pace) }
   claim props.all_on_grid(@bodies, @water, @pace.cell_size)
 
@@ -98,7 +104,8 @@ export fn Flood.new(scene: Scene) -> Flood fails Problem {
   walls = barriers.walls_for(scene.barriers, water)
   barriers.place(walls, edit water)
   bodies = props.bodies_for(scene.props, water, cell_size)
-  Flood { pace, water, valves, walls, bodies }
+  spec peaks = water.depths
+  Flood { pace, water, valves, walls, bodies, peaks: proof_only(peaks) }
 }
 
 spec fn Flood.has_grid_of(self, scene: Scene) -> Bool {
@@ -151,18 +158,67 @@ export fn Flood.advance(edit self, sheet: [Cue]) fails Problem uses nothing {
       and (@exchange.drained == 0 or any valve in @valves { valve.is_open(:drain) })
   }
 
+  // A dry basin with no open inlet stays dry, unless the water beside it tops its rim.
+  claim if succeeds {
+    every basin: Set<Int> {
+      if rims.is_dry(basin, old @water) and @shelters(basin) { rims.is_dry(basin, @water) }
+    }
+  }
+
   cues.check(sheet, @valves.size, @walls.size)
   @play(sheet)
 
   physics = @pace.physics()
   @exchange = Exchange {}
+  @peaks = proof_only(@water.depths)
   for _ in 0..@pace.steps_per_frame {
-    for edit valve in @valves { valve.run(@pace, edit @water, edit @exchange) }
-    @water.step(physics)
-    props.drift(edit @bodies, @water, @pace)
+    invariant @water.total() == (old @water).total() + @exchange.net()
+    invariant @exchange.follows(Exchange {}, @valves)
+    invariant every basin: Set<Int> {
+      if rims.is_dry(basin, old @water) and @shelters(basin) { rims.is_dry(basin, @water) }
+    }
+
+    @step(physics)
   }
 
   @frame_number += 1
+}
+
+fn Flood.step(edit self, physics: Physics) {
+  claim @water.total() - @exchange.net() == (old @water).total() - (old @exchange).net()
+  claim @exchange.follows(old @exchange, @valves)
+  claim openings.are_set_alike(@valves, old @valves)
+  claim every basin: Set<Int> {
+    if @shelters(basin) { (old self).shelters(basin) }
+  }
+
+  claim every basin: Set<Int> {
+    if rims.is_dry(basin, old @water) and @shelters(basin) { rims.is_dry(basin, @water) }
+  }
+
+  openings.run(edit @valves, @pace, edit @water, edit @exchange)
+  @peaks = proof_only(rims.deeper_of(@peaks, @water.depths))
+  spec poured = @water
+  @water.step(physics)
+  @peaks = proof_only(rims.deeper_of(@peaks, @water.depths))
+  prove every basin: Set<Int> {
+    if rims.is_dry(basin, poured) and rims.keeps_out(basin, @walls, poured, @peaks) {
+      rims.is_dry(basin, @water)
+    }
+  } by {
+    prove every cell in 0..poured.depths.size {
+      if basin.has(cell) { not poured.spills_into(cell) }
+    } by {
+      rims.nothing_spills(basin, @walls, poured, @peaks, cell)
+    }
+  }
+
+  props.drift(edit @bodies, @water, @pace)
+}
+
+// Whether a basin has had no open inlet in the last frame, and no water above its rim.
+spec fn Flood.shelters(self, basin: Set<Int>) -> Bool {
+  not openings.pour_into(@valves, basin, @water) and rims.keeps_out(basin, @walls, @water, @peaks)
 }
 
 // Whether each rate and top is what the sheet's cues for the earlier flood's frame make it, and the

@@ -40,6 +40,22 @@ pub data Exchange { poured: Int = 0, drained: Int = 0 }
 
 pub spec fn Exchange.net(self) -> Int { @poured - @drained }
 
+// Whether the counts have only grown, and only where a valve of that kind is open.
+pub spec fn Exchange.follows(self, earlier: Exchange, valves: [Valve]) -> Bool {
+  @poured >= earlier.poured
+    and @drained >= earlier.drained
+    and (@poured == earlier.poured or any valve in valves { valve.is_open(:inlet) })
+    and (@drained == earlier.drained or any valve in valves { valve.is_open(:drain) })
+}
+
+pub spec fn are_set_alike(valves: [Valve], others: [Valve]) -> Bool {
+  valves.size == others.size and every index, other in others {
+    valves[index].kind == other.kind
+      and valves[index].area == other.area
+      and valves[index].rate == other.rate
+  }
+}
+
 pub spec fn Valve.is_open(self, kind: OpeningKind) -> Bool { @kind == kind and @rate > 0 }
 
 pub spec fn Valve.fits(self, water: Water, pace: Pace) -> Bool {
@@ -55,6 +71,14 @@ pub spec fn are_as_given(valves: [Valve], openings: [Opening]) -> Bool {
     (kind, rate, remainder) == (opening.kind, opening.rate, 0)
       and (area.left, area.right) == (opening.column, opening.column + opening.columns)
       and (area.top, area.bottom) == (opening.row, opening.row + opening.rows)
+  }
+}
+
+// Whether an open inlet covers any of some cells.
+pub spec fn pour_into(valves: [Valve], cells: Set<Int>, water: Water) -> Bool {
+  any valve in valves {
+    valve.is_open(:inlet)
+      and any cell in 0..water.depths.size { cells.has(cell) and water.is_in(valve.area, cell) }
   }
 }
 
@@ -86,6 +110,25 @@ fn area_of(opening: Opening, water: Water) -> Area? {
   if not (0 <= column < water.columns and 1 <= columns <= water.columns - column) { return none }
   if not (0 <= row < water.rows and 1 <= rows <= water.rows - row) { return none }
   Area { left: column, top: row, right: column + columns, bottom: row + rows }
+}
+
+// Passes one step's water through each valve in turn.
+pub fn run(edit valves: [Valve], pace: Pace, edit water: Water, edit exchange: Exchange) {
+  proved require every valve in valves { valve.fits(water, pace) }
+  claim every valve in valves { valve.fits(water, pace) }
+  claim are_set_alike(valves, old valves)
+  claim water.total() - exchange.net() == (old water).total() - (old exchange).net()
+  claim exchange.follows(old exchange, valves)
+
+  // A cell only gains under an open inlet, and only loses under an open drain.
+  claim every cell, was in old water.depths {
+    (water.depths[cell] <= was
+        or any valve in old valves { valve.is_open(:inlet) and water.is_in(valve.area, cell) })
+      and (water.depths[cell] >= was
+        or any valve in old valves { valve.is_open(:drain) and water.is_in(valve.area, cell) })
+  }
+
+  for edit valve in valves { valve.run(pace, edit water, edit exchange) }
 }
 
 // Passes one step's water, and adds it to `exchange`.

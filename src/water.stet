@@ -98,7 +98,7 @@ spec fn Water.given_away_by(self, cell: Int) -> Int {
 }
 
 // Whether the water in one cell is higher than the ground in both, and the barrier between them.
-spec fn Water.tops_rim(self, axis: Axis, from: Int, to: Int) -> Bool {
+pub spec fn Water.tops_rim(self, axis: Axis, from: Int, to: Int) -> Bool {
   require 0 <= to < @depths.size, axis.crests.size == @depths.size
 
   if not 0 <= from < @depths.size { return false }
@@ -106,7 +106,7 @@ spec fn Water.tops_rim(self, axis: Axis, from: Int, to: Int) -> Bool {
   surface > @ground[from] and surface > @ground[to] and surface > axis.crests[max(from, to)]
 }
 
-spec fn Water.spills_into(self, cell: Int) -> Bool {
+pub spec fn Water.spills_into(self, cell: Int) -> Bool {
   require 0 <= cell < @depths.size
 
   @tops_rim(@x_axis, cell - 1, cell)
@@ -288,6 +288,23 @@ pub spec fn Water.is_inner(self, face: Face) -> Bool {
   match face.crossed_by {
     :x => 0 < face.column < @columns and face.row < @rows
     :y => face.column < @columns and 0 < face.row < @rows
+  }
+}
+
+pub spec fn Water.cell_ahead(self, face: Face) -> Int {
+  require @is_inner(face)
+  claim 0 <= result < @depths.size
+
+  face.row * @columns + face.column
+}
+
+pub spec fn Water.cell_behind(self, face: Face) -> Int {
+  require @is_inner(face)
+  claim 0 <= result < @depths.size
+
+  match face.crossed_by {
+    :x => face.row * @columns + face.column - 1
+    :y => (face.row - 1) * @columns + face.column
   }
 }
 

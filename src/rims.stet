@@ -1,0 +1,86 @@
+// The terms of the rules about rims. They speak of the scene's ground and barriers, by column and
+// row, and not of what the solver keeps. A basin or a pen is any set of cells.
+
+import ./barriers { Wall, stand_in, top_on }
+import ./units { Depth }
+import ./water { Face, Water }
+
+// The height that has to be topped to cross a face: the ground on both sides, and any barrier.
+pub spec fn rim_at(walls: [Wall], water: Water, face: Face) -> Int {
+  require water.is_inner(face)
+
+  ground = max(water.ground[water.cell_behind(face)], water.ground[water.cell_ahead(face)])
+  max(ground, top_on(walls, face))
+}
+
+// The greater depth in each cell.
+pub spec fn deeper_of(peaks: [Depth], depths: [Depth]) -> [Depth] {
+  require peaks.size == depths.size
+  claim result.size == depths.size
+  claim every cell, depth in depths { result[cell] == max(peaks[cell], depth) }
+
+  range_list(0, depths.size).map(cell => max(peaks[cell], depths[cell]))
+}
+
+pub spec fn is_dry(basin: Set<Int>, water: Water) -> Bool {
+  every cell, depth in water.depths {
+    if basin.has(cell) { depth == 0 }
+  }
+}
+
+// Whether water as deep as `peaks` would stay at or below the rim, all around a basin.
+pub spec fn keeps_out(basin: Set<Int>, walls: [Wall], water: Water, peaks: [Depth]) -> Bool {
+  require peaks.size == water.depths.size
+
+  every face: Face {
+    if water.is_inner(face) {
+      (behind, ahead) = (water.cell_behind(face), water.cell_ahead(face))
+      outside = if basin.has(ahead) { behind } else { ahead }
+      if basin.has(behind) != basin.has(ahead) {
+        water.ground[outside] + peaks[outside] <= rim_at(walls, water, face)
+      }
+    }
+  }
+}
+
+// The solver finds nothing that spills into a dry basin whose rim isn't topped.
+pub proof fn nothing_spills(
+  basin: Set<Int>,
+  walls: [Wall],
+  water: Water,
+  peaks: [Depth],
+  cell: Int,
+) {
+  require 0 <= cell < water.depths.size, peaks.size == water.depths.size, stand_in(walls, water)
+  require every other, depth in water.depths { depth <= peaks[other] }
+  require basin.has(cell), is_dry(basin, water), keeps_out(basin, walls, water, peaks)
+  claim not water.spills_into(cell)
+
+  spec column = cell % water.columns
+  spec row = cell / water.columns
+  prove row < water.rows
+  spec left = Face { crossed_by: :x, column, row }
+  spec right = Face { crossed_by: :x, column: column + 1, row }
+  spec top = Face { crossed_by: :y, column, row }
+  spec bottom = Face { crossed_by: :y, column, row: row + 1 }
+  prove if water.is_inner(left) {
+    water.cell_ahead(left) == cell and water.crest_at(left) == top_on(walls, left)
+  }
+
+  prove if water.is_inner(right) {
+    water.cell_behind(right) == cell and water.crest_at(right) == top_on(walls, right)
+  }
+
+  prove if water.is_inner(top) {
+    water.cell_ahead(top) == cell and water.crest_at(top) == top_on(walls, top)
+  }
+
+  prove if water.is_inner(bottom) {
+    water.cell_behind(bottom) == cell and water.crest_at(bottom) == top_on(walls, bottom)
+  }
+
+  prove not water.tops_rim(water.x_axis, cell - 1, cell)
+  prove not water.tops_rim(water.x_axis, cell + 1, cell)
+  prove not water.tops_rim(water.y_axis, cell - water.columns, cell)
+  prove not water.tops_rim(water.y_axis, cell + water.columns, cell)
+}
