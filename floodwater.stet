@@ -92,6 +92,7 @@ export fn Flood.new(scene: Scene) -> Flood fails Problem {
   claim if succeeds { result.frame_number == 0 and result.has_grid_of(scene) }
   claim if succeeds { openings.are_as_given(result.valves, scene.openings) }
   claim if succeeds { barriers.are_as_given(result.walls, scene.barriers) }
+  claim if succeeds { props.are_as_given(result.bodies, scene.props) }
 
   columns = CellCount.of(scene.columns) else fail :bad_grid_size
   rows = CellCount.of(scene.rows) else fail :bad_grid_size
@@ -148,6 +149,7 @@ export fn Flood.advance(edit self, sheet: [Cue]) fails Problem uses nothing {
   // The cues do what they say, and the rest of the street stays as it was.
   claim if succeeds { @has_played(sheet, old self) }
   claim @pace == old @pace and @water.has_ground_of(old @water)
+  claim props.are_alike(@bodies, old @bodies)
 
   // The total changes only by what open inlets poured and open drains took.
   claim if succeeds {
@@ -188,6 +190,7 @@ fn Flood.step(edit self, physics: Physics) {
   claim @water.total() - @exchange.net() == (old @water).total() - (old @exchange).net()
   claim @exchange.follows(old @exchange, @valves)
   claim openings.are_set_alike(@valves, old @valves)
+  claim props.are_alike(@bodies, old @bodies)
   claim every basin: Set<Int> {
     if @shelters(basin) { (old self).shelters(basin) }
   }
@@ -273,6 +276,12 @@ export fn Flood.read_frame(self, edit frame: Frame) {
   claim frame.poured == @exchange.poured and frame.drained == @exchange.drained
   claim every cell, depth in @water.depths {
     frame.depth[cell] == depth and frame.surface[cell] == @water.ground[cell] + depth
+  }
+
+  claim (frame.number, frame.columns, frame.rows) == (@frame_number, @water.columns, @water.rows)
+  claim frame.props.size == @bodies.size
+  claim every index, body in @bodies {
+    body.is_shown_by(frame.props[index], @water, @pace.cell_size)
   }
 
   cells = @water.depths.size

@@ -435,6 +435,35 @@ test "falling water strands a prop on the highest thing under it" {
   expect flood.run(50).props == [Pose { x: 100_000, y: 50_000, z: 120_000, is_afloat: false }]
 }
 
+test "a prop rests on what's under any part of its footprint, and on nothing beside it" {
+  (size_x, size_y) = each((300_000, 100_000), (100_000, 300_000), (300_001, 100_002))
+  (column, row) = (each(0..5), each(0..5))
+  var street = Street(5, 5)
+  street.ground[row * 5 + column] = 7000
+  street.props = [Prop { x: 250_000, y: 250_000, size_x, size_y, draft: 1 }]
+
+  // An odd micrometer goes on the far side.
+  is_under = match size_x {
+    300_000 => 1 <= column <= 3 and row == 2
+    100_000 => column == 2 and 1 <= row <= 3
+    else => 1 <= column <= 4 and 1 <= row <= 3
+  }
+
+  z = if is_under { 7000 } else { 0 }
+  expect street.flood().frame().props == [Pose { x: 250_000, y: 250_000, z, is_afloat: false }]
+}
+
+test "a barrier that's raised under a prop lifts it, and one along its side doesn't" {
+  (is_along_x, line) = (each(true, false), each(1, 2, 3))
+  var street = Street(4, 4)
+  street.barriers = [
+    if is_along_x { barrier((0, line), (4, line), 0) } else { barrier((line, 0), (line, 4), 0) },
+  ]
+  street.props = [Prop { x: 200_000, y: 200_000, size_x: 200_000, size_y: 200_000, draft: 1 }]
+  var flood = street.flood()
+  expect flood.run(1, [set_top(0, 0, 7000)]).props[0].z == if line == 2 { 7000 } else { 0 }
+}
+
 test "a prop that's off the grid or out of range is refused" {
   bad = each(
     crate(49_999, 100_000, 1),

@@ -31,6 +31,8 @@ type Span { start: Distance, end: Distance } where start < end
 
 fn Span.center(self) -> Distance { @start + (@end - @start) / 2 }
 
+spec fn Span.size(self) -> Int { @end - @start }
+
 fn Span.overlaps(self, other: Span) -> Bool { @start < other.end and other.start < @end }
 
 // Returns none unless the span lies within `0..limit`.
@@ -52,9 +54,21 @@ fn Footprint.with_span(self, direction: Direction, span: Span) -> Footprint {
   if direction == :x { Footprint { x: span, y: @y } } else { Footprint { x: @x, y: span } }
 }
 
+// Whether the span covers any of a column, or of a row.
+spec fn Span.covers(self, line: Int, cell_size: CellSize) -> Bool {
+  @start < (line + 1) * cell_size and line * cell_size < @end
+}
+
 // Returns every cell that the footprint covers any of.
 fn Footprint.area(self, cell_size: CellSize) -> Area {
   proved require @x.end <= 65_535 * cell_size and @y.end <= 65_535 * cell_size
+  claim every line: Int {
+    (result.left <= line < result.right) == @x.covers(line, cell_size)
+  }
+
+  claim every line: Int {
+    (result.top <= line < result.bottom) == @y.covers(line, cell_size)
+  }
 
   Area {
     left: @x.start / cell_size,
@@ -81,11 +95,39 @@ pub spec fn all_on_grid(bodies: [Body], water: Water, cell_size: CellSize) -> Bo
   every body in bodies { body.footprint.is_on(water, cell_size) }
 }
 
+// Whether each body is at rest, with the place, the size and the draft of its prop.
+pub spec fn are_as_given(bodies: [Body], props: [Prop]) -> Bool {
+  bodies.size == props.size and every index, prop in props {
+    Body { footprint, draft, x_speed, y_speed } = bodies[index]
+    (footprint.x.center(), footprint.y.center()) == (prop.x, prop.y)
+      and (footprint.x.size(), footprint.y.size(), draft) == (prop.size_x, prop.size_y, prop.draft)
+      and x_speed == 0.0
+      and y_speed == 0.0
+  }
+}
+
+// Whether two lists are of the same props, wherever those are.
+pub spec fn are_alike(bodies: [Body], others: [Body]) -> Bool {
+  bodies.size == others.size and every index, other in others { bodies[index].is_like(other) }
+}
+
+spec fn Body.is_like(self, other: Body) -> Bool {
+  @draft == other.draft and @footprint.is_sized_as(other.footprint)
+}
+
+spec fn Footprint.is_sized_as(self, other: Footprint) -> Bool {
+  @x.size() == other.x.size() and @y.size() == other.y.size()
+}
+
 pub fn bodies_for(props: [Prop], water: Water, cell_size: CellSize) -> List<Body> fails Problem {
-  claim if succeeds { all_on_grid(result, water, cell_size) }
+  claim if succeeds {
+    all_on_grid(result, water, cell_size) and are_as_given(result, props)
+  }
 
   var bodies = List<Body>()
   for index, prop in props {
+    invariant are_as_given(bodies, props[..index])
+
     x = span_around(prop.x, prop.size_x, water.columns * cell_size) else fail :bad_prop(index)
     y = span_around(prop.y, prop.size_y, water.rows * cell_size) else fail :bad_prop(index)
     draft = Draft.of(prop.draft) else fail :bad_prop(index)
@@ -101,17 +143,44 @@ fn span_around(center: Int, size: Int, limit: Distance) -> Span? {
   span_within(start, start + size, limit)
 }
 
+spec fn Body.cell(self, water: Water, cell_size: CellSize) -> Int {
+  require @footprint.is_on(water, cell_size)
+  claim 0 <= result < water.depths.size
+
+  (column, row) = (@footprint.x.center() / cell_size, @footprint.y.center() / cell_size)
+  row * water.columns + column
+}
+
 spec fn Body.depth_at_center(self, water: Water, cell_size: CellSize) -> Int {
   require @footprint.is_on(water, cell_size)
 
-  (column, row) = (@footprint.x.center() / cell_size, @footprint.y.center() / cell_size)
-  water.depths[row * water.columns + column]
+  water.depths[@cell(water, cell_size)]
+}
+
+// Where its underside would be if nothing were in the way.
+spec fn Body.keel(self, water: Water, cell_size: CellSize) -> Int {
+  require @footprint.is_on(water, cell_size)
+
+  water.ground[@cell(water, cell_size)] + @depth_at_center(water, cell_size) - @draft
+}
+
+// Whether a pose shows the body where it is: afloat if its keel clears all that's under it, and
+// otherwise resting on the highest of that.
+pub spec fn Body.is_shown_by(self, pose: Pose, water: Water, cell_size: CellSize) -> Bool {
+  require @footprint.is_on(water, cell_size)
+
+  (area, keel) = (@footprint.area(cell_size), @keel(water, cell_size))
+  is_resting = water.is_clear(area, pose.z) and not water.is_clear(area, pose.z - 1)
+  (pose.x, pose.y) == (@footprint.x.center(), @footprint.y.center())
+    and pose.is_afloat == water.is_clear(area, keel)
+    and if pose.is_afloat { pose.z == keel } else { is_resting }
 }
 
 // A prop floats in the water at its center, or else rests on the highest thing under it.
 pub fn Body.pose(self, water: Water, cell_size: CellSize) -> Pose {
   proved require @footprint.is_on(water, cell_size)
   claim if result.is_afloat { @depth_at_center(water, cell_size) >= @draft }
+  claim @is_shown_by(result, water, cell_size)
 
   area = @footprint.area(cell_size)
   floor = water.highest_in(area)
@@ -132,9 +201,9 @@ pub fn Body.pose(self, water: Water, cell_size: CellSize) -> Pose {
 pub fn drift(edit bodies: [Body], water: Water, pace: Pace) {
   proved require all_on_grid(bodies, water, pace.cell_size)
   claim all_on_grid(bodies, water, pace.cell_size)
+  claim are_alike(bodies, old bodies)
 
   // No current moves a prop that's in less water than its draft.
-  claim every index, before in old bodies { bodies[index].draft == before.draft }
   claim every index, before in old bodies {
     if before.depth_at_center(water, pace.cell_size) < before.draft {
       bodies[index].footprint == before.footprint
@@ -146,7 +215,7 @@ pub fn drift(edit bodies: [Body], water: Water, pace: Pace) {
 
 fn Body.drifted(self, all: [Body], water: Water, pace: Pace) -> Body {
   proved require @footprint.is_on(water, pace.cell_size)
-  claim result.footprint.is_on(water, pace.cell_size)
+  claim result.footprint.is_on(water, pace.cell_size) and result.is_like(self)
   claim if @depth_at_center(water, pace.cell_size) < @draft { result.footprint == @footprint }
 
   cell_size = pace.cell_size
@@ -183,7 +252,7 @@ fn slid(
   cell_size: CellSize,
 ) -> Footprint? {
   proved require from.is_on(water, cell_size)
-  claim if result is some(to) { to.is_on(water, cell_size) }
+  claim if result is some(to) { to.is_on(water, cell_size) and to.is_sized_as(from) }
 
   distance = (speed * F32(cell_size)).to_int_clamped(-cell_size, cell_size)
   limit = cell_size * if direction == :x { water.columns } else { water.rows }
