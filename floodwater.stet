@@ -167,6 +167,11 @@ export fn Flood.advance(edit self, sheet: [Cue]) fails Problem uses nothing {
     }
   }
 
+  // A prop stays put unless the water gets deep enough to lift it, and never passes through a wall.
+  claim if succeeds {
+    @has_left_aground(old @bodies) and @has_kept_penned(old @bodies)
+  }
+
   cues.check(sheet, @valves.size, @walls.size)
   @play(sheet)
 
@@ -179,6 +184,10 @@ export fn Flood.advance(edit self, sheet: [Cue]) fails Problem uses nothing {
     invariant every basin: Set<Int> {
       if rims.is_dry(basin, old @water) and @shelters(basin) { rims.is_dry(basin, @water) }
     }
+
+    invariant props.are_alike(@bodies, old @bodies)
+    invariant @has_left_aground(old @bodies)
+    invariant @has_kept_penned(old @bodies)
 
     @step(physics)
   }
@@ -199,6 +208,9 @@ fn Flood.step(edit self, physics: Physics) {
     if rims.is_dry(basin, old @water) and @shelters(basin) { rims.is_dry(basin, @water) }
   }
 
+  claim every cell, peak in old @peaks { peak <= @peaks[cell] }
+  claim @has_left_aground(old @bodies) and @has_kept_penned(old @bodies)
+
   openings.run(edit @valves, @pace, edit @water, edit @exchange)
   @peaks = proof_only(rims.deeper_of(@peaks, @water.depths))
   spec poured = @water
@@ -216,12 +228,47 @@ fn Flood.step(edit self, physics: Physics) {
     }
   }
 
+  prove every body in @bodies {
+    every pen: Set<Int> {
+      if body.is_in(pen, @water, @pace.cell_size)
+          and rims.keeps_in(pen, body.draft, @walls, @water, @peaks) {
+        body.is_held_in(pen, @water, @pace.cell_size)
+      }
+    }
+  } by {
+    rims.pen_holds(pen, body, @walls, @water, @peaks, @pace.cell_size)
+  }
+
   props.drift(edit @bodies, @water, @pace)
 }
 
 // Whether a basin has had no open inlet in the last frame, and no water above its rim.
 spec fn Flood.shelters(self, basin: Set<Int>) -> Bool {
   not openings.pour_into(@valves, basin, @water) and rims.keeps_out(basin, @walls, @water, @peaks)
+}
+
+// Whether each prop is where it was earlier, if the water there hasn't been as deep as its draft.
+spec fn Flood.has_left_aground(self, earlier: [Body]) -> Bool {
+  require props.all_on_grid(earlier, @water, @pace.cell_size)
+
+  @bodies.size == earlier.size and every index, was in earlier {
+    if @peaks[was.cell(@water, @pace.cell_size)] < was.draft { @bodies[index].is_where(was) }
+  }
+}
+
+// Whether each prop is still in every pen that it was in earlier, if the water there hasn't been
+// high enough to lift it over the pen's rim.
+spec fn Flood.has_kept_penned(self, earlier: [Body]) -> Bool {
+  require props.all_on_grid(earlier, @water, @pace.cell_size)
+
+  @bodies.size == earlier.size and every index, was in earlier {
+    every pen: Set<Int> {
+      if was.is_in(pen, @water, @pace.cell_size)
+          and rims.keeps_in(pen, was.draft, @walls, @water, @peaks) {
+        @bodies[index].is_in(pen, @water, @pace.cell_size)
+      }
+    }
+  }
 }
 
 // Whether each rate and top is what the sheet's cues for the earlier flood's frame make it, and the

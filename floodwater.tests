@@ -394,6 +394,28 @@ test "a prop is carried against either axis too" {
   }
 }
 
+// Swaps x and y, in a street that's one row of cells.
+fn Street.turned(self) -> Street {
+  require @rows == 1
+
+  Street {
+    ..self,
+    columns: 1,
+    rows: @columns,
+    openings: @openings.map(it => Opening {
+      ..it,
+      column: 0,
+      row: it.column,
+      columns: 1,
+      rows: it.columns,
+    }),
+    barriers: @barriers.map(
+      it => barrier((it.from.row, it.from.column), (it.to.row, it.to.column), it.top)
+    ),
+    props: @props.map(it => Prop { ..it, x: it.y, y: it.x, size_x: it.size_y, size_y: it.size_x }),
+  }
+}
+
 test "a prop of any size crosses a sunken barrier or curb only if its keel clears it" {
   (size, draft, is_curb) = (each(1, 300_000), each(50_000, 250_000), each(true, false))
   var street = Street { ..stream(), props: [crate(1_500_000, size, draft)] }
@@ -403,8 +425,10 @@ test "a prop of any size crosses a sunken barrier or curb only if its keel clear
     street.barriers = [barrier((20, 0), (20, 1), 150_000)]
   }
 
-  var flood = street.flood()
-  front = flood.run(300).props[0].x + size / 2
+  is_along_x = each(true, false)
+  var flood = if is_along_x { street.flood() } else { street.turned().flood() }
+  pose = flood.run(300).props[0]
+  front = (if is_along_x { pose.x } else { pose.y }) + size / 2
   expect if draft == 50_000 { front > 2_500_000 } else { 1_990_000 < front <= 2_000_000 }
 }
 

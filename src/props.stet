@@ -3,7 +3,7 @@
 import ./pace { Pace }
 import ./problem { Problem }
 import ./units { Area, CellSize, max_depth, meter }
-import ./water { Direction, Water }
+import ./water { Direction, Water, has_each_cell, stays_within }
 
 // Something that floats, such as a bin or a car. Its footprint is a rectangle that doesn't turn.
 pub data Prop {
@@ -85,11 +85,22 @@ fn Footprint.center_cell(self, water: Water, cell_size: CellSize) -> Size {
 }
 
 // A prop in the street. Its speeds are in cells a step.
-pub type Body { footprint: Footprint, draft: Draft, x_speed: F32 = 0.0, y_speed: F32 = 0.0 }
+pub type Body {
+  footprint: Footprint,
+  pub readonly draft: Draft,
+  x_speed: F32 = 0.0,
+  y_speed: F32 = 0.0,
+}
 
 spec fn Footprint.is_on(self, water: Water, cell_size: CellSize) -> Bool {
   @x.end <= water.columns * cell_size and @y.end <= water.rows * cell_size
 }
+
+pub spec fn Body.is_on(self, water: Water, cell_size: CellSize) -> Bool {
+  @footprint.is_on(water, cell_size)
+}
+
+pub spec fn Body.is_where(self, other: Body) -> Bool { @footprint == other.footprint }
 
 pub spec fn all_on_grid(bodies: [Body], water: Water, cell_size: CellSize) -> Bool {
   every body in bodies { body.footprint.is_on(water, cell_size) }
@@ -143,7 +154,8 @@ fn span_around(center: Int, size: Int, limit: Distance) -> Span? {
   span_within(start, start + size, limit)
 }
 
-spec fn Body.cell(self, water: Water, cell_size: CellSize) -> Int {
+// The cell that its center is in.
+pub spec fn Body.cell(self, water: Water, cell_size: CellSize) -> Int {
   require @footprint.is_on(water, cell_size)
   claim 0 <= result < water.depths.size
 
@@ -197,6 +209,36 @@ pub fn Body.pose(self, water: Water, cell_size: CellSize) -> Pose {
   }
 }
 
+spec fn Footprint.is_in(self, pen: Set<Int>, water: Water, cell_size: CellSize) -> Bool {
+  require @is_on(water, cell_size)
+
+  water.is_within(@area(cell_size), pen)
+}
+
+// Whether all of a body is in a pen.
+pub spec fn Body.is_in(self, pen: Set<Int>, water: Water, cell_size: CellSize) -> Bool {
+  require @footprint.is_on(water, cell_size)
+
+  @footprint.is_in(pen, water, cell_size)
+}
+
+// Whether a body is in a pen, and the water doesn't lift it over any of the pen's rim.
+pub spec fn Body.is_held_in(self, pen: Set<Int>, water: Water, cell_size: CellSize) -> Bool {
+  require @footprint.is_on(water, cell_size)
+
+  is_aground = @depth_at_center(water, cell_size) < @draft
+  @is_in(pen, water, cell_size) and (is_aground or water.encloses(pen, @keel(water, cell_size)))
+}
+
+pub proof fn center_is_in(body: Body, pen: Set<Int>, water: Water, cell_size: CellSize) {
+  require body.is_on(water, cell_size), body.is_in(pen, water, cell_size)
+  claim pen.has(body.cell(water, cell_size))
+
+  spec column = body.footprint.x.center() / cell_size
+  spec row = body.footprint.y.center() / cell_size
+  has_each_cell(water, body.footprint.area(cell_size), pen, column, row)
+}
+
 // Moves each prop on by one step.
 pub fn drift(edit bodies: [Body], water: Water, pace: Pace) {
   proved require all_on_grid(bodies, water, pace.cell_size)
@@ -210,6 +252,15 @@ pub fn drift(edit bodies: [Body], water: Water, pace: Pace) {
     }
   }
 
+  // No prop passes through a wall.
+  claim every index, before in old bodies {
+    every pen: Set<Int> {
+      if before.is_held_in(pen, water, pace.cell_size) {
+        bodies[index].is_in(pen, water, pace.cell_size)
+      }
+    }
+  }
+
   for index in 0..bodies.size { bodies[index] = bodies[index].drifted(bodies, water, pace) }
 }
 
@@ -217,6 +268,17 @@ fn Body.drifted(self, all: [Body], water: Water, pace: Pace) -> Body {
   proved require @footprint.is_on(water, pace.cell_size)
   claim result.footprint.is_on(water, pace.cell_size) and result.is_like(self)
   claim if @depth_at_center(water, pace.cell_size) < @draft { result.footprint == @footprint }
+  claim every pen: Set<Int> {
+    if @is_held_in(pen, water, pace.cell_size) { result.is_in(pen, water, pace.cell_size) }
+  }
+
+  // All that it passes over, along x and then along y, is at or below its keel.
+  claim result.footprint == @footprint or {
+    corner = Footprint { x: result.footprint.x, y: @footprint.y }
+    keel = @keel(water, pace.cell_size)
+    is_clear_between(@footprint, corner, keel, water, pace.cell_size)
+      and is_clear_between(corner, result.footprint, keel, water, pace.cell_size)
+  }
 
   cell_size = pace.cell_size
   pose = @pose(water, cell_size)
@@ -240,6 +302,26 @@ fn Body.drifted(self, all: [Body], water: Water, pace: Pace) -> Body {
   next
 }
 
+// The least footprint that covers two others.
+spec fn Footprint.joined(self, other: Footprint) -> Footprint {
+  Footprint {
+    x: Span { start: min(@x.start, other.x.start), end: max(@x.end, other.x.end) },
+    y: Span { start: min(@y.start, other.y.start), end: max(@y.end, other.y.end) },
+  }
+}
+
+spec fn is_clear_between(
+  from: Footprint,
+  to: Footprint,
+  keel: Int,
+  water: Water,
+  cell_size: CellSize,
+) -> Bool {
+  require from.is_on(water, cell_size), to.is_on(water, cell_size)
+
+  water.is_clear(from.joined(to).area(cell_size), keel)
+}
+
 // Returns where a step at `speed` takes a footprint, or none if it would run into the grid's edge,
 // another prop, or anything that's higher than `keel`.
 fn slid(
@@ -253,6 +335,18 @@ fn slid(
 ) -> Footprint? {
   proved require from.is_on(water, cell_size)
   claim if result is some(to) { to.is_on(water, cell_size) and to.is_sized_as(from) }
+  claim if result is some(to) {
+    to == from.with_span(direction, to.along(direction))
+      and is_clear_between(from, to, keel, water, cell_size)
+  }
+
+  claim if result is some(to) {
+    every pen: Set<Int> {
+      if from.is_in(pen, water, cell_size) and water.encloses(pen, keel) {
+        to.is_in(pen, water, cell_size)
+      }
+    }
+  }
 
   distance = (speed * F32(cell_size)).to_int_clamped(-cell_size, cell_size)
   limit = cell_size * if direction == :x { water.columns } else { water.rows }
@@ -268,6 +362,16 @@ fn slid(
   if water.highest_in(path.area(cell_size)) > keel { return none }
   if all.any(other => other.footprint.overlaps(path) and not other.footprint.overlaps(from)) {
     return none
+  }
+
+  prove path.area(cell_size).widens(from.area(cell_size))
+  prove water.is_clear(path.area(cell_size), keel)
+  prove every pen: Set<Int> {
+    if from.is_in(pen, water, cell_size) and water.encloses(pen, keel) {
+      path.is_in(pen, water, cell_size)
+    }
+  } by {
+    stays_within(water, from.area(cell_size), path.area(cell_size), pen, keel)
   }
 
   from.with_span(direction, after)

@@ -2,7 +2,8 @@
 // row, and not of what the solver keeps. A basin or a pen is any set of cells.
 
 import ./barriers { Wall, stand_in, top_on }
-import ./units { Depth }
+import ./props { Body, center_is_in }
+import ./units { CellSize, Depth }
 import ./water { Face, Water }
 
 // The height that has to be topped to cross a face: the ground on both sides, and any barrier.
@@ -39,6 +40,33 @@ pub spec fn keeps_out(basin: Set<Int>, walls: [Wall], water: Water, peaks: [Dept
       if basin.has(behind) != basin.has(ahead) {
         water.ground[outside] + peaks[outside] <= rim_at(walls, water, face)
       }
+    }
+  }
+}
+
+// Whether water as deep as `peaks`, anywhere in a pen, would leave a prop's underside below the
+// rim, all around the pen.
+pub spec fn keeps_in(
+  pen: Set<Int>,
+  draft: Int,
+  walls: [Wall],
+  water: Water,
+  peaks: [Depth],
+) -> Bool {
+  require peaks.size == water.depths.size
+
+  every cell, peak in peaks {
+    if pen.has(cell) and peak >= draft {
+      is_rim_above(pen, water.ground[cell] + peak - draft, walls, water)
+    }
+  }
+}
+
+spec fn is_rim_above(pen: Set<Int>, level: Int, walls: [Wall], water: Water) -> Bool {
+  every face: Face {
+    if water.is_inner(face)
+        and pen.has(water.cell_behind(face)) != pen.has(water.cell_ahead(face)) {
+      rim_at(walls, water, face) > level
     }
   }
 }
@@ -83,4 +111,25 @@ pub proof fn nothing_spills(
   prove not water.tops_rim(water.x_axis, cell + 1, cell)
   prove not water.tops_rim(water.y_axis, cell - water.columns, cell)
   prove not water.tops_rim(water.y_axis, cell + water.columns, cell)
+}
+
+// A pen that keeps a prop in at the peaks does so at the present depths.
+pub proof fn pen_holds(
+  pen: Set<Int>,
+  body: Body,
+  walls: [Wall],
+  water: Water,
+  peaks: [Depth],
+  cell_size: CellSize,
+) {
+  require body.is_on(water, cell_size), peaks.size == water.depths.size, stand_in(walls, water)
+  require every cell, depth in water.depths { depth <= peaks[cell] }
+  require body.is_in(pen, water, cell_size), keeps_in(pen, body.draft, walls, water, peaks)
+  claim body.is_held_in(pen, water, cell_size)
+
+  center_is_in(body, pen, water, cell_size)
+  spec cell = body.cell(water, cell_size)
+  prove if peaks[cell] >= body.draft {
+    is_rim_above(pen, water.ground[cell] + peaks[cell] - body.draft, walls, water)
+  }
 }

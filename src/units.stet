@@ -25,3 +25,11 @@ pub data Area { left: GridLine, top: GridLine, right: GridLine, bottom: GridLine
 pub spec fn Area.has(self, column: Int, row: Int) -> Bool {
   @left <= column < @right and @top <= row < @bottom
 }
+
+// Whether an area is another with at most a cell added at each end of one axis.
+pub spec fn Area.widens(self, other: Area) -> Bool {
+  (left, right) = (other.left - @left, @right - other.right)
+  (top, bottom) = (other.top - @top, @bottom - other.bottom)
+  (0 <= left <= 1 and 0 <= right <= 1 and top == 0 and bottom == 0)
+    or (0 <= top <= 1 and 0 <= bottom <= 1 and left == 0 and right == 0)
+}

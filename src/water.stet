@@ -400,6 +400,68 @@ spec fn Water.is_row_clear(self, area: Area, row: Int, level: Int) -> Bool {
   }
 }
 
+// Whether an area has no cell that's outside a pen, which is any set of cells.
+pub spec fn Water.is_within(self, area: Area, pen: Set<Int>) -> Bool {
+  every row in area.top..area.bottom {
+    every column in area.left..area.right { pen.has(row * @columns + column) }
+  }
+}
+
+pub proof fn has_each_cell(water: Water, area: Area, pen: Set<Int>, column: Int, row: Int) {
+  require water.is_within(area, pen), area.has(column, row)
+  claim pen.has(row * water.columns + column)
+}
+
+// Whether there's ground or a barrier above `level` at every way out of a pen.
+pub spec fn Water.encloses(self, pen: Set<Int>, level: Int) -> Bool {
+  every face: Face {
+    if @is_inner(face) {
+      (behind, ahead) = (@cell_behind(face), @cell_ahead(face))
+      if pen.has(behind) != pen.has(ahead) {
+        max(max(@ground[behind], @ground[ahead]), @crest_at(face)) > level
+      }
+    }
+  }
+}
+
+// Widening an area by a cell can't take it out of a pen without taking in some of the pen's rim.
+pub proof fn stays_within(water: Water, area: Area, wider: Area, pen: Set<Int>, level: Int) {
+  require wider.right <= water.columns, wider.bottom <= water.rows, wider.widens(area)
+  require water.is_within(area, pen), water.encloses(pen, level), water.is_clear(wider, level)
+  claim water.is_within(wider, pen)
+
+  prove every row in wider.top..wider.bottom {
+    every column in wider.left..wider.right { pen.has(row * water.columns + column) }
+  } by {
+    if column < area.left {
+      no_way_out(water, wider, pen, level, Face { crossed_by: :x, column: area.left, row })
+    }
+
+    if column >= area.right {
+      no_way_out(water, wider, pen, level, Face { crossed_by: :x, column, row })
+    }
+
+    if row < area.top {
+      no_way_out(water, wider, pen, level, Face { crossed_by: :y, column, row: area.top })
+    }
+
+    if row >= area.bottom {
+      no_way_out(water, wider, pen, level, Face { crossed_by: :y, column, row })
+    }
+  }
+}
+
+// Two neighbors in a clear area are both in the pen, or both out of it.
+proof fn no_way_out(water: Water, area: Area, pen: Set<Int>, level: Int, face: Face) {
+  require area.right <= water.columns, area.bottom <= water.rows, area.has(face.column, face.row)
+  require if face.crossed_by == :x { face.column > area.left } else { face.row > area.top }
+  require water.encloses(pen, level), water.is_clear(area, level)
+  claim pen.has(water.cell_behind(face)) == pen.has(water.cell_ahead(face))
+
+  prove water.is_row_clear(area, face.row, level)
+  prove if face.crossed_by == :y { water.is_row_clear(area, face.row - 1, level) }
+}
+
 // Returns the height of the highest ground in an area, or barrier between two of its cells.
 pub simd fn Water.highest_in(self, area: Area) -> Int {
   require area.right <= @columns, area.bottom <= @rows
