@@ -172,6 +172,8 @@ export fn Flood.advance(edit self, sheet: [Cue]) fails Problem uses nothing {
     @has_left_aground(old @bodies) and @has_kept_penned(old @bodies)
   }
 
+  claim props.stay_apart(@bodies, old @bodies)
+
   cues.check(sheet, @valves.size, @walls.size)
   @play(sheet)
 
@@ -210,6 +212,7 @@ fn Flood.step(edit self, physics: Physics) {
 
   claim every cell, peak in old @peaks { peak <= @peaks[cell] }
   claim @has_left_aground(old @bodies) and @has_kept_penned(old @bodies)
+  claim props.stay_apart(@bodies, old @bodies)
 
   openings.run(edit @valves, @pace, edit @water, edit @exchange)
   @peaks = proof_only(rims.deeper_of(@peaks, @water.depths))

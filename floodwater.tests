@@ -354,6 +354,37 @@ fn stream() -> Street {
   }
 }
 
+// Returns the flood for a street, or for its mirror image with x and y swapped.
+fn Street.flood_along(self, axis: Axis) -> Flood {
+  if axis == :x { return @flood() }
+
+  turned = List.filled_by(@ground.size, cell => cell % @rows * @columns + cell / @rows)
+  Street {
+    ..self,
+    columns: @rows,
+    rows: @columns,
+    ground: turned.map(cell => @ground[cell]),
+    water: turned.map(cell => @water[cell]),
+    openings: @openings.map(it => Opening {
+      ..it,
+      column: it.row,
+      row: it.column,
+      columns: it.rows,
+      rows: it.columns,
+    }),
+    barriers: @barriers.map(
+      it => barrier((it.from.row, it.from.column), (it.to.row, it.to.column), it.top)
+    ),
+    props: @props.map(it => Prop { ..it, x: it.y, y: it.x, size_x: it.size_y, size_y: it.size_x }),
+  }.flood()
+}
+
+type Axis = x | y
+
+fn Pose.along(self, axis: Axis) -> Int {
+  if axis == :x { @x } else { @y }
+}
+
 test "a prop rests on the ground until the water is as deep as its draft, and then rises with it" {
   var street = Street { ..Street(1, 1), ground: [5000], props: [crate(50_000, 99_999, 60)] }
   street.openings = [opening_at(:inlet, 0, 1000)]
@@ -394,28 +425,6 @@ test "a prop is carried against either axis too" {
   }
 }
 
-// Swaps x and y, in a street that's one row of cells.
-fn Street.turned(self) -> Street {
-  require @rows == 1
-
-  Street {
-    ..self,
-    columns: 1,
-    rows: @columns,
-    openings: @openings.map(it => Opening {
-      ..it,
-      column: 0,
-      row: it.column,
-      columns: 1,
-      rows: it.columns,
-    }),
-    barriers: @barriers.map(
-      it => barrier((it.from.row, it.from.column), (it.to.row, it.to.column), it.top)
-    ),
-    props: @props.map(it => Prop { ..it, x: it.y, y: it.x, size_x: it.size_y, size_y: it.size_x }),
-  }
-}
-
 test "a prop of any size crosses a sunken barrier or curb only if its keel clears it" {
   (size, draft, is_curb) = (each(1, 300_000), each(50_000, 250_000), each(true, false))
   var street = Street { ..stream(), props: [crate(1_500_000, size, draft)] }
@@ -425,10 +434,9 @@ test "a prop of any size crosses a sunken barrier or curb only if its keel clear
     street.barriers = [barrier((20, 0), (20, 1), 150_000)]
   }
 
-  is_along_x = each(true, false)
-  var flood = if is_along_x { street.flood() } else { street.turned().flood() }
-  pose = flood.run(300).props[0]
-  front = (if is_along_x { pose.x } else { pose.y }) + size / 2
+  axis = each(Axis.all)
+  var flood = street.flood_along(axis)
+  front = flood.run(300).props[0].along(axis) + size / 2
   expect if draft == 50_000 { front > 2_500_000 } else { 1_990_000 < front <= 2_000_000 }
 }
 
@@ -444,9 +452,106 @@ test "props queue up behind one that's aground" {
   expect 200_000 <= poses[0].x - poses[2].x < 210_000
 }
 
+test "props that start out overlapping move as each would alone" {
+  axis = each(Axis.all)
+  props = [crate(meter, 200_000, 50_000), crate(1_100_000, 200_000, 50_000)]
+  var together = Street { ..stream(), props }.flood_along(axis)
+  for i, pose in together.run(150).props {
+    var alone = Street { ..stream(), props: [props[i]] }.flood_along(axis)
+    expect pose == alone.run(150).props[0] and pose.along(axis) > 1_500_000
+  }
+}
+
+test "props that have parted no longer ignore each other" {
+  var street = stream()
+  street.props = [crate(meter, 200_000, 50_000), crate(meter, 200_000, meter)]
+  street.openings += [opening_at(:drain, 0, 0), opening_at(:inlet, 59, 0)]
+  turn_back = [
+    set_rate(125, 0, 0),
+    set_rate(125, 1, 0),
+    set_rate(125, 2, meter),
+    set_rate(125, 3, meter),
+  ]
+  axis = each(Axis.all)
+  var flood = street.flood_along(axis)
+  expect flood.run(125).props[0].along(axis) > 1_300_000
+  for _ in 0..400 {
+    expect flood.run(1, turn_back).props[0].along(axis) >= 1_200_000
+  }
+
+  expect flood.frame().props[0].along(axis) < 1_210_000
+}
+
+// A steady stream that's two cells wide, with a prop that's stranded on a rail down its middle.
+// Moving the rail doesn't disturb the water.
+fn railed_stream(axis: Axis) -> Flood {
+  var flood = Street {
+    ..Street(20, 2),
+    water: List.filled(40, i32(300_000)),
+    openings: stream().openings.map(it => Opening { ..it, column: min(it.column, 19), rows: 2 }),
+    barriers: [barrier((0, 1), (20, 1), meter)],
+    props: [Prop { x: 600_000, y: 100_000, size_x: 50_000, size_y: 50_000, draft: 50_000 }],
+  }.flood_along(axis)
+
+  _ = flood.run(3000)
+  flood
+}
+
+// Returns the first prop's speed in the next frame, as a share of the stream's third of a meter a
+// second.
+fn Flood.pace_of_prop(edit self, axis: Axis, sheet: [Cue] = []) -> F64 {
+  start = @frame().props[0].along(axis)
+  F64((@run(1, sheet).props[0].along(axis) - start) * 50 * 3) / F64(meter)
+}
+
+test "a prop takes about half a second to pick up the current" {
+  axis = each(Axis.all)
+  var flood = railed_stream(axis)
+  for frame in 0..100 {
+    expected = 1.0 - (-(F64(frame) + 0.5) / 25.0).exp()
+    expect flood.pace_of_prop(axis, [set_top(3000, 0, 0)]).is_near(expected, 0.03)
+  }
+}
+
+test "a prop that was stranded starts from rest when it floats again" {
+  axis = each(Axis.all)
+  var flood = railed_stream(axis)
+  sheet = [set_top(3000, 0, 0), set_top(3101, 0, meter), set_top(3102, 0, 0)]
+  _ = flood.run(100, sheet)
+  expect flood.pace_of_prop(axis, sheet) > 0.9
+  expect flood.pace_of_prop(axis, sheet) == 0.0
+  expect 0.0 < flood.pace_of_prop(axis, sheet) < 0.05
+}
+
+test "a prop that a gate has stopped starts from rest when it opens" {
+  var street = Street { ..stream(), props: [crate(1_500_000, 100_000, 290_000)] }
+  street.barriers = [barrier((20, 0), (20, 1), 100_000)]
+  axis = each(Axis.all)
+  var flood = street.flood_along(axis)
+  expect 1_949_000 < flood.run(500).props[0].along(axis) <= 1_950_000
+  expect 0.0 < flood.pace_of_prop(axis, [set_top(500, 0, -meter)]) < 0.1
+}
+
+test "a prop slides along a wall that it can't pass" {
+  // The stream runs toward the far corner, over a rail that's higher than the prop's keel.
+  var street = Street { ..Street(20, 6), water: List.filled(120, i32(300_000)) }
+  street.openings = [
+    opening_at(:inlet, 0, 2 * meter),
+    Opening { ..opening_at(:drain, 19, 2 * meter), row: 5 },
+  ]
+  street.barriers = [barrier((0, 1), (20, 1), 200_000)]
+  street.props = [Prop { x: 150_000, y: 75_000, size_x: 50_000, size_y: 50_000, draft: 280_000 }]
+  axis = each(Axis.all)
+  var flood = street.flood_along(axis)
+  pose = flood.run(25).props[0]
+  expect pose.along(axis) > 200_000
+  expect pose.along(if axis == :x { :y } else { :x }) == 75_000
+}
+
 test "a prop stops at the grid's edge" {
-  var flood = Street { ..stream(), props: [crate(5_500_000, 300_000, 50_000)] }.flood()
-  expect 5_840_000 < flood.run(300).props[0].x <= 5_850_000
+  axis = each(Axis.all)
+  var flood = Street { ..stream(), props: [crate(5_500_000, 300_000, 50_000)] }.flood_along(axis)
+  expect 5_840_000 < flood.run(300).props[0].along(axis) <= 5_850_000
 }
 
 test "falling water strands a prop on the highest thing under it" {

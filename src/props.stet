@@ -102,6 +102,20 @@ pub spec fn Body.is_on(self, water: Water, cell_size: CellSize) -> Bool {
 
 pub spec fn Body.is_where(self, other: Body) -> Bool { @footprint == other.footprint }
 
+pub spec fn Body.is_apart_from(self, other: Body) -> Bool {
+  (a, b) = (@footprint, other.footprint)
+  a.x.end <= b.x.start or b.x.end <= a.x.start or a.y.end <= b.y.start or b.y.end <= a.y.start
+}
+
+// Whether each two props that were apart earlier still are.
+pub spec fn stay_apart(bodies: [Body], earlier: [Body]) -> Bool {
+  bodies.size == earlier.size and every i in 0..bodies.size {
+    every j in 0..bodies.size {
+      if earlier[i].is_apart_from(earlier[j]) { bodies[i].is_apart_from(bodies[j]) }
+    }
+  }
+}
+
 pub spec fn all_on_grid(bodies: [Body], water: Water, cell_size: CellSize) -> Bool {
   every body in bodies { body.footprint.is_on(water, cell_size) }
 }
@@ -244,6 +258,7 @@ pub fn drift(edit bodies: [Body], water: Water, pace: Pace) {
   proved require all_on_grid(bodies, water, pace.cell_size)
   claim all_on_grid(bodies, water, pace.cell_size)
   claim are_alike(bodies, old bodies)
+  claim stay_apart(bodies, old bodies)
 
   // No current moves a prop that's in less water than its draft.
   claim every index, before in old bodies {
@@ -270,6 +285,15 @@ fn Body.drifted(self, all: [Body], water: Water, pace: Pace) -> Body {
   claim if @depth_at_center(water, pace.cell_size) < @draft { result.footprint == @footprint }
   claim every pen: Set<Int> {
     if @is_held_in(pen, water, pace.cell_size) { result.is_in(pen, water, pace.cell_size) }
+  }
+
+  claim every other in all {
+    if @is_apart_from(other) { result.is_apart_from(other) }
+  }
+
+  // One that's stranded loses its speed.
+  claim if not water.is_clear(@footprint.area(pace.cell_size), @keel(water, pace.cell_size)) {
+    result.footprint == @footprint and result.x_speed == 0.0 and result.y_speed == 0.0
   }
 
   // All that it passes over, along x and then along y, is at or below its keel.
@@ -345,6 +369,12 @@ fn slid(
       if from.is_in(pen, water, cell_size) and water.encloses(pen, keel) {
         to.is_in(pen, water, cell_size)
       }
+    }
+  }
+
+  claim if result is some(to) {
+    every other in all {
+      if other.footprint.overlaps(to) { other.footprint.overlaps(from) }
     }
   }
 
