@@ -39,6 +39,29 @@ pub data Scene {
   props: [Prop],
 }
 
+// Whether a scene is within the limits in NOTES.md. They're written out again here, and for each
+// part of a scene, so that a change to one of the code's limits breaks a claim.
+spec fn Scene.is_good(self) -> Bool {
+  1 <= @columns <= 65_535
+    and 1 <= @rows <= 65_535
+    and 1000 <= @cell_size <= 1000 * meter
+    and 1 <= @frame_rate.seconds <= @frame_rate.frames <= 1_000_000
+    and is_good_ground(@ground, @columns * @rows)
+    and is_good_water(@water, @columns * @rows)
+    and openings.are_good(@openings, @columns, @rows)
+    and barriers.are_good(@barriers, @columns, @rows)
+    and props.are_good(@props, @columns * @cell_size, @rows * @cell_size)
+}
+
+spec fn is_good_ground(heights: [i32], cells: Int) -> Bool {
+  heights.size == cells and every height in heights { -1000 * meter <= height <= 1000 * meter }
+}
+
+spec fn is_good_water(depths: [i32], cells: Int) -> Bool {
+  (depths.size == 0 or depths.size == cells)
+    and every depth in depths { 0 <= depth <= 1000 * meter }
+}
+
 // All that there is to draw at one moment. Each of the first four lists has an item for every cell.
 pub data Frame {
   // The height of the water's surface, or of the ground where that's dry.
@@ -83,6 +106,7 @@ pub type Flood {
   claim barriers.stand_in(@walls, @water)
 
 export fn Flood.new(scene: Scene) -> Flood fails Problem {
+  claim succeeds == scene.is_good()
   claim if succeeds {
     every cell, depth in result.water.depths {
       depth == if scene.water.is_empty() { 0 } else { scene.water[cell] }
@@ -117,6 +141,7 @@ spec fn Flood.has_grid_of(self, scene: Scene) -> Bool {
 }
 
 fn checked_ground(heights: [i32], cells: Size) -> List<Height> fails Problem {
+  claim succeeds == is_good_ground(heights, cells)
   claim if succeeds {
     result.size == cells
       and cells == heights.size
@@ -131,6 +156,8 @@ fn checked_ground(heights: [i32], cells: Size) -> List<Height> fails Problem {
 }
 
 fn checked_depths(water: [i32], cells: Size) -> List<Depth> fails Problem {
+  claim succeeds == is_good_water(water, cells)
+
   if water.is_empty() { return List.filled(cells, Depth(0)) }
   if water.size != cells { fail :wrong_water_count }
 

@@ -3,7 +3,7 @@
 
 import ./faces { open }
 import ./problem { Problem }
-import ./units { GridLine, Height }
+import ./units { GridLine, Height, meter }
 import ./water { Face, Water }
 
 // A point where grid lines cross. Corner (c, r) is the first corner of the cell at (c, r).
@@ -52,7 +52,19 @@ spec fn Wall.follows(self, barrier: Barrier) -> Bool {
   @top == barrier.top and every face: Face { @faces.has(face) == barrier.stands_on(face) }
 }
 
+pub spec fn are_good(barriers: [Barrier], columns: Int, rows: Int) -> Bool {
+  every barrier in barriers {
+    Barrier { from, to, top } = barrier
+    0 <= from.column <= columns
+      and 0 <= from.row <= rows
+      and 0 <= to.column <= columns
+      and 0 <= to.row <= rows
+      and -1000 * meter <= top <= 1000 * meter
+  }
+}
+
 pub fn walls_for(barriers: [Barrier], water: Water) -> List<Wall> fails Problem {
+  claim succeeds == are_good(barriers, water.columns, water.rows)
   claim if succeeds { are_as_given(result, barriers) }
 
   var walls = List<Wall>()

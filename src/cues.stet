@@ -1,6 +1,6 @@
 import ./openings { Rate }
 import ./problem { Problem }
-import ./units { Height }
+import ./units { Height, meter }
 
 // Something that happens on the way from frame `frame` to the next.
 pub data Cue { frame: Int, action: Action }
@@ -21,6 +21,14 @@ pub fn check(cues: [Cue], openings: Size, barriers: Size) fails Problem {
 }
 
 pub fn Cue.is_valid(self, openings: Size, barriers: Size) -> Bool {
+  // `advance` refuses just what this does, so here are the limits in NOTES.md.
+  claim result
+    == (@frame >= 0 and match @action {
+      :set_rate(change) => 0 <= change.opening < openings and 0 <= change.rate <= 1000 * meter
+      :set_top(change) =>
+        0 <= change.barrier < barriers and -1000 * meter <= change.top <= 1000 * meter
+    })
+
   if @frame < 0 { return false }
 
   match @action {

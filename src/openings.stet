@@ -2,7 +2,7 @@
 
 import ./pace { Pace }
 import ./problem { Problem }
-import ./units { Area, Depth, max_depth }
+import ./units { Area, Depth, max_depth, meter }
 import ./water { Water, adjusted }
 
 pub type OpeningKind = inlet | drain
@@ -82,7 +82,19 @@ pub spec fn pour_into(valves: [Valve], cells: Set<Int>, water: Water) -> Bool {
   }
 }
 
+pub spec fn are_good(openings: [Opening], columns: Int, rows: Int) -> Bool {
+  openings.sum(it => it.columns * it.rows) <= 1 << 32
+    and every opening in openings { opening.is_good(columns, rows) }
+}
+
+spec fn Opening.is_good(self, columns: Int, rows: Int) -> Bool {
+  0 <= @column < @column + @columns <= columns
+    and 0 <= @row < @row + @rows <= rows
+    and 0 <= @rate <= 1000 * meter
+}
+
 pub fn valves_for(openings: [Opening], water: Water) -> List<Valve> fails Problem {
+  claim succeeds == are_good(openings, water.columns, water.rows)
   claim if succeeds {
     every valve in result {
       every pace: Pace { valve.fits(water, pace) }
@@ -94,6 +106,9 @@ pub fn valves_for(openings: [Opening], water: Water) -> List<Valve> fails Proble
   var valves = List<Valve>(), cells = 0
   for index, opening in openings {
     invariant are_as_given(valves, openings[..index])
+    invariant cells == openings[..index].sum(it => it.columns * it.rows)
+      and cells <= max_total_cells
+    invariant every done in openings[..index] { done.is_good(water.columns, water.rows) }
 
     area = area_of(opening, water) else fail :bad_opening(index)
     rate = Rate.of(opening.rate) else fail :bad_opening(index)

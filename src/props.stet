@@ -144,7 +144,19 @@ spec fn Footprint.is_sized_as(self, other: Footprint) -> Bool {
   @x.size() == other.x.size() and @y.size() == other.y.size()
 }
 
+// Whether each prop is wholly in a street of this size. An odd size's extra micrometer is on the
+// far side of the center.
+pub spec fn are_good(props: [Prop], street_x: Int, street_y: Int) -> Bool {
+  every prop in props {
+    (left, top) = (prop.x - prop.size_x / 2, prop.y - prop.size_y / 2)
+    0 <= left < left + prop.size_x <= street_x
+      and 0 <= top < top + prop.size_y <= street_y
+      and 1 <= prop.draft <= 1000 * meter
+  }
+}
+
 pub fn bodies_for(props: [Prop], water: Water, cell_size: CellSize) -> List<Body> fails Problem {
+  claim succeeds == are_good(props, water.columns * cell_size, water.rows * cell_size)
   claim if succeeds {
     all_on_grid(result, water, cell_size) and are_as_given(result, props)
   }
