@@ -83,6 +83,26 @@ test "the current at a burst dam is the same along either axis, at any frame rat
   expect (frame.number, frame.total) == (frames, 25 * meter)
 }
 
+test "the current at a burst dam is the same for any size of cell" {
+  cell_size = each(25_000, 50_000, 200_000)
+  half = 5 * meter / cell_size
+  var street = Street { ..Street(2 * half, 1), cell_size }
+  street.water = List.filled_by(2 * half, cell => if cell < half { i32(meter / 2) } else { 0 })
+  var flood = street.flood()
+  expect flood.run(50).current_x[half].is_near(1.42, 0.06)
+}
+
+test "the highest dam gives a current of 5 meters a second, in 8 meters of water" {
+  frames = each(24, 50, 120)
+  var street = Street { ..Street(2, 1), ground: [900_000_000, -900_000_000] }
+  street.frame_rate.frames = frames
+  street.water = [900_000_000, 0]
+  var flood = street.flood()
+
+  // That's 40 square meters a second, which fills a cell of 10 cm by 400 meters a second.
+  expect (F64(flood.run(frames).depth[1]) / F64(meter)).is_near(400.0, 0.1)
+}
+
 test "a sheet that spills over a curb hardly stirs the pool behind it" {
   var flood =
     Street { ..Street(3, 1), ground: [-1_000_000, 0, -1_000_000], water: [1_050_000, 0, 0] }.flood()
@@ -100,6 +120,7 @@ test "a scene that's out of range is refused" {
   expect Street { ..street, water: [0, 0, 0] }.flood() fails :wrong_water_count
   expect Street { ..street, ground: [0, -1_000_000_001] }.flood() fails :bad_ground(1)
   expect Street { ..street, water: [each(-1, 1_000_000_001), 0] }.flood() fails :bad_water(0)
+  expect Street { ..street, water: [0, -1] }.flood() fails :bad_water(1)
 }
 
 test "a frame rate that's out of range is refused" {
@@ -335,8 +356,10 @@ test "a barrier that's off the grid or out of range is refused" {
     barrier((0, 0), (1, 1), 1000 * meter + 1),
   )
   expect Street { ..Street(3, 2), barriers: [bad] }.flood() fails :bad_barrier(0)
+  good = barrier((0, 0), (3, 2), 0)
+  expect Street { ..Street(3, 2), barriers: [good, bad] }.flood() fails :bad_barrier(1)
 
-  var flood = Street { ..Street(3, 2), barriers: [barrier((0, 0), (3, 2), 0)] }.flood()
+  var flood = Street { ..Street(3, 2), barriers: [good] }.flood()
   expect flood.advance([set_top(0, 0, Int.min_value())]) fails :bad_cue(0)
 }
 
@@ -484,13 +507,16 @@ test "props that have parted no longer ignore each other" {
 
 // A steady stream that's two cells wide, with a prop that's stranded on a rail down its middle.
 // Moving the rail doesn't disturb the water.
-fn railed_stream(axis: Axis) -> Flood {
+fn railed_stream(axis: Axis, cell_size: Int = meter / 10) -> Flood {
+  cells = 2 * meter / cell_size
+  inlet = Opening { ..opening_at(:inlet, 0, meter * 100_000 / cell_size), rows: 2 }
   var flood = Street {
-    ..Street(20, 2),
-    water: List.filled(40, i32(300_000)),
-    openings: stream().openings.map(it => Opening { ..it, column: min(it.column, 19), rows: 2 }),
-    barriers: [barrier((0, 1), (20, 1), meter)],
-    props: [Prop { x: 600_000, y: 100_000, size_x: 50_000, size_y: 50_000, draft: 50_000 }],
+    ..Street(cells, 2),
+    cell_size,
+    water: List.filled(2 * cells, i32(300_000)),
+    openings: [inlet, Opening { ..inlet, kind: :drain, column: cells - 1 }],
+    barriers: [barrier((0, 1), (cells, 1), meter)],
+    props: [Prop { x: 600_000, y: cell_size, size_x: 50_000, size_y: 50_000, draft: 50_000 }],
   }.flood_along(axis)
 
   _ = flood.run(3000)
@@ -506,7 +532,7 @@ fn Flood.pace_of_prop(edit self, axis: Axis, sheet: [Cue] = []) -> F64 {
 
 test "a prop takes about half a second to pick up the current" {
   axis = each(Axis.all)
-  var flood = railed_stream(axis)
+  var flood = railed_stream(axis, each(100_000, 200_000))
   for frame in 0..100 {
     expected = 1.0 - (-(F64(frame) + 0.5) / 25.0).exp()
     expect flood.pace_of_prop(axis, [set_top(3000, 0, 0)]).is_near(expected, 0.03)
@@ -521,6 +547,16 @@ test "a prop that was stranded starts from rest when it floats again" {
   expect flood.pace_of_prop(axis, sheet) > 0.9
   expect flood.pace_of_prop(axis, sheet) == 0.0
   expect 0.0 < flood.pace_of_prop(axis, sheet) < 0.05
+}
+
+test "a prop feels only the current at its center" {
+  // The water falls away under one end of the prop, and the wave is far from its middle.
+  dry_end = each(0, 3)
+  var street = Street { ..Street(80, 1), props: [crate(4 * meter, 4 * meter, 1000)] }
+  street.water = List.filled_by(80, cell => if cell / 20 == dry_end { 0 } else { 100_000 })
+  axis = each(Axis.all)
+  var flood = street.flood_along(axis)
+  expect flood.run(20).props[0].along(axis) == 4 * meter
 }
 
 test "a prop that a gate has stopped starts from rest when it opens" {
