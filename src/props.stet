@@ -327,15 +327,21 @@ fn Body.drifted(self, all: [Body], water: Water, pace: Pace) -> Body {
 
   // Each axis is tried by itself, so a prop slides along what it can't pass.
   var next = Body { footprint: @footprint, draft: @draft }
-  if slid(next.footprint, :x, x_speed, pose.z, all, water, cell_size) is some(footprint) {
+  (x_step, y_step) = (distance_at(x_speed, cell_size), distance_at(y_speed, cell_size))
+  if slid(next.footprint, :x, x_step, pose.z, all, water, cell_size) is some(footprint) {
     (next.footprint, next.x_speed) = (footprint, x_speed)
   }
 
-  if slid(next.footprint, :y, y_speed, pose.z, all, water, cell_size) is some(footprint) {
+  if slid(next.footprint, :y, y_step, pose.z, all, water, cell_size) is some(footprint) {
     (next.footprint, next.y_speed) = (footprint, y_speed)
   }
 
   next
+}
+
+// Returns how far one step at `speed` goes.
+fn distance_at(speed: F32, cell_size: CellSize) -> Int {
+  (speed * F32(cell_size)).to_int_clamped(-cell_size, cell_size)
 }
 
 // The least footprint that covers two others.
@@ -358,23 +364,57 @@ spec fn is_clear_between(
   water.is_clear(from.joined(to).area(cell_size), keel)
 }
 
-// Returns where a step at `speed` takes a footprint, or none if it would run into the grid's edge,
-// another prop, or anything that's higher than `keel`.
+// None if that would be off any grid.
+spec fn Footprint.shifted(self, direction: Direction, distance: Int) -> Footprint? {
+  (dx, dy) = if direction == :x { (distance, 0) } else { (0, distance) }
+  if min(@x.start + dx, @y.start + dy) < 0
+      or max(@x.end + dx, @y.end + dy) > 65_535 * 1000 * meter {
+    return none
+  }
+
+  Footprint {
+    x: Span { start: @x.start + dx, end: @x.end + dx },
+    y: Span { start: @y.start + dy, end: @y.end + dy },
+  }
+}
+
+// Whether nothing's in a footprint's way. A prop that it already overlaps doesn't count.
+spec fn is_free_way(
+  from: Footprint,
+  to: Footprint,
+  keel: Int,
+  all: [Body],
+  water: Water,
+  cell_size: CellSize,
+) -> Bool {
+  require from.is_on(water, cell_size)
+
+  to.is_on(water, cell_size)
+    and is_clear_between(from, to, keel, water, cell_size)
+    and every other in all {
+      if other.footprint.overlaps(from.joined(to)) { other.footprint.overlaps(from) }
+    }
+}
+
+// Returns a footprint that's been moved by `distance`, or none if it would run into the grid's
+// edge, another prop, or anything that's higher than `keel`.
 fn slid(
   from: Footprint,
   direction: Direction,
-  speed: F32,
+  distance: Int,
   keel: Int,
   all: [Body],
   water: Water,
   cell_size: CellSize,
 ) -> Footprint? {
-  proved require from.is_on(water, cell_size)
-  claim if result is some(to) { to.is_on(water, cell_size) and to.is_sized_as(from) }
-  claim if result is some(to) {
-    to == from.with_span(direction, to.along(direction))
-      and is_clear_between(from, to, keel, water, cell_size)
-  }
+  proved require from.is_on(water, cell_size), -cell_size <= distance <= cell_size
+  claim result
+    == if from.shifted(direction, distance) is some(to)
+        and is_free_way(from, to, keel, all, water, cell_size) {
+          to
+        } else {
+          none
+        }
 
   claim if result is some(to) {
     every pen: Set<Int> {
@@ -384,13 +424,6 @@ fn slid(
     }
   }
 
-  claim if result is some(to) {
-    every other in all {
-      if other.footprint.overlaps(to) { other.footprint.overlaps(from) }
-    }
-  }
-
-  distance = (speed * F32(cell_size)).to_int_clamped(-cell_size, cell_size)
   limit = cell_size * if direction == :x { water.columns } else { water.rows }
   before = from.along(direction)
   after = try span_within(before.start + distance, before.end + distance, limit)
