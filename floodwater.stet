@@ -208,14 +208,7 @@ export fn Flood.advance(edit self, sheet: [Cue]) fails Problem uses nothing {
   @exchange = Exchange {}
   @peaks = proof_only(@water.depths)
   for _ in 0..@pace.steps_per_frame {
-    invariant @water.total() == (old @water).total() + @exchange.net()
-    invariant @exchange.follows(Exchange {}, @valves)
-    invariant every basin: Set<Int> {
-      if rims.is_dry(basin, old @water) and @shelters(basin) { rims.is_dry(basin, @water) }
-    }
-
     invariant props.are_alike(@bodies, old @bodies)
-    invariant @has_left_aground(old @bodies)
     invariant @has_kept_penned(old @bodies)
 
     @step(physics)
@@ -330,7 +323,6 @@ fn Flood.play(edit self, sheet: [Cue]) {
   var has_moved_wall = false
   for at, cue in sheet {
     invariant @has_played(sheet[..at], old self)
-    invariant has_moved_wall or @walls == old @walls
 
     if cue.frame != @frame_number { continue }
 

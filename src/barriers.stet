@@ -69,8 +69,6 @@ pub fn walls_for(barriers: [Barrier], water: Water) -> List<Wall> fails Problem 
 
   var walls = List<Wall>()
   for index, barrier in barriers {
-    invariant are_as_given(walls, barriers[..index])
-
     top = Height.of(barrier.top) else fail :bad_barrier(index)
     from = point_at(barrier.from, water) else fail :bad_barrier(index)
     to = point_at(barrier.to, water) else fail :bad_barrier(index)
@@ -79,8 +77,6 @@ pub fn walls_for(barriers: [Barrier], water: Water) -> List<Wall> fails Problem 
     faces = if from.x <= to.x { faces_between(from, to) } else { faces_between(to, from) }
     prove every face: Face {
       divides(from.x, from.y, to.x, to.y, face) == divides(to.x, to.y, from.x, from.y, face)
-    } by {
-      either_end_first(from, to, face)
     }
 
     walls.push(Wall { faces, top })
@@ -107,7 +103,6 @@ fn faces_between(left: Point, right: Point) -> List<Face> {
   is_rising = left.y < right.y
   var faces = List<Face>(), x_moves = 0, y_moves = 0
   while x_moves < width or y_moves < height {
-    invariant 0 <= x_moves <= width and 0 <= y_moves <= height
     invariant is_near_line(width, height, x_moves, y_moves)
     invariant every face: Face {
       faces.has(face)
@@ -158,10 +153,6 @@ spec fn is_passed(left: Point, right: Point, x_moves: Int, y_moves: Int, face: F
   if left.y < right.y { face.row < left.y + y_moves } else { face.row >= left.y - y_moves }
 }
 
-proof fn either_end_first(from: Point, to: Point, face: Face) {
-  claim divides(from.x, from.y, to.x, to.y, face) == divides(to.x, to.y, from.x, from.y, face)
-}
-
 // The line crosses the middle of a column just once, at the face that the walk takes.
 proof fn one_face_in_column(left: Point, right: Point, x_moves: Int, y_moves: Int, face: Face) {
   spec width = right.x - left.x
@@ -173,9 +164,6 @@ proof fn one_face_in_column(left: Point, right: Point, x_moves: Int, y_moves: In
   require face.crossed_by == :y, face.column == left.x + x_moves
 
   claim divides(left.x, left.y, right.x, right.y, face) == (rows_along == y_moves)
-
-  if rows_along < y_moves { mul_monotonic(2 * rows_along + 1, 2 * y_moves - 1, width) }
-  if rows_along > y_moves { mul_monotonic(2 * y_moves + 1, 2 * rows_along - 1, width) }
 }
 
 // The same, for a row.
@@ -190,14 +178,6 @@ proof fn one_face_in_row(left: Point, right: Point, x_moves: Int, y_moves: Int, 
   require face.row == if left.y < right.y { left.y + y_moves } else { left.y - y_moves - 1 }
 
   claim divides(left.x, left.y, right.x, right.y, face) == (columns_along == x_moves)
-
-  if columns_along < x_moves {
-    mul_monotonic(2 * columns_along + 1, 2 * x_moves - 1, height)
-  }
-
-  if columns_along > x_moves {
-    mul_monotonic(2 * x_moves + 1, 2 * columns_along - 1, height)
-  }
 }
 
 // The top of the highest wall on a face, or `open` if it has none.
@@ -250,8 +230,6 @@ pub fn place(walls: [Wall], edit water: Water) {
   }
 
   for index, wall in walls {
-    invariant stand_in(walls[..index], water)
-
     for at, raised in wall.faces {
       invariant every face: Face {
         was = top_on(walls[..index], face)

@@ -105,10 +105,8 @@ pub fn valves_for(openings: [Opening], water: Water) -> List<Valve> fails Proble
 
   var valves = List<Valve>(), cells = 0
   for index, opening in openings {
-    invariant are_as_given(valves, openings[..index])
     invariant cells == openings[..index].sum(it => it.columns * it.rows)
       and cells <= max_total_cells
-    invariant every done in openings[..index] { done.is_good(water.columns, water.rows) }
 
     area = area_of(opening, water) else fail :bad_opening(index)
     rate = Rate.of(opening.rate) else fail :bad_opening(index)

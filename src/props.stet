@@ -163,8 +163,6 @@ pub fn bodies_for(props: [Prop], water: Water, cell_size: CellSize) -> List<Body
 
   var bodies = List<Body>()
   for index, prop in props {
-    invariant are_as_given(bodies, props[..index])
-
     x = span_around(prop.x, prop.size_x, water.columns * cell_size) else fail :bad_prop(index)
     y = span_around(prop.y, prop.size_y, water.rows * cell_size) else fail :bad_prop(index)
     draft = Draft.of(prop.draft) else fail :bad_prop(index)

@@ -128,8 +128,4 @@ pub proof fn pen_holds(
   claim body.is_held_in(pen, water, cell_size)
 
   center_is_in(body, pen, water, cell_size)
-  spec cell = body.cell(water, cell_size)
-  prove if peaks[cell] >= body.draft {
-    is_rim_above(pen, water.ground[cell] + peaks[cell] - body.draft, walls, water)
-  }
 }

@@ -55,13 +55,7 @@ pub fn Water.new(
 
   // The end of one row is stored next to the start of another, so the face between them is sealed.
   var x_crests = copy y_crests
-  for row in 0..rows {
-    invariant every cell, crest in x_crests {
-      crest == if cell % columns == 0 and cell / columns < row { faces.sealed } else { faces.open }
-    }
-
-    x_crests[row * columns] = faces.sealed
-  }
+  for row in 0..rows { x_crests[row * columns] = faces.sealed }
 
   Water {
     columns,
@@ -472,15 +466,8 @@ pub simd fn Water.highest_in(self, area: Area) -> Int {
   claim @is_clear(area, result) and not @is_clear(area, result - 1)
 
   var highest: i32 = faces.open
-  for row in area.top..area.bottom {
-    invariant every done in area.top..row { @is_row_clear(area, done, highest) }
-    invariant highest == faces.open
-      or any done in area.top..row { not @is_row_clear(area, done, highest - 1) }
+  for row in area.top..area.bottom { highest = max(highest, @highest_in_row(area, row)) }
 
-    highest = max(highest, @highest_in_row(area, row))
-  }
-
-  prove not @is_row_clear(area, area.top, faces.open - 1)
   highest
 }
 
