@@ -217,6 +217,8 @@ export fn Flood.advance(edit self, sheet: [Cue]) fails Problem uses nothing {
   @frame_number += 1
 }
 
+// One of a frame's steps: the openings pass their water, it flows, and then the props drift. Each
+// claim is this step's part of one on `advance`.
 fn Flood.step(edit self, physics: Physics) {
   claim @water.total() - @exchange.net() == (old @water).total() - (old @exchange).net()
   claim @exchange.follows(old @exchange, @valves)

@@ -1,5 +1,7 @@
 // The water on a grid of cells, which are stored row by row.
 
+part proofs/water
+
 import ./faces { Axis, Crest, Flow, Motion, Physics }
 import ./units { Area, CellCount, Depth, GridLine, Height, max_depth }
 
@@ -401,11 +403,6 @@ pub spec fn Water.is_within(self, area: Area, pen: Set<Int>) -> Bool {
   }
 }
 
-pub proof fn has_each_cell(water: Water, area: Area, pen: Set<Int>, column: Int, row: Int) {
-  require water.is_within(area, pen), area.has(column, row)
-  claim pen.has(row * water.columns + column)
-}
-
 // Whether there's ground or a barrier above `level` at every way out of a pen.
 pub spec fn Water.encloses(self, pen: Set<Int>, level: Int) -> Bool {
   every face: Face {
@@ -416,44 +413,6 @@ pub spec fn Water.encloses(self, pen: Set<Int>, level: Int) -> Bool {
       }
     }
   }
-}
-
-// Widening an area by a cell can't take it out of a pen without taking in some of the pen's rim.
-pub proof fn stays_within(water: Water, area: Area, wider: Area, pen: Set<Int>, level: Int) {
-  require wider.right <= water.columns, wider.bottom <= water.rows, wider.widens(area)
-  require water.is_within(area, pen), water.encloses(pen, level), water.is_clear(wider, level)
-  claim water.is_within(wider, pen)
-
-  prove every row in wider.top..wider.bottom {
-    every column in wider.left..wider.right { pen.has(row * water.columns + column) }
-  } by {
-    if column < area.left {
-      no_way_out(water, wider, pen, level, Face { crossed_by: :x, column: area.left, row })
-    }
-
-    if column >= area.right {
-      no_way_out(water, wider, pen, level, Face { crossed_by: :x, column, row })
-    }
-
-    if row < area.top {
-      no_way_out(water, wider, pen, level, Face { crossed_by: :y, column, row: area.top })
-    }
-
-    if row >= area.bottom {
-      no_way_out(water, wider, pen, level, Face { crossed_by: :y, column, row })
-    }
-  }
-}
-
-// Two neighbors in a clear area are both in the pen, or both out of it.
-proof fn no_way_out(water: Water, area: Area, pen: Set<Int>, level: Int, face: Face) {
-  require area.right <= water.columns, area.bottom <= water.rows, area.has(face.column, face.row)
-  require if face.crossed_by == :x { face.column > area.left } else { face.row > area.top }
-  require water.encloses(pen, level), water.is_clear(area, level)
-  claim pen.has(water.cell_behind(face)) == pen.has(water.cell_ahead(face))
-
-  prove water.is_row_clear(area, face.row, level)
-  prove if face.crossed_by == :y { water.is_row_clear(area, face.row - 1, level) }
 }
 
 // Returns the height of the highest ground in an area, or barrier between two of its cells.
