@@ -29,11 +29,19 @@ type Draft = Int where 1 <= it <= max_depth
 // The stretch of one axis that a footprint covers, which doesn't include `end`.
 type Span { start: Distance, end: Distance } where start < end
 
-fn Span.center(self) -> Distance { @start + (@end - @start) / 2 }
+fn Span.center(self) -> Distance {
+  claim 0 <= (@end - result) - (result - @start) <= 1
+
+  @start + (@end - @start) / 2
+}
 
 spec fn Span.size(self) -> Int { @end - @start }
 
-fn Span.overlaps(self, other: Span) -> Bool { @start < other.end and other.start < @end }
+fn Span.overlaps(self, other: Span) -> Bool {
+  claim result == (max(@start, other.start) < min(@end, other.end))
+
+  @start < other.end and other.start < @end
+}
 
 // Returns none unless the span lies within `0..limit`.
 fn span_within(start: Int, end: Int, limit: Distance) -> Span? {
