@@ -29,6 +29,8 @@ Barriers
 Props
 - A prop floats when the surface at its center, less its draft, is at or above the highest ground or barrier under its footprint. Otherwise it rests on that, so a barrier that's raised under a prop lifts it.
 - A floating prop takes about half a second to pick up the current at its center. It slides along whatever its underside doesn't clear, and along other props, which it doesn't push. Props that start out overlapping ignore each other until they part.
+- A prop that's stranded loses its speed, and one that's blocked loses its speed along that axis.
+- If a prop's size is odd, the extra micrometer is on the far side of its center.
 
 Cues and marks
 - A cue for frame n acts between frames n and n + 1. The sheet needn't be sorted, and of two cues for one thing on one frame, the later in the sheet wins.

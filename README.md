@@ -65,16 +65,38 @@ These are for a whole frame at 50 frames a second, on four cores of a Xeon. At t
 Making or restoring a mark takes about as long as two frames of 10 cm cells.
 
 ## What's proved
-- From one frame to the next, the total changes by exactly what the frame says was poured and drained. Nothing is poured unless an inlet is open, or drained unless a drain is. The total that a frame reports is the sum of its depths.
-- In each of the solver's steps, no cell gives away more than it held, and a cell gains no water from its neighbors unless the water in one of them is above the ground and the barrier between. So a basin with no inlet stays dry until water tops its rim. Putting each barrier on the right cell sides, and sealing the grid's edges, are only tested.
-- Restoring a mark gives back exactly the flood that was marked, and advancing it with the same cues gives exactly the same flood again.
-- No step moves a prop sideways while the water at its center is shallower than its draft.
-- `advance` refuses a sheet only if one of its cues is bad, and then changes nothing.
+These are about the Stet library, up to the C functions that it exports.
+
+**The scene and the cues**
+- A scene or a cue sheet is refused just when it's outside the limits in NOTES.md, and a refused sheet changes nothing.
+- A new flood has the scene's ground, water, openings, barriers and props. A barrier stands between just those cells whose centers its line passes between.
+- `advance` gives each opening the rate, and each barrier the top, of the last cue on the sheet that names it for this frame. The others keep theirs. It doesn't change the ground, where the openings and barriers are, or a prop's size or draft.
+- Where barriers overlap, the highest is the one that counts, whatever the cues have been.
 - No scene or cue makes an index or a sum go out of range. The exceptions are counters, and the sum of a frame's poured and drained units, which are checked as they run. Running out of memory aborts the process.
 
+**The water**
+- From one frame to the next, the total changes by exactly what the frame says was poured and drained. Nothing is poured unless an inlet is open, or drained unless a drain is. A frame shows each cell's depth and surface, and their total is the one that it reports.
+- Each time that an opening runs, it changes only its own cells, each by one step's share of its rate or as much of that as the cell allows.
+- In each of the solver's steps, no cell gives away more than it held.
+- Take any set of dry cells with no open inlet. It's still dry after a frame, unless in one of that frame's steps the surface beside it was above the ground and the barriers between. So no water gets in around the grid's edge, or at a corner.
+
+**The props**
+- A frame shows each prop in the scene's order. It's afloat if its underside clears all the ground and barriers under its footprint, and otherwise rests on the highest of them.
+- A frame doesn't move a prop sideways unless, in one of its steps, the water at the prop's center was as deep as its draft. A prop that's aground in a step stays put, and loses its speed.
+- All that a prop passes over in a step is at or below its underside. And take any set of cells that holds a whole prop. It still does after a frame, unless in one of that frame's steps the water there was high enough to lift the prop over its rim.
+- Two props that are apart stay apart.
+
+**Marks**
+- Restoring a mark gives back exactly the flood that was marked, and advancing it with the same cues gives exactly the same flood again.
+
+The rules about a whole frame speak of the deepest that each cell was during it. `Flood.peaks` records that for the proofs alone, so read the lines that set it as part of those claims.
+
 ## What's only tested
-- That the water moves realistically. Tests compare it with the textbook answers for a burst dam, a wave and a weir, and with a plain version of the solver.
-- That cues play on their frames, and that openings pass their exact rates.
-- That props are lifted and carried, and stop at walls, curbs and each other.
-- Which scenes and cues count as bad, the currents, and the C++ classes.
+The proofs say what water and props can't do, and would hold if neither ever moved. These are left to tests:
+- That the water moves realistically, with its caps on speed and depth. Tests compare it with the textbook answers for a burst dam, a wave and a weir, and with a plain version of the solver.
+- That water does spill once it tops a curb or a barrier.
+- That each opening runs once a step, in the scene's order, and so passes its exact rate over a second.
+- That props pick up the current at their centers in about half a second, slide along walls, and ignore a prop that they already overlap. The check for what's in a prop's way is proved exact, but not the speed and height that it's given.
+- The currents in a frame, and which reason a refusal gives.
+- The C++ classes. They check each opening's and cue's `kind` on every call, since the C functions abort on one that they don't know.
 - That the built library's takes match bit for bit, on one thread or several, and under another rounding mode. That's been run only on x86-64.
