@@ -267,6 +267,18 @@ test "the far side of a barrier is dry until the water tops it, and no longer" {
   expect flood.run(25).depth[3] > 0
 }
 
+test "as much spills over sandbags in slow motion as at 25 frames a second" {
+  var street = Street { ..Street(50, 1), cell_size: meter }
+  street.water = List.filled_by(50, cell => if cell < 40 { 600_000 } else { 0 })
+  street.barriers = [barrier((40, 0), (40, 1), 500_000)]
+  spilled = [25, 240].map(frames => {
+    var flood = Street { ..street, frame_rate: FrameRate { frames, seconds: 1 } }.flood()
+    flood.run(10 * frames).depth[40..].sum(it => Int(it))
+  })
+
+  expect (F64(spilled[1]) / F64(spilled[0])).is_near(1.0, 0.01)
+}
+
 test "a cue opens a gate, and another shuts it" {
   var street = Street { ..Street(1, 4), water: [500_000, 500_000, 0, 0] }
   street.barriers = [barrier((0, 2), (1, 2), meter)]
