@@ -92,6 +92,27 @@ test "the current at a burst dam is the same for any size of cell" {
   expect flood.run(50).current_x[half].is_near(1.42, 0.06)
 }
 
+// In tens of frames a second.
+type HighRate = Int where 6 <= it <= 100
+
+test "any street floods the same way at any frame rate" (rate: HighRate) {
+  cell_size = each(meter / 10, meter, 5 * meter)
+  var street = Street { ..Street(6, 4), cell_size }
+  street.ground = List.filled_by(24, _ => i32(Sim.below(200_000)))
+  street.water =
+    List.filled_by(24, cell => if cell % 6 < 3 { 500_000 - street.ground[cell] } else { 0 })
+  street.barriers = [barrier((3, 0), (2 + Sim.below(3), 4), Sim.below(400_000))]
+
+  // Larger cells take longer to fill.
+  tenths = 10 * cell_size / meter
+  depths = [50, 10 * rate].map(frames => {
+    var flood = Street { ..street, frame_rate: FrameRate { frames, seconds: 1 } }.flood()
+    flood.run(tenths * frames / 10).depth
+  })
+
+  for cell, depth in depths[0] { expect (depth - depths[1][cell]).abs() <= 10_000 }
+}
+
 test "the highest dam gives a current of 5 meters a second, in 8 meters of water" {
   frames = each(24, 50, 120)
   var street = Street { ..Street(2, 1), ground: [900_000_000, -900_000_000] }
