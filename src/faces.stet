@@ -26,9 +26,9 @@ const viscosity = 1e-6
 // The share of its speed that water loses in a second, so that a deep pool comes to rest.
 const settling = 0.05
 
-// How far each step draws a face's speed toward its neighbors', which damps ripples that are too
-// short for the grid to show.
-const smoothing: F32 = 0.01
+// How fast a face's speed is drawn toward its neighbors', which damps ripples that are too short
+// for the grid to show. It's in meters a second, so that shorter steps don't add up to more of it.
+const smoothing = 0.2
 
 // A lower speed counts as none. Left to fade, it would become a subnormal float, and those are
 // slow.
@@ -46,7 +46,14 @@ pub const sealed = max_height + max_depth
 pub type Flow = i32 where -max_flowing_depth / 4 <= it <= max_flowing_depth / 4
 
 // The constants above, for lengths in micrometers and speeds in cells a step.
-pub data Physics { top_speed: F32, gravity: F32, bed_drag: F32, viscosity: F32, settling: F32 }
+pub data Physics {
+  top_speed: F32,
+  gravity: F32,
+  bed_drag: F32,
+  viscosity: F32,
+  settling: F32,
+  smoothing: F32,
+}
 
 pub fn Physics.new(cell_size: CellSize, step_seconds: F64) -> Physics {
   micrometer = 1.0 / F64(meter)
@@ -57,6 +64,7 @@ pub fn Physics.new(cell_size: CellSize, step_seconds: F64) -> Physics {
     bed_drag: F32(bed_drag * F64(cell_size)),
     viscosity: F32(3.0 * viscosity * step_seconds / (micrometer * micrometer)),
     settling: F32(settling * step_seconds),
+    smoothing: F32(smoothing * seconds_per_meter),
   }
 }
 
@@ -204,8 +212,8 @@ simd fn accelerate_band(
 
     at = i + across
     speed = now.speeds[at]
-    carried = (now.speeds[at - along] - speed) * (from_behind * per_held + smoothing)
-      + (now.speeds[at + along] - speed) * (from_ahead * per_held + smoothing)
+    carried = (now.speeds[at - along] - speed) * (from_behind * per_held + physics.smoothing)
+      + (now.speeds[at + along] - speed) * (from_ahead * per_held + physics.smoothing)
       + (now.speeds[at - across] - speed) * (from_left * per_held)
       + (now.speeds[at + across] - speed) * (from_right * per_held)
     pushed = speed + carried + physics.gravity * F32(head_behind - head_ahead)

@@ -50,7 +50,7 @@ fn Plain.crossing(self, physics: Physics, rounding: F32, ahead: Place, along: Pl
   speed = @speed(ahead, along)
   var carried = F32(0)
   for side, neighbor in [behind, beyond, left, right] {
-    share = inflows[side] * per_held + if side < 2 { smoothing } else { 0.0 }
+    share = inflows[side] * per_held + if side < 2 { physics.smoothing } else { 0.0 }
     carried += (@speed(neighbor, along) - speed) * share
   }
 
