@@ -288,6 +288,23 @@ test "the far side of a barrier is dry until the water tops it, and no longer" {
   expect flood.run(25).depth[3] > 0
 }
 
+test "a yard whose wall is above a pond stays dry while the pond spills through a notch" {
+  // The pond is 1.1 m deep, and the yard is the last row. The notch is in the corner beside it.
+  var street = Street(24, 11)
+  street.water =
+    List.filled_by(264, cell => if cell % 24 < 20 and cell < 240 { 1_100_000 } else { 0 })
+  street.barriers = [
+    barrier((20, 0), (20, 9), 2 * meter),
+    barrier((20, 9), (20, 10), meter),
+    barrier((0, 10), (24, 10), 1_102_000),
+  ]
+
+  var flood = street.flood()
+  frame = flood.run(100)
+  expect frame.depth[23] > 0
+  expect frame.depth[240..].sum(it => Int(it)) == 0
+}
+
 test "as much spills over sandbags in slow motion as at 25 frames a second" {
   var street = Street { ..Street(50, 1), cell_size: meter }
   street.water = List.filled_by(50, cell => if cell < 40 { 600_000 } else { 0 })
