@@ -305,6 +305,29 @@ test "a yard whose wall is above a pond stays dry while the pond spills through 
   expect frame.depth[240..].sum(it => Int(it)) == 0
 }
 
+type NotchWidth = Int where 1 <= it <= 6
+
+test "a still pond never rises by spilling over its rim" (width: NotchWidth, is_curb: Bool) {
+  rim = 200_000 + Sim.below(10 * meter)
+  level = rim + 1000 + Sim.below(200_000)
+  var street = Street { ..Street(12, 6), cell_size: each(meter / 20, meter / 10, meter) }
+  street.water = List.filled_by(72, cell => if cell % 12 < 10 { i32(level) } else { 0 })
+  street.ground = List.filled_by(72, cell => if cell % 12 < 10 { 0 } else { i32(-100 * meter) })
+  street.barriers = [barrier((10, width), (10, 6), 20 * meter)]
+  if is_curb {
+    for row in 0..6 { street.ground[row * 12 + 10] = i32(rim) }
+  } else {
+    street.barriers.push(barrier((10, 0), (10, width), rim))
+  }
+
+  var flood = street.flood_along(each(Axis.all))
+  for _ in 0..100 {
+    expect flood.run(1).surface.all(height => height <= level + 100)
+  }
+
+  expect flood.frame().depth.count(depth => depth > 0) > 60
+}
+
 test "as much spills over sandbags in slow motion as at 25 frames a second" {
   var street = Street { ..Street(50, 1), cell_size: meter }
   street.water = List.filled_by(50, cell => if cell < 40 { 600_000 } else { 0 })
