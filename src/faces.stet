@@ -26,8 +26,8 @@ const viscosity = 1e-6
 // The share of its speed that water loses in a second, so that a deep pool comes to rest.
 const settling = 0.05
 
-// How fast a face's speed is drawn toward its neighbors', which damps ripples that are too short
-// for the grid to show. It's in meters a second, so that shorter steps don't add up to more of it.
+// How hard a cell that's filling faster than its neighbor pushes back, which damps ripples that are
+// too short for the grid to show. It's in meters a second, so shorter steps don't add up to more.
 const smoothing = 0.2
 
 // A lower speed counts as none. Left to fade, it would become a subnormal float, and those are
@@ -73,6 +73,15 @@ pub fn Physics.new(cell_size: CellSize, step_seconds: F64) -> Physics {
 inline fn Physics.kept(self, speed: F32, depth: F32) -> F32 {
   squared = depth * depth
   squared / ((squared * (1.0 + @settling) + @viscosity) + @bed_drag * speed.abs() * depth)
+}
+
+// Returns the push on a face whose cell behind has just gained `excess` more units than its cell
+// ahead. A steady flow gains nothing, so it feels none, however its speed changes over a rim.
+inline fn Physics.smoothed(self, excess: i32, deeper: Depth) -> F32 {
+  (units, flowing) = (F32(excess), F32(deeper.clamp(1, max_flowing_depth)))
+
+  // A drain can leave a cell with less than it has just gained.
+  @smoothing * units / if units.abs() > flowing { units.abs() } else { flowing }
 }
 
 // The faces that one axis crosses. Face `i` lies between cells `i - along` and `i`, and the faces
@@ -212,11 +221,16 @@ simd fn accelerate_band(
 
     at = i + across
     speed = now.speeds[at]
-    carried = (now.speeds[at - along] - speed) * (from_behind * per_held + physics.smoothing)
-      + (now.speeds[at + along] - speed) * (from_ahead * per_held + physics.smoothing)
+    carried = (now.speeds[at - along] - speed) * (from_behind * per_held)
+      + (now.speeds[at + along] - speed) * (from_ahead * per_held)
       + (now.speeds[at - across] - speed) * (from_left * per_held)
       + (now.speeds[at + across] - speed) * (from_right * per_held)
-    pushed = speed + carried + physics.gravity * F32(head_behind - head_ahead)
+
+    gain_behind =
+      (now.flows[behind] - now.flows[i]) + (cross_flows[behind] - cross_flows[behind + across])
+    gain_ahead = (now.flows[i] - now.flows[i + along]) + (cross_flows[i] - cross_flows[i + across])
+    smoothed = physics.smoothed(gain_behind - gain_ahead, max(depths[behind], depths[i]))
+    pushed = speed + carried + smoothed + physics.gravity * F32(head_behind - head_ahead)
 
     free = (pushed * physics.kept(speed, 0.5 * held)).clamp(-physics.top_speed, physics.top_speed)
 

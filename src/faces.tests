@@ -15,6 +15,9 @@ type Plain {
   depths: Map<Place, Int>,
   speeds: Map<Face, F32> = Map(),
   flows: Map<Face, Int> = Map(),
+
+  // How much deeper the last step made each cell.
+  gains: Map<Place, Int> = Map(),
 }
 
 fn moved(place: Place, direction: Place, cells: Int) -> Place {
@@ -50,11 +53,13 @@ fn Plain.crossing(self, physics: Physics, rounding: F32, ahead: Place, along: Pl
   speed = @speed(ahead, along)
   var carried = F32(0)
   for side, neighbor in [behind, beyond, left, right] {
-    share = inflows[side] * per_held + if side < 2 { physics.smoothing } else { 0.0 }
-    carried += (@speed(neighbor, along) - speed) * share
+    carried += (@speed(neighbor, along) - speed) * (inflows[side] * per_held)
   }
 
-  pushed = speed + carried + physics.gravity * F32(head_behind - head_ahead)
+  excess = (@gains.get(behind) else 0) - (@gains.get(ahead) else 0)
+  deeper = min(max(@depths[behind], @depths[ahead]), max_flowing_depth)
+  smoothed = physics.smoothing * F32(excess) / F32(max(max(deeper, excess.abs()), 1))
+  pushed = speed + carried + smoothed + physics.gravity * F32(head_behind - head_ahead)
   free = (pushed * physics.kept(speed, held / 2.0)).clamp(-physics.top_speed, physics.top_speed)
   (giver_head, taker, sign) = if free > 0.0 {
     (head_behind, ahead, 1)
@@ -84,6 +89,7 @@ fn Plain.stepped(self, physics: Physics, rounding: F32) -> Plain {
     }
   }
 
+  for place, depth in @depths { next.gains[place] = next.depths[place] - depth }
   next
 }
 

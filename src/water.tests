@@ -73,7 +73,13 @@ test "the flow over a curb is within 12% of the formula for a broad weir" {
   water.run(5 * steps_per_second)
 
   square_meters_per_second = F64(water.x_motion.flows[201] * steps_per_second) / F64(10 * meter)
-  formula = 1.705 * (F64(water.depths[190] - meter) / F64(meter)).pow(1.5)
+  upstream = F64(water.depths[190] - meter) / F64(meter)
+
+  // The formula has no friction. On the curb's 30 cm, that takes a sixth of the lowest head.
+  depth = upstream * 2.0 / 3.0
+  speed = square_meters_per_second / depth
+  lost = 0.3 * (0.006 * speed * speed / depth + 3e-6 * speed / (depth * depth)) / 9.81
+  formula = 1.705 * (upstream - lost).pow(1.5)
   expect (square_meters_per_second / formula).is_near(1.0, 0.12)
 }
 
@@ -117,5 +123,13 @@ test "a millimeter of rain runs off a gentle slope" {
   // gives 0.32 mm at the top, and a thickness that grows with the cube root of the distance.
   for cell, depth in water.depths[..8] {
     expect (F64(depth) / (320.0 * F64(cell + 1).cbrt())).is_near(1.0, 0.1)
+  }
+}
+
+test "the shortest ripples die away within two seconds" {
+  var water = flat_channel(40, i => 300_000 + i % 2 * 20_000)
+  water.run(2 * steps_per_second)
+  for cell in 10..30 {
+    expect is_within(2 * water.depths[cell], water.depths[cell - 1] + water.depths[cell + 1], 2000)
   }
 }
