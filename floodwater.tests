@@ -506,6 +506,20 @@ test "a stream carries a light prop at its own speed, and leaves a heavy one" {
   expect after.props[1] == Pose { x: 500_000, y: 50_000, z: 0, is_afloat: false }
 }
 
+test "a slow stream carries a prop on a tabletop" {
+  // The cells are 2 mm wide, and the water is 6 mm deep and moves at 5 mm a second.
+  var flood = Street {
+    ..Street(100, 1),
+    cell_size: 2000,
+    water: List.filled(100, i32(6000)),
+    openings: [opening_at(:inlet, 0, 15_000), opening_at(:drain, 99, 15_000)],
+    props: [Prop { x: 50_000, y: 1000, size_x: 1000, size_y: 1000, draft: 1000 }],
+  }.flood()
+
+  start = flood.run(150).props[0].x
+  expect (F64(flood.run(250).props[0].x - start) / 25_000.0).is_near(1.0, 0.05)
+}
+
 test "a prop is carried against either axis too" {
   is_along_x = each(true, false)
   var street = if is_along_x { Street(20, 1) } else { Street(1, 20) }
