@@ -520,6 +520,40 @@ test "a slow stream carries a prop on a tabletop" {
   expect (F64(flood.run(250).props[0].x - start) / 25_000.0).is_near(1.0, 0.05)
 }
 
+// In micrometers a second.
+type SlowSpeed = Int where 100 <= it <= 10_000
+
+test "a free prop goes as far as the current does, at any cell size and frame rate" (
+  speed: SlowSpeed,
+  is_backward: Bool,
+  axis: Axis,
+) {
+  (cell_size, frames) =
+    each((2000, 500), (10_000, 200), (100_000, 200), (100_000, 2000), (meter, 50))
+  rate = speed * 20_000 / cell_size
+  (source, sink) = if is_backward { (19, 0) } else { (0, 19) }
+  var flood = Street {
+    ..Street(20, 1),
+    cell_size,
+    frame_rate: FrameRate { frames, seconds: 1 },
+    water: List.filled(20, i32(20_000)),
+    openings: [opening_at(:inlet, source, rate), opening_at(:drain, sink, rate)],
+    props: [Prop { x: 10 * cell_size, y: cell_size / 2, size_x: 100, size_y: 100, draft: 1000 }],
+  }.flood_along(axis)
+
+  // Follows the currents that the frames show, half a second behind.
+  var place = F64(10 * cell_size), pace = 0.0, frame = flood.frame()
+  for _ in 0..frames {
+    cell = frame.props[0].along(axis) / cell_size
+    frame = flood.run(1)
+    current = F64(if axis == :x { frame.current_x[cell] } else { frame.current_y[cell] })
+    pace += (current - pace) * (1.0 - (-2.0 / F64(frames)).exp())
+    place += pace * F64(meter) / F64(frames)
+  }
+
+  expect F64(frame.props[0].along(axis)).is_near(place, 1.0 + 0.02 * F64(speed))
+}
+
 test "a prop is carried against either axis too" {
   is_along_x = each(true, false)
   var street = if is_along_x { Street(20, 1) } else { Street(1, 20) }
