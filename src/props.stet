@@ -92,12 +92,32 @@ fn Footprint.center_cell(self, water: Water, cell_size: CellSize) -> Size {
   water.cell_at(@x.center() / cell_size, @y.center() / cell_size)
 }
 
-// A prop in the street. Its speeds are in cells a step.
+// How a prop is moving along one axis.
+type Glide {
+  // In cells a step.
+  speed: F32 = 0.0,
+
+  // The part of a micrometer that it has yet to move. In a short step, that may be all there is.
+  remainder: F32 = 0.0,
+}
+
+spec fn Glide.is_still(self) -> Bool { @speed == 0.0 and @remainder == 0.0 }
+
+// Returns how far the next step goes, and the glide after it. `grip` is the share of the way to the
+// current's speed that one step makes up.
+fn Glide.carried(self, current: F32, grip: F32, cell_size: CellSize) -> (Int, Glide) {
+  speed = @speed + (current - @speed) * grip
+  due = speed * F32(cell_size) + @remainder
+  distance = due.to_int_clamped(-cell_size, cell_size)
+  (distance, Glide { speed, remainder: due - F32(distance) })
+}
+
+// A prop in the street.
 pub type Body {
   footprint: Footprint,
   pub readonly draft: Draft,
-  x_speed: F32 = 0.0,
-  y_speed: F32 = 0.0,
+  x_glide: Glide = Glide {},
+  y_glide: Glide = Glide {},
 }
 
 spec fn Footprint.is_on(self, water: Water, cell_size: CellSize) -> Bool {
@@ -131,11 +151,11 @@ pub spec fn all_on_grid(bodies: [Body], water: Water, cell_size: CellSize) -> Bo
 // Whether each body is at rest, with the place, the size and the draft of its prop.
 pub spec fn are_as_given(bodies: [Body], props: [Prop]) -> Bool {
   bodies.size == props.size and every index, prop in props {
-    Body { footprint, draft, x_speed, y_speed } = bodies[index]
+    Body { footprint, draft, x_glide, y_glide } = bodies[index]
     (footprint.x.center(), footprint.y.center()) == (prop.x, prop.y)
       and (footprint.x.size(), footprint.y.size(), draft) == (prop.size_x, prop.size_y, prop.draft)
-      and x_speed == 0.0
-      and y_speed == 0.0
+      and x_glide.is_still()
+      and y_glide.is_still()
   }
 }
 
@@ -311,7 +331,7 @@ fn Body.drifted(self, all: [Body], water: Water, pace: Pace) -> Body {
 
   // One that's stranded loses its speed.
   claim if not water.is_clear(@footprint.area(pace.cell_size), @keel(water, pace.cell_size)) {
-    result.footprint == @footprint and result.x_speed == 0.0 and result.y_speed == 0.0
+    result.footprint == @footprint and result.x_glide.is_still() and result.y_glide.is_still()
   }
 
   // All that it passes over, along x and then along y, is at or below its keel.
@@ -328,26 +348,20 @@ fn Body.drifted(self, all: [Body], water: Water, pace: Pace) -> Body {
 
   grip = F32(pace.step_seconds() / (pace.step_seconds() + lag_seconds))
   (x_current, y_current) = water.current_at(@footprint.center_cell(water, cell_size))
-  x_speed = @x_speed + (x_current - @x_speed) * grip
-  y_speed = @y_speed + (y_current - @y_speed) * grip
+  (x_step, x_glide) = @x_glide.carried(x_current, grip, cell_size)
+  (y_step, y_glide) = @y_glide.carried(y_current, grip, cell_size)
 
   // Each axis is tried by itself, so a prop slides along what it can't pass.
   var next = Body { footprint: @footprint, draft: @draft }
-  (x_step, y_step) = (distance_at(x_speed, cell_size), distance_at(y_speed, cell_size))
   if slid(next.footprint, :x, x_step, pose.z, all, water, cell_size) is some(footprint) {
-    (next.footprint, next.x_speed) = (footprint, x_speed)
+    (next.footprint, next.x_glide) = (footprint, x_glide)
   }
 
   if slid(next.footprint, :y, y_step, pose.z, all, water, cell_size) is some(footprint) {
-    (next.footprint, next.y_speed) = (footprint, y_speed)
+    (next.footprint, next.y_glide) = (footprint, y_glide)
   }
 
   next
-}
-
-// Returns how far one step at `speed` goes.
-fn distance_at(speed: F32, cell_size: CellSize) -> Int {
-  (speed * F32(cell_size)).to_int_clamped(-cell_size, cell_size)
 }
 
 // The least footprint that covers two others.
