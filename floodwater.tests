@@ -113,6 +113,17 @@ test "any street floods the same way at any frame rate" (rate: HighRate) {
   for cell, depth in depths[0] { expect (depth - depths[1][cell]).abs() <= 10_000 }
 }
 
+test "a slope starts the water moving, however short a step is and however wide a cell" {
+  (cell_size, frames) = (each(meter / 10, meter, 1000 * meter), each(10_000, 1_000_000))
+  var street = Street { ..Street(2, 1), cell_size, water: [110_000, 100_000] }
+  street.frame_rate.frames = frames
+  var flood = street.flood()
+
+  // A cell's current is the mean of its two faces', and one of those is a wall.
+  expected = 9.81 * 10_000.0 / F64(cell_size) / F64(frames) / 2.0
+  expect (F64(flood.run(1).current_x[0]) / expected).is_near(1.0, 0.01)
+}
+
 test "the highest dam gives a current of 5 meters a second, in 8 meters of water" {
   frames = each(24, 50, 120)
   var street = Street { ..Street(2, 1), ground: [900_000_000, -900_000_000] }
