@@ -30,9 +30,9 @@ const settling = 0.05
 // too short for the grid to show. It's in meters a second, so shorter steps don't add up to more.
 const smoothing = 0.2
 
-// A lower speed counts as none. Left to fade, it would become a subnormal float, and those are
-// slow.
-const least_speed: F32 = 1e-12
+// In meters a second. A lower speed counts as none. Left to fade, it would become a subnormal
+// float, and those are slow.
+const least_speed = 2e-11
 
 // How many faces or cells one thread works on at a time.
 pub const band_size = 4096
@@ -53,6 +53,7 @@ pub data Physics {
   viscosity: F32,
   settling: F32,
   smoothing: F32,
+  least_speed: F32,
 }
 
 pub fn Physics.new(cell_size: CellSize, step_seconds: F64) -> Physics {
@@ -65,6 +66,7 @@ pub fn Physics.new(cell_size: CellSize, step_seconds: F64) -> Physics {
     viscosity: F32(3.0 * viscosity * step_seconds / (micrometer * micrometer)),
     settling: F32(settling * step_seconds),
     smoothing: F32(smoothing * seconds_per_meter),
+    least_speed: F32(least_speed * seconds_per_meter),
   }
 }
 
@@ -237,7 +239,8 @@ simd fn accelerate_band(
     upstream_head = min(if free > 0.0 { head_behind } else { head_ahead }, max_flowing_depth)
     exact = free * F32(upstream_head) + rounding.copysign(free)
     wanted = i32(exact.to_int_clamped(-max_flowing_depth, max_flowing_depth))
-    speeds[i - first] = if (upstream_head > 0) & (free.abs() > least_speed) { free } else { 0.0 }
+    is_moving = (upstream_head > 0) & (free.abs() > physics.least_speed)
+    speeds[i - first] = if is_moving { free } else { 0.0 }
     flows[i - first] = max(
       min(wanted, most_allowed(head_behind, depths[i])),
       -most_allowed(head_ahead, depths[behind]),

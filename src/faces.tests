@@ -67,7 +67,7 @@ fn Plain.crossing(self, physics: Physics, rounding: F32, ahead: Place, along: Pl
     (head_ahead, behind, -1)
   }
 
-  if giver_head == 0 or free.abs() <= least_speed { return (0.0, 0) }
+  if giver_head == 0 or free.abs() <= physics.least_speed { return (0.0, 0) }
 
   flowing = min(giver_head, max_flowing_depth)
   wanted = (free.abs() * F32(flowing) + rounding).to_int() else panic("a speed is finite")
