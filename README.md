@@ -62,7 +62,7 @@ These are for a whole frame at 50 frames a second, on four cores of a Xeon. At t
 | The same, with 1,000 props | | 16 ms | |
 | 102 m square | 1,024 × 1,024, of 10 cm | 19 ms | 50 MB |
 
-Making or restoring a mark takes about as long as two frames of 10 cm cells.
+Making or restoring a mark takes about as long as two frames of 10 cm cells. The time for floating props grows with the square of their number, to about 120 ms for 4,000.
 
 ## What's proved
 These are about the Stet library, up to the C functions that it exports.
@@ -78,7 +78,7 @@ These are about the Stet library, up to the C functions that it exports.
 - From one frame to the next, the total changes by exactly what the frame says was poured and drained. Nothing is poured unless an inlet is open, or drained unless a drain is. A frame shows each cell's depth and surface, and their total is the one that it reports.
 - Each time that an opening runs, it changes only its own cells, each by one step's share of its rate or as much of that as the cell allows.
 - In each of the solver's steps, no cell gives away more than it held.
-- Take any set of dry cells with no open inlet. It's still dry after a frame, unless in one of that frame's steps the surface beside it was above the ground and the barriers between. So no water gets in around the grid's edge, or at a corner.
+- Take any set of dry cells with no open inlet. It's still dry after a frame, unless in one of that frame's steps the surface in a cell beside it was above the ground and the barriers between. So no water gets in around the grid's edge, or at a corner. How high the water gets in that cell is only tested.
 
 **The props**
 - A frame shows each prop in the scene's order. It's afloat if its underside clears all the ground and barriers under its footprint, and otherwise rests on the highest of them.
@@ -94,9 +94,10 @@ The rules about a whole frame speak of the deepest that each cell was during it.
 ## What's only tested
 The proofs say what water and props can't do, and would hold if neither ever moved. These are left to tests:
 - That the water moves realistically, with its caps on speed and depth. Tests compare it with the textbook answers for a burst dam, a wave and a weir, and with a plain version of the solver.
-- That water does spill once it tops a curb or a barrier.
+- That water does spill once it tops a curb or a barrier, and doesn't heap up behind it. The rate is checked only for a curb. A thin barrier passes up to 40% more than the formula for a broad weir.
+- That the flood is nearly the same at any frame rate.
 - That each opening runs once a step, in the scene's order, and so passes its exact rate over a second.
-- That props pick up the current at their centers in about half a second, slide along walls, and ignore a prop that they already overlap. The check for what's in a prop's way is proved exact, but not the speed and height that it's given.
+- That props pick up the current at their centers in about half a second, however slow it is, slide along walls, and ignore a prop that they already overlap. The check for what's in a prop's way is proved exact, but not the speed and height that it's given.
 - The currents in a frame, and which reason a refusal gives.
 - The C++ classes. They check each opening's and cue's `kind` on every call, since the C functions abort on one that they don't know.
 - That the built library's takes match bit for bit, on one thread or several, and under another rounding mode. That's been run only on x86-64.
