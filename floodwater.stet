@@ -178,16 +178,16 @@ export fn Flood.advance(edit self, sheet: [Cue]) fails Problem uses nothing {
   claim @pace == old @pace and @water.has_ground_of(old @water)
   claim props.are_alike(@bodies, old @bodies)
 
-  // The total changes only by what open inlets poured and open drains took.
+  // The total changes only by what open inlets and tides poured, and open drains and tides took.
   claim if succeeds {
     @water.total() == (old @water).total() + @exchange.poured - @exchange.drained
       and @exchange.poured >= 0
       and @exchange.drained >= 0
-      and (@exchange.poured == 0 or any valve in @valves { valve.is_open(:inlet) })
-      and (@exchange.drained == 0 or any valve in @valves { valve.is_open(:drain) })
+      and (@exchange.poured == 0 or any valve in @valves { valve.may_pour() })
+      and (@exchange.drained == 0 or any valve in @valves { valve.may_drain() })
   }
 
-  // A dry basin with no open inlet stays dry, unless the water beside it tops its rim.
+  // A dry basin that nothing pours into stays dry, unless the water beside it tops its rim.
   claim if succeeds {
     every basin: Set<Int> {
       if rims.is_dry(basin, old @water) and @shelters(basin) { rims.is_dry(basin, @water) }
@@ -267,7 +267,7 @@ fn Flood.step(edit self, physics: Physics) {
   props.drift(edit @bodies, @water, @pace)
 }
 
-// Whether a basin has had no open inlet in the last frame, and no water above its rim.
+// Whether a basin has had nothing to pour into it in the last frame, and no water above its rim.
 spec fn Flood.shelters(self, basin: Set<Int>) -> Bool {
   not openings.pour_into(@valves, basin, @water) and rims.keeps_out(basin, @walls, @water, @peaks)
 }

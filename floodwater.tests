@@ -776,6 +776,86 @@ test "a prop that's off the grid or out of range is refused" {
   }.flood() fails :bad_prop(1)
 }
 
+fn tide_over(columns: Int, rows: Int, level: Int, rate: Int) -> Opening {
+  Opening { kind: :tide, column: 0, row: 0, columns, rows, rate, level }
+}
+
+// Ten by ten dry cells, all under one tide.
+fn tank(level: Int, rate: Int) -> Flood {
+  Street { ..Street(10, 10), openings: [tide_over(10, 10, level, rate)] }.flood()
+}
+
+test "a tide pours at its rate, and stops at its level" {
+  var flood = tank(300_000, meter)
+  tenth = flood.run(10)
+  expect tenth.depth.all(depth => depth == 200_000) and tenth.poured == 2_000_000
+  expect flood.run(5).depth.all(depth => depth == 300_000)
+  for _ in 16..50 {
+    frame = flood.run(1)
+    expect frame.depth.all(depth => depth == 300_000) and (frame.poured, frame.drained) == (0, 0)
+  }
+}
+
+test "a tide pours and drains at once, and dries a cell that's above its level" {
+  var flood = Street {
+    ..Street(3, 1),
+    ground: [0, 0, 500_000],
+    water: [100_000, 450_000, 50_000],
+    barriers: [barrier((1, 0), (1, 1), 2 * meter), barrier((2, 0), (2, 1), 2 * meter)],
+    openings: [tide_over(3, 1, 300_000, meter)],
+  }.flood()
+
+  first = flood.run(1)
+  expect first.depth == [120_000, 430_000, 30_000]
+  expect (first.poured, first.drained) == (20_000, 40_000)
+  expect flood.run(9).depth == [300_000, 300_000, 0]
+}
+
+test "a tide fills a basin inside its rectangle, and leaves those outside it" {
+  var street = Street { ..Street(7, 1), ground: [0, 900, -50, 900, 0, 900, 0] }
+  street.water = [0, 0, 0, 0, 0, 0, 800]
+  street.openings = [Opening { ..tide_over(4, 1, 500, meter), column: 1 }]
+  var flood = street.flood_along(each(Axis.all))
+  expect flood.run(10).depth == [0, 0, 550, 0, 500, 0, 800]
+}
+
+test "a tide stops at a full cell and at an empty one, however far off its level is" {
+  most = 1000 * meter
+  var deep = Street { ..Street(1, 1), ground: [-1_000_000_000], water: [999_999_995] }
+  deep.openings = [tide_over(1, 1, most, most)]
+  var rising = deep.flood()
+  full = rising.run(1)
+  expect (full.poured, full.drained, full.total) == (5, 0, most)
+
+  var high = Street { ..Street(1, 1), ground: [1_000_000_000], water: [1_000_000_000] }
+  high.openings = [tide_over(1, 1, -most, most)]
+  var falling = high.flood()
+  expect falling.run(1).drained == 20 * meter
+  expect falling.run(50).total == 0
+}
+
+test "a rate cue opens a tide, and 0 shuts it" {
+  var flood = Street { ..Street(1, 1), openings: [tide_over(1, 1, meter, 0)] }.flood()
+  sheet = [set_rate(1, 0, 500), set_rate(3, 0, 0)]
+  for expected in [0, 10, 10, 0, 0] { expect flood.run(1, sheet).poured == expected }
+}
+
+test "a tide and an inlet that overlap act in the scene's order" {
+  (tide, inlet) = (tide_over(1, 1, 100, meter), opening_at(:inlet, 0, 1000))
+  var tide_last = Street { ..Street(1, 1), openings: [inlet, tide] }.flood()
+  var tide_first = Street { ..Street(1, 1), openings: [tide, inlet] }.flood()
+  expect (tide_last.run(1).total, tide_first.run(1).total) == (100, 105)
+}
+
+test "a tide that starts out of range is refused, and other openings ignore their levels" {
+  level = each(1000 * meter + 1, -1000 * meter - 1, Int.min_value())
+  expect tank(level, meter) fails :bad_opening(0)
+
+  opening = Opening { ..opening_at(each(:inlet, :drain), 0, 1000), level }
+  var flood = Street { ..Street(1, 1), water: [50], openings: [opening] }.flood()
+  expect flood.run(1).total == if opening.kind == :inlet { 70 } else { 30 }
+}
+
 // A small street that has one of everything, with rates that leave remainders.
 fn busy_street() -> Street {
   Street {

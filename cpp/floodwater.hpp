@@ -23,7 +23,6 @@ inline constexpr int cm = meter / 100;
 inline constexpr int mm = meter / 1000;
 
 using FrameRate = floodwater_FrameRate;
-using Opening = floodwater_Opening;
 using Barrier = floodwater_Barrier;
 using Prop = floodwater_Prop;
 using Pose = floodwater_Pose;
@@ -31,6 +30,20 @@ using Cue = floodwater_Cue;
 
 inline constexpr floodwater_OpeningKind inlet = floodwater_OpeningKind_inlet;
 inline constexpr floodwater_OpeningKind drain = floodwater_OpeningKind_drain;
+inline constexpr floodwater_OpeningKind tide = floodwater_OpeningKind_tide;
+
+// A floodwater_Opening whose `level` can be left out without a warning, since only a tide has one.
+struct Opening {
+  floodwater_OpeningKind kind;
+  int64_t column, row, columns, rows;
+  int64_t rate;
+  int64_t level = 0;
+
+  operator floodwater_Opening() const {
+    return {.kind = kind, .column = column, .row = row, .columns = columns, .rows = rows,
+            .rate = rate, .level = level};
+  }
+};
 
 // A cue that sets an opening's rate, in units a second for each of its cells.
 inline Cue set_rate(int64_t frame, int64_t opening, int64_t rate) {
@@ -82,7 +95,8 @@ namespace detail {
 
 inline void check_kinds(std::span<const Opening> openings) {
   for (int64_t i = 0; i < std::ssize(openings); i++) {
-    if (openings[i].kind != inlet && openings[i].kind != drain) {
+    const auto kind = openings[i].kind;
+    if (kind != inlet && kind != drain && kind != tide) {
       throw Refused({.kind = floodwater_Problem_bad_opening, .bad_opening = i});
     }
   }
@@ -151,6 +165,7 @@ class Flood {
  public:
   explicit Flood(const Scene &scene) {
     detail::check_kinds(scene.openings);
+    const std::vector<floodwater_Opening> openings(scene.openings.begin(), scene.openings.end());
     floodwater_Scene raw = {
         .columns = scene.columns,
         .rows = scene.rows,
@@ -158,7 +173,7 @@ class Flood {
         .frame_rate = scene.frame_rate,
         .ground = {scene.ground.data(), scene.ground.size()},
         .water = {scene.water.data(), scene.water.size()},
-        .openings = {scene.openings.data(), scene.openings.size()},
+        .openings = {openings.data(), openings.size()},
         .barriers = {scene.barriers.data(), scene.barriers.size()},
         .props = {scene.props.data(), scene.props.size()},
     };

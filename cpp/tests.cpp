@@ -96,6 +96,20 @@ void only_inlets_and_drains_change_the_total() {
   EXPECT(poured == 20 * 500'500 && drained > 0);  // 60 frames last 1.001 seconds.
 }
 
+void a_tide_starts_at_its_level() {
+  Scene scene = flat_street(4, 3);
+  scene.openings = {
+      {.kind = tide, .column = 0, .row = 0, .columns = 4, .rows = 3, .rate = meter, .level = 3 * cm}};
+
+  Flood flood(scene);
+  Frame frame;
+  while (frame.number() < 5) flood.advance({}, frame);
+  EXPECT(std::ranges::count(frame.depth(), 3 * cm) == 12);
+
+  scene.openings[0].level = 1000 * meter + 1;
+  EXPECT(refusal([&] { Flood other(scene); }).starts_with("opening 0 "));
+}
+
 void a_bad_cue_is_refused() {
   Flood flood(flat_street(3, 3));
   Frame frame;
@@ -106,7 +120,7 @@ void a_bad_cue_is_refused() {
 }
 
 void an_unknown_kind_is_refused() {
-  for (uint8_t kind : {2, 255}) {
+  for (uint8_t kind : {3, 255}) {
     Scene scene = flat_street(1, 1);
     scene.openings = {{inlet, 0, 0, 1, 1, 0}, {kind, 0, 0, 1, 1, 0}};
     EXPECT(refusal([&] { Flood flood(scene); }).starts_with("opening 1 "));
@@ -262,6 +276,7 @@ int main() {
   a_frame_reuses_its_memory();
   a_bad_scene_is_refused();
   only_inlets_and_drains_change_the_total();
+  a_tide_starts_at_its_level();
   a_bad_cue_is_refused();
   an_unknown_kind_is_refused();
   a_gate_holds_until_its_cue();

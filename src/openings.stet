@@ -1,11 +1,12 @@
-// Inlets and drains, which are the only ways for water to come and go.
+// Inlets, drains and tides, which are the only ways for water to come and go.
 
 import ./pace { Pace }
 import ./problem { Problem }
-import ./units { Area, Depth, max_depth, meter }
-import ./water { Water, adjusted }
+import ./units { Area, Depth, Height, max_depth, meter }
+import ./water { Water, adjusted, nearer }
 
-pub type OpeningKind = inlet | drain
+// A tide is an inlet and a drain in one, which works toward a level.
+pub type OpeningKind = inlet | drain | tide
 
 // A rectangle of cells where water comes or goes, such as a burst main, a grate or the rain.
 pub data Opening {
@@ -19,6 +20,9 @@ pub data Opening {
 
   // The units a second for each of its cells, until a cue sets another rate. 0 is shut.
   rate: Int,
+
+  // The height that a tide starts out working toward. An inlet or a drain ignores it.
+  level: Int = 0,
 }
 
 pub type Rate = Int where 0 <= it <= max_depth
@@ -31,21 +35,24 @@ pub type Valve {
   pub readonly area: Area,
   pub rate: Rate,
 
+  // This is 0 unless it's a tide.
+  pub readonly level: Height,
+
   // The part of a unit that's due, as `Pace.share_of` counts it.
   remainder: Size = 0,
 }
 
-// The units that came in by inlets, and left by drains.
+// The units that came in by the openings, and left by them.
 pub data Exchange { poured: Int = 0, drained: Int = 0 }
 
 pub spec fn Exchange.net(self) -> Int { @poured - @drained }
 
-// Whether the counts have only grown, and only where a valve of that kind is open.
+// Whether the counts have only grown, and only where a valve that could do that is open.
 pub spec fn Exchange.follows(self, earlier: Exchange, valves: [Valve]) -> Bool {
   @poured >= earlier.poured
     and @drained >= earlier.drained
-    and (@poured == earlier.poured or any valve in valves { valve.is_open(:inlet) })
-    and (@drained == earlier.drained or any valve in valves { valve.is_open(:drain) })
+    and (@poured == earlier.poured or any valve in valves { valve.may_pour() })
+    and (@drained == earlier.drained or any valve in valves { valve.may_drain() })
 }
 
 pub spec fn are_set_alike(valves: [Valve], others: [Valve]) -> Bool {
@@ -53,10 +60,25 @@ pub spec fn are_set_alike(valves: [Valve], others: [Valve]) -> Bool {
     valves[index].kind == other.kind
       and valves[index].area == other.area
       and valves[index].rate == other.rate
+      and valves[index].level == other.level
   }
 }
 
 pub spec fn Valve.is_open(self, kind: OpeningKind) -> Bool { @kind == kind and @rate > 0 }
+
+pub spec fn Valve.may_pour(self) -> Bool { @is_open(:inlet) or @is_open(:tide) }
+
+pub spec fn Valve.may_drain(self) -> Bool { @is_open(:drain) or @is_open(:tide) }
+
+// Whether pouring could bring the surface up to a height.
+spec fn Valve.pours_to(self, height: Int) -> Bool {
+  @is_open(:inlet) or (@is_open(:tide) and height <= @level)
+}
+
+// Whether draining could bring the surface down to a height.
+spec fn Valve.drains_to(self, height: Int) -> Bool {
+  @is_open(:drain) or (@is_open(:tide) and height >= @level)
+}
 
 pub spec fn Valve.fits(self, water: Water, pace: Pace) -> Bool {
   @area.right <= water.columns
@@ -64,21 +86,23 @@ pub spec fn Valve.fits(self, water: Water, pace: Pace) -> Bool {
     and @remainder < pace.frames * pace.steps_per_frame
 }
 
-// Whether each valve has the kind, the cells and the rate of its opening.
+// Whether each valve has the kind, the cells, the rate and any level of its opening.
 pub spec fn are_as_given(valves: [Valve], openings: [Opening]) -> Bool {
   valves.size == openings.size and every index, opening in openings {
-    Valve { kind, area, rate, remainder } = valves[index]
+    Valve { kind, area, rate, level, remainder } = valves[index]
     (kind, rate, remainder) == (opening.kind, opening.rate, 0)
+      and level == (if kind == :tide { opening.level } else { 0 })
       and (area.left, area.right) == (opening.column, opening.column + opening.columns)
       and (area.top, area.bottom) == (opening.row, opening.row + opening.rows)
   }
 }
 
-// Whether an open inlet covers any of some cells.
+// Whether any of some cells is under an open inlet, or an open tide that's above its ground.
 pub spec fn pour_into(valves: [Valve], cells: Set<Int>, water: Water) -> Bool {
   any valve in valves {
-    valve.is_open(:inlet)
-      and any cell in 0..water.depths.size { cells.has(cell) and water.is_in(valve.area, cell) }
+    any cell, ground in water.ground {
+      cells.has(cell) and water.is_in(valve.area, cell) and valve.pours_to(ground + 1)
+    }
   }
 }
 
@@ -91,6 +115,7 @@ spec fn Opening.is_good(self, columns: Int, rows: Int) -> Bool {
   0 <= @column < @column + @columns <= columns
     and 0 <= @row < @row + @rows <= rows
     and 0 <= @rate <= 1000 * meter
+    and (@kind != :tide or -1000 * meter <= @level <= 1000 * meter)
 }
 
 pub fn valves_for(openings: [Opening], water: Water) -> List<Valve> fails Problem {
@@ -110,9 +135,11 @@ pub fn valves_for(openings: [Opening], water: Water) -> List<Valve> fails Proble
 
     area = area_of(opening, water) else fail :bad_opening(index)
     rate = Rate.of(opening.rate) else fail :bad_opening(index)
+    level =
+      Height.of(if opening.kind == :tide { opening.level } else { 0 }) else fail :bad_opening(index)
     cells += opening.columns * opening.rows
     if cells > max_total_cells { fail :too_many_openings }
-    valves.push(Valve { kind: opening.kind, area, rate })
+    valves.push(Valve { kind: opening.kind, area, rate, level })
   }
 
   valves
@@ -133,12 +160,14 @@ pub fn run(edit valves: [Valve], pace: Pace, edit water: Water, edit exchange: E
   claim water.total() - exchange.net() == (old water).total() - (old exchange).net()
   claim exchange.follows(old exchange, valves)
 
-  // A cell only gains under an open inlet, and only loses under an open drain.
+  // A cell only gains under an open inlet, and only loses under an open drain, or else under an
+  // open tide whose level it hasn't passed.
   claim every cell, was in old water.depths {
+    surface = water.ground[cell] + water.depths[cell]
     (water.depths[cell] <= was
-        or any valve in old valves { valve.is_open(:inlet) and water.is_in(valve.area, cell) })
+        or any valve in old valves { valve.pours_to(surface) and water.is_in(valve.area, cell) })
       and (water.depths[cell] >= was
-        or any valve in old valves { valve.is_open(:drain) and water.is_in(valve.area, cell) })
+        or any valve in old valves { valve.drains_to(surface) and water.is_in(valve.area, cell) })
   }
 
   for edit valve in valves { valve.run(pace, edit water, edit exchange) }
@@ -152,17 +181,28 @@ pub fn Valve.run(edit self, pace: Pace, edit water: Water, edit exchange: Exchan
 
   // An inlet only pours, a drain only drains, and one that's shut does nothing.
   claim exchange.poured >= old exchange.poured and exchange.drained >= old exchange.drained
-  claim @is_open(:inlet) or exchange.poured == old exchange.poured
-  claim @is_open(:drain) or exchange.drained == old exchange.drained
-  claim @kind == old @kind and @area == old @area and @rate == old @rate
+  claim @may_pour() or exchange.poured == old exchange.poured
+  claim @may_drain() or exchange.drained == old exchange.drained
+  claim @kind == old @kind and @area == old @area and @rate == old @rate and @level == old @level
 
   // Each of its cells gets a step's share of the rate, with the fraction of a unit carried over.
   spec owed = (old @rate) * pace.seconds + old @remainder
   spec steps = pace.frames * pace.steps_per_frame
-  spec change = if (old @kind) == :inlet { owed / steps } else { -(owed / steps) }
   claim @remainder == owed % steps
   claim every cell, was in old water.depths {
-    water.depths[cell] == if water.is_in(@area, cell) { adjusted(was, change) } else { was }
+    changed = match @kind {
+      :inlet => adjusted(was, owed / steps)
+      :drain => adjusted(was, -(owed / steps))
+      :tide => nearer(was, water.ground[cell], @level, owed / steps)
+    }
+
+    water.depths[cell] == if water.is_in(@area, cell) { changed } else { was }
+  }
+
+  // A tide never takes a cell past its level.
+  claim every cell, was in old water.depths {
+    (before, after) = (water.ground[cell] + was, water.ground[cell] + water.depths[cell])
+    if @kind == :tide { min(before, @level) <= after <= max(before, @level) }
   }
 
   (due, remainder) = pace.share_of(@rate, @remainder)
@@ -172,6 +212,11 @@ pub fn Valve.run(edit self, pace: Pace, edit water: Water, edit exchange: Exchan
   match @kind {
     :inlet => exchange.poured = tally(exchange.poured, water.adjust(@area, Depth(due)))
     :drain => exchange.drained = tally(exchange.drained, -water.adjust(@area, -Depth(due)))
+    :tide => {
+      (poured, drained) = water.approach(@area, @level, Depth(due))
+      exchange.poured = tally(exchange.poured, poured)
+      exchange.drained = tally(exchange.drained, drained)
+    }
   }
 }
 

@@ -24,7 +24,7 @@ Problem is Shown {
       :bad_ground(cell) => "the ground in cell {cell} is more than 1,000 m from height 0"
       :bad_water(cell) => "the water in cell {cell} isn't from 0 to 1,000 m deep"
       :bad_opening(index) =>
-        "opening {index} is empty or off the grid, or its kind or rate is out of range"
+        "opening {index} is empty or off the grid, or its kind, rate or level is out of range"
       :too_many_openings => "the openings cover more than 2^32 cells between them"
       :bad_barrier(index) => "barrier {index} runs off the grid, or its top is out of range"
       :bad_prop(index) =>
