@@ -9,6 +9,7 @@ must only panic explicitly
 import ./src/barriers { Barrier, Wall }
 import ./src/cues { Cue }
 import ./src/faces { Physics }
+import ./src/moves { Length, Move }
 import ./src/openings { Exchange, Opening, Valve }
 import ./src/pace { FrameRate, Pace }
 import ./src/problem { Problem }
@@ -83,6 +84,9 @@ pub data Frame {
   total: Int = 0,
   poured: Int = 0,
   drained: Int = 0,
+
+  // Each tide's level, at its position in the scene's openings. An inlet or a drain has 0.
+  levels: List<i32> = [],
 }
 
 // A street and its water.
@@ -170,11 +174,14 @@ fn checked_depths(water: [i32], cells: Size) -> List<Depth> fails Problem {
 // frame. Pass the whole cue sheet each time, since the flood doesn't keep it. It needn't be sorted.
 export fn Flood.advance(edit self, sheet: [Cue]) fails Problem uses nothing {
   // Only a bad cue is refused, and then nothing changes.
-  claim fails == old sheet.any(cue => not cue.is_valid(@valves.size, @walls.size))
+  claim fails == old sheet.any(cue => not cue.is_valid(@valves, @walls.size))
   claim if fails { identical(self, old self) } else { @frame_number == old @frame_number + 1 }
 
   // The cues do what they say, and the rest of the street stays as it was.
-  claim if succeeds { @has_played(sheet, old self) }
+  claim if succeeds {
+    @has_played(sheet, old self) and @has_moved_tides(sheet, old self, 1)
+  }
+
   claim @pace == old @pace and @water.has_ground_of(old @water)
   claim props.are_alike(@bodies, old @bodies)
 
@@ -201,8 +208,11 @@ export fn Flood.advance(edit self, sheet: [Cue]) fails Problem uses nothing {
 
   claim props.stay_apart(@bodies, old @bodies)
 
-  cues.check(sheet, @valves.size, @walls.size)
+  cues.check(sheet, @valves, @walls.size)
   @play(sheet)
+
+  // Between two frames, a tide works toward the later one's level.
+  for edit valve in @valves { valve.move.next_frame() }
 
   physics = @pace.physics()
   @exchange = Exchange {}
@@ -318,13 +328,28 @@ spec fn are_walls_cued(walls: [Wall], earlier: [Wall], sheet: [Cue], frame: Int)
   }
 }
 
+// Whether each tide is some frames further on: in the move that the sheet's last cue for it starts
+// from the earlier flood's level, or else in the move that it was already making.
+spec fn Flood.has_moved_tides(self, sheet: [Cue], earlier: Flood, frames: Int) -> Bool {
+  @valves.size == earlier.valves.size and every index, was in earlier.valves {
+    Move { from, to, length, elapsed } = @valves[index].move
+    if cues.level_change(sheet, earlier.frame_number, index) is some(change) {
+      (from, to, length, elapsed) == (was.move.level(), change.level, change.frames, frames)
+    } else {
+      (from, to, length) == (was.move.from, was.move.to, was.move.length)
+        and elapsed == min(was.move.elapsed + frames, length)
+    }
+  }
+}
+
 fn Flood.play(edit self, sheet: [Cue]) {
-  proved require every cue in sheet { cue.is_valid(@valves.size, @walls.size) }
-  claim @has_played(sheet, old self)
+  proved require every cue in sheet { cue.is_valid(@valves, @walls.size) }
+  claim @has_played(sheet, old self) and @has_moved_tides(sheet, old self, 0)
 
   var has_moved_wall = false
   for at, cue in sheet {
     invariant @has_played(sheet[..at], old self)
+    invariant @has_moved_tides(sheet[..at], old self, 0)
 
     if cue.frame != @frame_number { continue }
 
@@ -334,6 +359,8 @@ fn Flood.play(edit self, sheet: [Cue]) {
         @walls[change.barrier].top = Height(change.top)
         has_moved_wall = true
       }
+      :set_level(change) =>
+        @valves[change.opening].move.redirect(Height(change.level), Length(change.frames))
     }
   }
 
@@ -355,6 +382,9 @@ export fn Flood.read_frame(self, edit frame: Frame) {
     body.is_shown_by(frame.props[index], @water, @pace.cell_size)
   }
 
+  claim frame.levels.size == @valves.size
+  claim every index, valve in @valves { frame.levels[index] == valve.move.level() }
+
   cells = @water.depths.size
   resize(edit frame.surface, cells, 0)
   resize(edit frame.depth, cells, 0)
@@ -365,6 +395,8 @@ export fn Flood.read_frame(self, edit frame: Frame) {
   @water.write_currents(@pace.cell_speed(), edit frame.current_x, edit frame.current_y)
   frame.props.clear()
   for body in @bodies { frame.props.push(body.pose(@water, @pace.cell_size)) }
+  frame.levels.clear()
+  for valve in @valves { frame.levels.push(valve.move.level()) }
 
   (frame.number, frame.columns, frame.rows) = (@frame_number, @water.columns, @water.rows)
   (frame.poured, frame.drained) = (@exchange.poured, @exchange.drained)

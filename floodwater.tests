@@ -1,6 +1,6 @@
 import sim
 import ./src/barriers { Corner }
-import ./src/cues { RateChange, TopChange }
+import ./src/cues { LevelChange, RateChange, TopChange }
 import ./src/openings { OpeningKind }
 
 // Describes a scene in lists that a test can change. It starts flat and dry, with cells of 10 cm,
@@ -854,6 +854,105 @@ test "a tide that starts out of range is refused, and other openings ignore thei
   opening = Opening { ..opening_at(each(:inlet, :drain), 0, 1000), level }
   var flood = Street { ..Street(1, 1), water: [50], openings: [opening] }.flood()
   expect flood.run(1).total == if opening.kind == :inlet { 70 } else { 30 }
+}
+
+fn set_level(frame: Int, opening: Int, level: Int, frames: Int) -> Cue {
+  Cue { frame, action: :set_level(LevelChange { opening, level, frames }) }
+}
+
+fn Flood.run_to(edit self, number: Int, sheet: [Cue]) -> Frame {
+  @run(number - @frame_number, sheet)
+}
+
+// Whether the tank's level and all its depths are at one height.
+fn Frame.stands_at(self, level: Int) -> Bool {
+  @levels.size == 1 and @levels[0] == level and @depth.all(depth => depth == level)
+}
+
+test "a level moves evenly, and is rounded toward the old one" {
+  var flood = tank(0, 100 * meter)
+  sheet = [set_level(10, 0, meter, 3), set_level(20, 0, 0, 3)]
+  for k, level in [0, 333_333, 666_666, meter] {
+    expect flood.run_to(10 + k, sheet).stands_at(level)
+  }
+
+  for k, level in [meter, 666_667, 333_334, 0] {
+    expect flood.run_to(20 + k, sheet).stands_at(level)
+  }
+}
+
+test "a level cue replaces a move, the later of two wins, and a shut tide's level moves too" {
+  rate = each(100 * meter, 0)
+  var flood = tank(0, rate)
+  sheet = [
+    set_level(0, 0, meter, 100),
+    set_level(40, 0, 5 * meter, 1),
+    set_level(40, 0, 100_000, 10),
+  ]
+  for (number, level) in [(40, 400_000), (45, 250_000), (50, 100_000), (100, 100_000)] {
+    frame = flood.run_to(number, sheet)
+    expect if rate > 0 {
+      frame.stands_at(level)
+    } else {
+      frame.levels[0] == level and frame.total == 0
+    }
+  }
+}
+
+test "a rate cue and a level cue on one frame both act, and a length of 1 acts at once" {
+  var flood = tank(0, 0)
+  sheet = [set_rate(0, 0, 100 * meter), set_level(0, 0, meter, 1)]
+  expect flood.run(1, if each(true, false) { sheet.reversed() } else { sheet }).stands_at(meter)
+}
+
+test "a mark holds a move, which goes on without its cue" {
+  var flood = tank(0, 100 * meter)
+  sheet = [set_level(0, 0, meter, 100)]
+  _ = flood.run(30, sheet)
+  mark = flood.mark()
+  first_take = List.filled_by(90, _ => flood.run(1, sheet))
+  expect first_take[34].number == 65 and first_take[34].stands_at(650_000)
+
+  flood.restore(mark)
+  for frame in first_take { expect flood.run(1) == frame }
+}
+
+test "a frame gives each tide's level at the position that its cues use" {
+  inlet = Opening { ..opening_at(:inlet, 0, 0), level: 9 }
+  openings = [tide_over(1, 1, -5, 0), inlet, tide_over(1, 1, 7, 0)]
+  var flood = Street { ..Street(1, 1), openings }.flood()
+  expect flood.frame().levels == [-5, 0, 7]
+  expect flood.run(1, [set_level(0, 2, 17, 2)]).levels == [-5, 0, 12]
+}
+
+test "a bad level cue is refused before it's due, and changes nothing" {
+  openings = [tide_over(1, 1, 0, meter), opening_at(:inlet, 0, 0), opening_at(:drain, 0, 0)]
+  var flood = Street { ..Street(1, 1), openings }.flood()
+  bad = each(
+    set_level(9, 1, 0, 1),
+    set_level(9, 2, 0, 1),
+    set_level(9, 3, 0, 1),
+    set_level(9, -1, 0, 1),
+    set_level(9, 0, 0, 0),
+    set_level(9, 0, 0, 1_000_001),
+    set_level(9, 0, 1000 * meter + 1, 1),
+    set_level(9, 0, -1000 * meter - 1, 1),
+    set_level(-1, 0, 0, 1),
+  )
+
+  _ = flood.run(1, [set_level(0, 0, 1000, 10)])
+  before = flood.frame()
+  expect flood.advance([set_level(1, 0, meter, 1), bad]) fails :bad_cue(1)
+  expect flood.frame() == before
+  expect flood.run(1).levels == [200, 0, 0]
+}
+
+test "the longest move, from the lowest level to the highest, rises 2 mm a frame" {
+  var flood = Street { ..Street(1, 1), openings: [tide_over(1, 1, -1000 * meter, meter)] }.flood()
+  sheet = [set_level(0, 0, 1000 * meter, 1_000_000), set_level(Int.max_value(), 0, 0, 1_000_000)]
+  for k in 1..=100 {
+    expect flood.run(1, sheet).levels[0] == -1000 * meter + 2000 * k
+  }
 }
 
 // A small street that has one of everything, with rates that leave remainders.

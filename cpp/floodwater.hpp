@@ -56,6 +56,12 @@ inline Cue set_top(int64_t frame, int64_t barrier, int64_t top) {
   return {.frame = frame, .action = {.kind = floodwater_Action_set_top, .set_top = {barrier, top}}};
 }
 
+// A cue that moves a tide's level evenly, so that it gets to `level` at `frame + frames`.
+inline Cue set_level(int64_t frame, int64_t opening, int64_t level, int64_t frames) {
+  return {.frame = frame,
+          .action = {.kind = floodwater_Action_set_level, .set_level = {opening, level, frames}}};
+}
+
 // Limits the threads that share the work of this thread's calls. With 1 no thread is started, and 0
 // means one for each core, which is the default. The frames are the same for any limit.
 inline void limit_threads(int most) { floodwater_limit_threads(most); }
@@ -105,7 +111,8 @@ inline void check_kinds(std::span<const Opening> openings) {
 inline void check_kinds(std::span<const Cue> sheet) {
   for (int64_t i = 0; i < std::ssize(sheet); i++) {
     const auto kind = sheet[i].action.kind;
-    if (kind != floodwater_Action_set_rate && kind != floodwater_Action_set_top) {
+    if (kind != floodwater_Action_set_rate && kind != floodwater_Action_set_top &&
+        kind != floodwater_Action_set_level) {
       throw Refused({.kind = floodwater_Problem_bad_cue, .bad_cue = i});
     }
   }
@@ -137,6 +144,9 @@ class Frame {
   std::span<const float> current_x() const { return {raw_.current_x.data, raw_.current_x.size}; }
   std::span<const float> current_y() const { return {raw_.current_y.data, raw_.current_y.size}; }
   std::span<const Pose> props() const { return {raw_.props.data, raw_.props.size}; }
+
+  // Each tide's level, at its position in the scene's openings. An inlet or a drain has 0.
+  std::span<const int32_t> levels() const { return {raw_.levels.data, raw_.levels.size}; }
 
  private:
   friend class Flood;

@@ -110,6 +110,24 @@ void a_tide_starts_at_its_level() {
   EXPECT(refusal([&] { Flood other(scene); }).starts_with("opening 0 "));
 }
 
+void the_longest_move_arrives_on_its_frame() {
+  Scene scene = flat_street(1, 1);
+  scene.openings = {{inlet, 0, 0, 1, 1, 0}, {tide, 0, 0, 1, 1, meter, -1000 * meter}};
+  const std::vector<Cue> sheet = {set_level(0, 1, 1000 * meter, 1'000'000)};
+
+  Flood flood(scene);
+  Frame frame;
+  while (frame.number() < 1'000'002) {
+    flood.advance(sheet, frame);
+    const int64_t level = -1000 * meter + 2 * mm * std::min<int64_t>(frame.number(), 1'000'000);
+    EXPECT(frame.levels().size() == 2 && frame.levels()[1] == level);
+    EXPECT(frame.depth()[0] == std::max<int64_t>(level, 0));
+  }
+
+  const std::vector<Cue> for_the_inlet = {set_level(0, 0, meter, 1)};
+  EXPECT(refusal([&] { flood.advance(for_the_inlet, frame); }).starts_with("cue 0 "));
+}
+
 void a_bad_cue_is_refused() {
   Flood flood(flat_street(3, 3));
   Frame frame;
@@ -277,6 +295,7 @@ int main() {
   a_bad_scene_is_refused();
   only_inlets_and_drains_change_the_total();
   a_tide_starts_at_its_level();
+  the_longest_move_arrives_on_its_frame();
   a_bad_cue_is_refused();
   an_unknown_kind_is_refused();
   a_gate_holds_until_its_cue();

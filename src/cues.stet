@@ -1,11 +1,12 @@
-import ./openings { Rate }
+import ./moves { Length }
+import ./openings { Rate, Valve }
 import ./problem { Problem }
 import ./units { Height, meter }
 
 // Something that happens on the way from frame `frame` to the next.
 pub data Cue { frame: Int, action: Action }
 
-pub type Action = set_rate(RateChange) | set_top(TopChange)
+pub type Action = set_rate(RateChange) | set_top(TopChange) | set_level(LevelChange)
 
 // `opening` is a position in the scene's list.
 pub data RateChange { opening: Int, rate: Int }
@@ -13,27 +14,39 @@ pub data RateChange { opening: Int, rate: Int }
 // Raises or lowers a barrier at once. `barrier` is a position in the scene's list.
 pub data TopChange { barrier: Int, top: Int }
 
+// Moves a tide's level evenly, so that it gets to `level` after `frames` frames. `opening` is a
+// position in the scene's list.
+pub data LevelChange { opening: Int, level: Int, frames: Int }
+
 // Refuses a cue sheet if any cue on it is bad, so that a mistake shows up before it's due.
-pub fn check(cues: [Cue], openings: Size, barriers: Size) fails Problem {
-  if cues.find_where(cue => not cue.is_valid(openings, barriers)) is some(index) {
+pub fn check(cues: [Cue], valves: [Valve], barriers: Size) fails Problem {
+  if cues.find_where(cue => not cue.is_valid(valves, barriers)) is some(index) {
     fail :bad_cue(index)
   }
 }
 
-pub fn Cue.is_valid(self, openings: Size, barriers: Size) -> Bool {
+pub fn Cue.is_valid(self, valves: [Valve], barriers: Size) -> Bool {
   // `advance` refuses just what this does, so here are the limits in NOTES.md.
   claim result
     == (@frame >= 0 and match @action {
-      :set_rate(change) => 0 <= change.opening < openings and 0 <= change.rate <= 1000 * meter
+      :set_rate(change) => 0 <= change.opening < valves.size and 0 <= change.rate <= 1000 * meter
       :set_top(change) =>
         0 <= change.barrier < barriers and -1000 * meter <= change.top <= 1000 * meter
+      :set_level(change) => 0 <= change.opening < valves.size
+        and valves[change.opening].kind == :tide
+        and -1000 * meter <= change.level <= 1000 * meter
+        and 1 <= change.frames <= 1_000_000
     })
 
   if @frame < 0 { return false }
 
   match @action {
-    :set_rate(change) => 0 <= change.opening < openings and Rate.of(change.rate) is not none
+    :set_rate(change) => 0 <= change.opening < valves.size and Rate.of(change.rate) is not none
     :set_top(change) => 0 <= change.barrier < barriers and Height.of(change.top) is not none
+    :set_level(change) => valves.get(change.opening) is some(valve)
+      and valve.kind == :tide
+      and Height.of(change.level) is not none
+      and Length.of(change.frames) is not none
   }
 }
 
@@ -55,4 +68,14 @@ pub spec fn top_after(sheet: [Cue], frame: Int, barrier: Int, top_before: Int) -
   }
 
   top_after(sheet[..sheet.size - 1], frame, barrier, top_before)
+}
+
+// The last of a frame's level cues that names an opening.
+pub spec fn level_change(sheet: [Cue], frame: Int, opening: Int) -> LevelChange? {
+  cue = try sheet.last()
+  if cue.frame == frame and cue.action is :set_level(change) and change.opening == opening {
+    return change
+  }
+
+  level_change(sheet[..sheet.size - 1], frame, opening)
 }

@@ -1,5 +1,6 @@
 // Inlets, drains and tides, which are the only ways for water to come and go.
 
+import ./moves { Move }
 import ./pace { Pace }
 import ./problem { Problem }
 import ./units { Area, Depth, Height, max_depth, meter }
@@ -21,7 +22,7 @@ pub data Opening {
   // The units a second for each of its cells, until a cue sets another rate. 0 is shut.
   rate: Int,
 
-  // The height that a tide starts out working toward. An inlet or a drain ignores it.
+  // The height that a tide works toward, until a cue moves it. An inlet or a drain ignores it.
   level: Int = 0,
 }
 
@@ -35,8 +36,8 @@ pub type Valve {
   pub readonly area: Area,
   pub rate: Rate,
 
-  // This is 0 unless it's a tide.
-  pub readonly level: Height,
+  // It stays at level 0 unless this is a tide.
+  pub move: Move,
 
   // The part of a unit that's due, as `Pace.share_of` counts it.
   remainder: Size = 0,
@@ -60,7 +61,7 @@ pub spec fn are_set_alike(valves: [Valve], others: [Valve]) -> Bool {
     valves[index].kind == other.kind
       and valves[index].area == other.area
       and valves[index].rate == other.rate
-      and valves[index].level == other.level
+      and valves[index].move == other.move
   }
 }
 
@@ -72,12 +73,12 @@ pub spec fn Valve.may_drain(self) -> Bool { @is_open(:drain) or @is_open(:tide) 
 
 // Whether pouring could bring the surface up to a height.
 spec fn Valve.pours_to(self, height: Int) -> Bool {
-  @is_open(:inlet) or (@is_open(:tide) and height <= @level)
+  @is_open(:inlet) or (@is_open(:tide) and height <= @move.level())
 }
 
 // Whether draining could bring the surface down to a height.
 spec fn Valve.drains_to(self, height: Int) -> Bool {
-  @is_open(:drain) or (@is_open(:tide) and height >= @level)
+  @is_open(:drain) or (@is_open(:tide) and height >= @move.level())
 }
 
 pub spec fn Valve.fits(self, water: Water, pace: Pace) -> Bool {
@@ -89,9 +90,10 @@ pub spec fn Valve.fits(self, water: Water, pace: Pace) -> Bool {
 // Whether each valve has the kind, the cells, the rate and any level of its opening.
 pub spec fn are_as_given(valves: [Valve], openings: [Opening]) -> Bool {
   valves.size == openings.size and every index, opening in openings {
-    Valve { kind, area, rate, level, remainder } = valves[index]
+    Valve { kind, area, rate, move, remainder } = valves[index]
     (kind, rate, remainder) == (opening.kind, opening.rate, 0)
-      and level == (if kind == :tide { opening.level } else { 0 })
+      and move.to == (if kind == :tide { opening.level } else { 0 })
+      and move.from == move.to
       and (area.left, area.right) == (opening.column, opening.column + opening.columns)
       and (area.top, area.bottom) == (opening.row, opening.row + opening.rows)
   }
@@ -139,7 +141,7 @@ pub fn valves_for(openings: [Opening], water: Water) -> List<Valve> fails Proble
       Height.of(if opening.kind == :tide { opening.level } else { 0 }) else fail :bad_opening(index)
     cells += opening.columns * opening.rows
     if cells > max_total_cells { fail :too_many_openings }
-    valves.push(Valve { kind: opening.kind, area, rate, level })
+    valves.push(Valve { kind: opening.kind, area, rate, move: Move.holding(level) })
   }
 
   valves
@@ -183,17 +185,18 @@ pub fn Valve.run(edit self, pace: Pace, edit water: Water, edit exchange: Exchan
   claim exchange.poured >= old exchange.poured and exchange.drained >= old exchange.drained
   claim @may_pour() or exchange.poured == old exchange.poured
   claim @may_drain() or exchange.drained == old exchange.drained
-  claim @kind == old @kind and @area == old @area and @rate == old @rate and @level == old @level
+  claim @kind == old @kind and @area == old @area and @rate == old @rate and @move == old @move
 
   // Each of its cells gets a step's share of the rate, with the fraction of a unit carried over.
   spec owed = (old @rate) * pace.seconds + old @remainder
   spec steps = pace.frames * pace.steps_per_frame
+  spec level = (old @move).level()
   claim @remainder == owed % steps
   claim every cell, was in old water.depths {
     changed = match @kind {
       :inlet => adjusted(was, owed / steps)
       :drain => adjusted(was, -(owed / steps))
-      :tide => nearer(was, water.ground[cell], @level, owed / steps)
+      :tide => nearer(was, water.ground[cell], level, owed / steps)
     }
 
     water.depths[cell] == if water.is_in(@area, cell) { changed } else { was }
@@ -202,7 +205,7 @@ pub fn Valve.run(edit self, pace: Pace, edit water: Water, edit exchange: Exchan
   // A tide never takes a cell past its level.
   claim every cell, was in old water.depths {
     (before, after) = (water.ground[cell] + was, water.ground[cell] + water.depths[cell])
-    if @kind == :tide { min(before, @level) <= after <= max(before, @level) }
+    if @kind == :tide { min(before, level) <= after <= max(before, level) }
   }
 
   (due, remainder) = pace.share_of(@rate, @remainder)
@@ -213,7 +216,7 @@ pub fn Valve.run(edit self, pace: Pace, edit water: Water, edit exchange: Exchan
     :inlet => exchange.poured = tally(exchange.poured, water.adjust(@area, Depth(due)))
     :drain => exchange.drained = tally(exchange.drained, -water.adjust(@area, -Depth(due)))
     :tide => {
-      (poured, drained) = water.approach(@area, @level, Depth(due))
+      (poured, drained) = water.approach(@area, @move.level(), Depth(due))
       exchange.poured = tally(exchange.poured, poured)
       exchange.drained = tally(exchange.drained, drained)
     }

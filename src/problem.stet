@@ -29,8 +29,7 @@ Problem is Shown {
       :bad_barrier(index) => "barrier {index} runs off the grid, or its top is out of range"
       :bad_prop(index) =>
         "prop {index} isn't wholly on the grid, or its size or draft is out of range"
-      :bad_cue(index) =>
-        "cue {index} names something that isn't there, or has a number out of range"
+      :bad_cue(index) => "cue {index} names something that isn't there or can't take it, or has a number out of range"
     }
   }
 }
