@@ -962,14 +962,27 @@ fn busy_street() -> Street {
     frame_rate: FrameRate { frames: 60_000, seconds: 1001 },
     ground: List.filled_by(18, cell => i32(cell * 7919 % 5 * 10_000)),
     water: List.filled_by(18, cell => if cell % 6 < 2 { 300_000 } else { 0 }),
-    openings: [opening_at(:inlet, 0, 333_337), opening_at(:drain, 5, 77_777)],
+    openings: [
+      opening_at(:inlet, 0, 333_337),
+      opening_at(:drain, 5, 77_777),
+      Opening { ..tide_over(3, 2, 100_000, 55_555), column: 1, row: 1 },
+    ],
     barriers: [barrier((3, 0), (4, 3), 120_000)],
     props: [crate(150_000, 80_000, 20_000), crate(450_000, 30_000, 5000)],
   }
 }
 
 type Setting = Int where 0 <= it <= meter
-type Direction = wait | inlet(Setting) | drain(Setting) | gate(Setting)
+type Frames = Int where 1 <= it <= 30
+
+type Direction =
+  | wait
+  | inlet(Setting)
+  | drain(Setting)
+  | gate(Setting)
+  | tide(Setting)
+  | level(Setting, Frames)
+
 type Script = List<Direction> where it.size <= 20
 
 // Gives a cue on each frame from `start`.
@@ -981,6 +994,8 @@ fn sheet_for(script: [Direction], start: Int) -> List<Cue> {
       :inlet(rate) => sheet.push(set_rate(start + offset, 0, rate))
       :drain(rate) => sheet.push(set_rate(start + offset, 1, rate))
       :gate(top) => sheet.push(set_top(start + offset, 0, top))
+      :tide(rate) => sheet.push(set_rate(start + offset, 2, rate))
+      :level(level, frames) => sheet.push(set_level(start + offset, 2, level, frames))
     }
   }
 

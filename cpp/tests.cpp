@@ -128,6 +128,53 @@ void the_longest_move_arrives_on_its_frame() {
   EXPECT(refusal([&] { flood.advance(for_the_inlet, frame); }).starts_with("cue 0 "));
 }
 
+void a_tide_tops_sandbags_and_leaves_a_pond_behind_them() {
+  Scene scene = flat_street(100, 40);
+  scene.barriers = {{.from = {50, 0}, .to = {50, 40}, .top = 80 * cm}};
+  scene.openings = {{tide, 0, 0, 50, 40, meter, 0}};
+  const std::vector<Cue> sheet = {set_level(0, 0, 75 * cm, 100), set_level(500, 0, meter, 50),
+                                  set_level(2000, 0, 0, 100)};
+
+  Flood flood(scene);
+  Frame frame;
+  const auto half_is_between = [&](int first_column, int least, int most) {
+    for (int row = 0; row < 40; row++) {
+      const auto [low, high] = std::ranges::minmax(frame.depth().subspan(row * 100 + first_column, 50));
+      if (low < least || high > most) return false;
+    }
+    return true;
+  };
+
+  while (frame.number() < 500) {
+    flood.advance(sheet, frame);
+    EXPECT(half_is_between(50, 0, 0));
+  }
+  while (frame.number() < 2000) flood.advance(sheet, frame);
+  EXPECT(half_is_between(50, 99 * cm, 101 * cm));
+  while (frame.number() < 5000) flood.advance(sheet, frame);
+  EXPECT(half_is_between(50, 80 * cm, 81 * cm) && half_is_between(0, 0, mm - 1));
+}
+
+void a_tide_over_the_road_holds_a_meter_and_floats_a_car() {
+  Scene scene = flat_street(200, 100);
+  std::fill_n(scene.ground.begin(), 20 * 200, 8 * cm);
+  std::fill_n(scene.ground.begin() + 80 * 200, 20 * 200, 8 * cm);
+  scene.props = {{10 * meter, 5 * meter, 420 * cm, 180 * cm, 22 * cm}};
+  scene.openings = {{tide, 0, 20, 200, 60, 10 * meter, 0}};
+  const std::vector<Cue> sheet = {set_level(0, 0, meter, 250)};
+
+  Flood flood(scene);
+  Frame frame;
+  while (frame.number() < 750) {
+    flood.advance(sheet, frame);
+    const Pose car = frame.props()[0];
+    if (frame.number() == 50) EXPECT(!car.is_afloat);
+    if (frame.number() < 250) continue;
+    EXPECT(std::abs(frame.surface()[50 * 200 + 100] - meter) <= mm);
+    EXPECT(car.is_afloat && std::abs(car.z - 78 * cm) <= mm);
+  }
+}
+
 void a_bad_cue_is_refused() {
   Flood flood(flat_street(3, 3));
   Frame frame;
@@ -187,7 +234,8 @@ Scene busy_street() {
   Scene scene = flat_street(200, 150);
   for (int cell = 0; cell < 200 * 150; cell++) scene.ground[cell] = cell * 7919 % 13 * mm;
   scene.water.assign(200 * 150, 2 * cm);
-  scene.openings = {{.kind = inlet, .column = 0, .row = 5, .columns = 4, .rows = 30, .rate = meter}};
+  scene.openings = {{.kind = inlet, .column = 0, .row = 5, .columns = 4, .rows = 30, .rate = meter},
+                    {tide, 100, 50, 100, 100, 77'777, 1 * cm}};
   scene.barriers = {{.from = {20, 0}, .to = {30, 40}, .top = 20 * cm}};
   scene.props = {{.x = meter, .y = meter, .size_x = 30 * cm, .size_y = 40 * cm, .draft = 5 * cm}};
   return scene;
@@ -207,6 +255,7 @@ std::string take(Flood &flood) {
     append_bits(bytes, frame.surface());
     append_bits(bytes, frame.current_x());
     append_bits(bytes, frame.current_y());
+    append_bits(bytes, frame.levels());
     for (const Pose &pose : frame.props()) {
       append_bits<int64_t>(bytes, std::vector<int64_t>{pose.x, pose.y, pose.z, pose.is_afloat});
     }
@@ -214,9 +263,11 @@ std::string take(Flood &flood) {
   return bytes;
 }
 
+// The mark is in the middle of the tide's move.
 Mark mark_at_frame_30(Flood &flood) {
+  const std::vector<Cue> sheet = {set_level(10, 1, 10 * cm, 70)};
   Frame frame;
-  while (frame.number() < 30) flood.advance({}, frame);
+  while (frame.number() < 30) flood.advance(sheet, frame);
   return flood.mark();
 }
 
@@ -256,7 +307,7 @@ void several_threads_replay_one_mark_at_once() {
 }
 
 // Runs a grid with every other number at its limit.
-void run_at_the_limits(int columns, int rows, int64_t cell_size) {
+void run_at_the_limits(int columns, int rows, int64_t cell_size, bool has_tide) {
   const int most = 1000 * meter;
   Scene scene = flat_street(columns, rows);
   scene.cell_size = cell_size;
@@ -266,6 +317,11 @@ void run_at_the_limits(int columns, int rows, int64_t cell_size) {
     scene.water.push_back(cell % 2 == 0 ? most : 0);
   }
   scene.openings = {{inlet, 0, 0, columns, rows, most}, {drain, 0, 0, columns, rows / 2, most}};
+  std::vector<Cue> sheet;
+  if (has_tide) {
+    scene.openings.push_back({tide, 0, 0, columns, rows, most, most});
+    sheet = {set_level(1, 2, -most, 1), set_level(2, 2, most, 1'000'000)};
+  }
   scene.barriers = {{{0, rows}, {columns, 0}, most}};
   scene.props = {{columns * cell_size - 1, rows * cell_size - 1, 1, 1, 1}};
 
@@ -273,7 +329,7 @@ void run_at_the_limits(int columns, int rows, int64_t cell_size) {
   Frame frame;
   int64_t total = sum(scene.water);
   while (frame.number() < 3) {
-    flood.advance({}, frame);
+    flood.advance(sheet, frame);
     total += frame.poured() - frame.drained();
     EXPECT(sum(frame.depth()) == total && std::ranges::min(frame.depth()) >= 0);
     for (float speed : frame.current_x()) EXPECT(std::abs(speed) < 5.001f);
@@ -282,9 +338,11 @@ void run_at_the_limits(int columns, int rows, int64_t cell_size) {
 }
 
 void the_limits_can_be_reached() {
-  run_at_the_limits(65'535, 64, 1000 * meter);
-  run_at_the_limits(64, 65'535, 1000 * meter);
-  run_at_the_limits(10, 10, 1 * mm);
+  for (bool has_tide : {false, true}) {
+    run_at_the_limits(65'535, 64, 1000 * meter, has_tide);
+    run_at_the_limits(64, 65'535, 1000 * meter, has_tide);
+    run_at_the_limits(10, 10, 1 * mm, has_tide);
+  }
 }
 
 }  // namespace
@@ -296,6 +354,8 @@ int main() {
   only_inlets_and_drains_change_the_total();
   a_tide_starts_at_its_level();
   the_longest_move_arrives_on_its_frame();
+  a_tide_tops_sandbags_and_leaves_a_pond_behind_them();
+  a_tide_over_the_road_holds_a_meter_and_floats_a_car();
   a_bad_cue_is_refused();
   an_unknown_kind_is_refused();
   a_gate_holds_until_its_cue();
