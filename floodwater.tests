@@ -1085,3 +1085,96 @@ test "no surge carries a prop through a slanting fence, or into another prop" (
     }
   }
 }
+
+// Few enough values that cues often meet on one frame and one tide.
+type Few = Int where 0 <= it <= 2
+type EarlyFrame = Int where 0 <= it <= 7
+type NearHeight = Int where -20_000 <= it <= 20_000
+data Placed { kind: OpeningKind, column: Few, columns: Few, rate: Setting, level: NearHeight }
+type Order = rate(Setting) | level(NearHeight, Frames)
+type Orders = List<(EarlyFrame, Few, Order)> where it.size <= 12
+
+// A tide's level at a frame, worked out afresh from the whole sheet.
+fn plain_level(sheet: [Cue], opening: Int, start: Int, frame: Int) -> Int {
+  for n in reverse 0..frame {
+    for cue in reverse sheet {
+      if cue.frame == n and cue.action is :set_level(change) and change.opening == opening {
+        if frame >= n + change.frames { return change.level }
+        was = plain_level(sheet, opening, start, n)
+        distance = (change.level - was).abs() * (frame - n) / change.frames
+        return if change.level > was { was + distance } else { was - distance }
+      }
+    }
+  }
+
+  start
+}
+
+test "in cells that are walled apart, any openings and cues agree with a plain version" (
+  placed: [Placed; 3],
+  heights: [NearHeight; 5],
+  orders: Orders,
+) {
+  var street = Street(5, 1)
+  street.ground = heights.map(it => i32(it))
+  street.water = List.filled_by(5, _ => i32(Sim.below(20_000)))
+  street.barriers = List.filled_by(4, i => barrier((i + 1, 0), (i + 1, 1), 100 * meter))
+  street.openings = placed.map(it => Opening {
+    ..opening_at(it.kind, it.column, it.rate),
+    columns: it.columns + 1,
+    level: it.level,
+  })
+
+  street.openings[1].kind = :tide
+  sheet = orders.map(((frame, opening, order)) => match order {
+    :rate(rate) => set_rate(frame, opening, rate)
+    :level(level, frames) =>
+      set_level(frame, if placed[opening].kind == :tide { opening } else { 1 }, level, frames)
+  })
+
+  var flood = street.flood_along(each(Axis.all))
+  var depths = street.water.map(it => Int(it))
+  var rates = placed.map(it => Int(it.rate))
+  var owed = [0; 3]
+  for number in 1..=15 {
+    for cue in sheet {
+      if cue.frame == number - 1 and cue.action is :set_rate(change) {
+        rates[change.opening] = change.rate
+      }
+    }
+
+    levels = List.filled_by(3, i => {
+      if street.openings[i].kind == :tide {
+        plain_level(sheet, i, placed[i].level, number)
+      } else {
+        0
+      }
+    })
+
+    // A frame is four steps, at 200 a second.
+    var poured = 0, drained = 0
+    for _ in 0..4 {
+      for i, opening in street.openings {
+        due = (owed[i] + rates[i]) / 200
+        owed[i] += rates[i] - 200 * due
+        for cell in opening.column..opening.column + opening.columns {
+          short = levels[i] - (heights[cell] + depths[cell])
+          (gain, loss) = match opening.kind {
+            :inlet => (due, 0)
+            :drain => (0, min(due, depths[cell]))
+            :tide if short > 0 => (min(due, short), 0)
+            :tide => (0, min(min(due, depths[cell]), -short))
+          }
+
+          depths[cell] += gain - loss
+          poured += gain
+          drained += loss
+        }
+      }
+    }
+
+    frame = flood.run(1, sheet)
+    expect frame.depth.map(it => Int(it)) == depths and frame.levels.map(it => Int(it)) == levels
+    expect (frame.poured, frame.drained) == (poured, drained)
+  }
+}
