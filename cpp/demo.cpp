@@ -1,8 +1,9 @@
-// Floods a street on cue, goes back to a mark for a second take, and compares the two.
+// Floods a street on cue, and then has a tide raise the water to one meter, hold it and let it fall.
+// Goes back to a mark for a second take, and compares the two.
 //
 //     demo PICTURE.ppm [CELL_MM]
 //
-// The picture shows six moments of the first take from above.
+// The picture shows ten moments of the first take from above.
 #include <algorithm>
 #include <array>
 #include <chrono>
@@ -19,11 +20,12 @@ using namespace floodwater;
 namespace {
 
 constexpr int fps = 50, street_length = 40 * meter, street_width = 16 * meter;
-constexpr int mark_frame = 3 * fps, last_frame = 40 * fps;
-constexpr std::array pictured_seconds = {4, 8, 14, 22, 27, 36};
+constexpr int mark_frame = 3 * fps, last_frame = 60 * fps;
+constexpr std::array pictured_seconds = {4, 8, 14, 22, 27, 37, 40, 48, 52, 60};
+constexpr int presenter_x = 10 * meter, presenter_y = 8 * meter;
 
 // Positions in the scene's lists.
-enum { river, grate };
+enum { river, grate, road_tide };
 enum { sandbags };
 
 // In meters: a cambered road between curbs, then sidewalks, houses and one sunken yard.
@@ -51,6 +53,10 @@ Scene street(int cell_size) {
   scene.openings = {
       {inlet, 0, cells(5 * meter), cells(meter), cells(6 * meter), 0},
       {drain, cells(38 * meter), cells(5 * meter), cells(meter), cells(6 * meter), 10 * cm},
+
+      // It covers the whole road, and stays off the sunken yard. It starts shut, at about the level
+      // that the river will have reached when it opens.
+      {tide, 0, cells(5 * meter), scene.columns, cells(6 * meter), 0, 40 * cm},
   };
   const int fence = cells(13 * meter);
   scene.barriers = {{{cells(19 * meter), fence}, {cells(29 * meter), fence}, 80 * cm}};
@@ -68,7 +74,10 @@ const std::vector<Cue> sheet = {
     set_rate(6 * fps, river, 80 * cm),  // and then surges.
     set_top(25 * fps, sandbags, -meter),
     set_rate(34 * fps, river, 0),
-    set_rate(34 * fps, grate, meter),
+    set_rate(34 * fps, road_tide, 10 * meter),
+    set_level(34 * fps, road_tide, meter, 6 * fps),     // "This is one meter" comes at 40 s.
+    set_level(48 * fps, road_tide, -30 * cm, 8 * fps),  // It's held until it falls below the road.
+    set_rate(48 * fps, grate, meter),
 };
 
 struct Color {
@@ -130,7 +139,7 @@ class Picture {
  private:
   static constexpr int pixel = 5 * cm, gap = 8;
   static constexpr int panel_width = street_length / pixel, panel_height = street_width / pixel;
-  static constexpr int width = 2 * panel_width + gap, height = 3 * panel_height + 2 * gap;
+  static constexpr int width = 2 * panel_width + gap, height = 5 * panel_height + 4 * gap;
   std::string bytes_ = std::string(3 * width * height, '\xff');
 };
 
@@ -152,7 +161,7 @@ size_t run_take(Flood &flood, auto on_frame) {
     times.push_back(time.count());
 
     hashes.insert(hashes.end(), {hash_of(frame.surface()), hash_of(frame.current_x()),
-                                 hash_of(frame.current_y())});
+                                 hash_of(frame.current_y()), hash_of(frame.levels())});
     for (const Pose &pose : frame.props()) {
       hashes.insert(hashes.end(), {size_t(pose.x), size_t(pose.y), size_t(pose.z)});
     }
@@ -179,14 +188,19 @@ int main(int argc, char **argv) {
   for (Frame frame; frame.number() < mark_frame;) flood.advance(sheet, frame);
   const Mark mark = flood.mark();
 
+  const int64_t presenter =
+      presenter_y / scene.cell_size * scene.columns + presenter_x / scene.cell_size;
   Picture picture;
   const size_t first = run_take(flood, [&](const Frame &frame) {
     for (size_t panel = 0; panel < pictured_seconds.size(); panel++) {
       if (frame.number() != pictured_seconds[panel] * fps) continue;
       picture.draw(panel, scene, frame);
-      std::printf("%2d s: %5.1f cubic meters, %d props afloat\n", pictured_seconds[panel],
-                  frame.total() * 1e-12 * cell_mm * cell_mm,
-                  int(std::ranges::count(frame.props(), true, &Pose::is_afloat)));
+      std::printf("%2d s: %5.1f cubic meters, %d props afloat, tide at %6.3f m, surface at the "
+                  "presenter %6.3f m\n",
+                  pictured_seconds[panel], frame.total() * 1e-12 * cell_mm * cell_mm,
+                  int(std::ranges::count(frame.props(), true, &Pose::is_afloat)),
+                  double(frame.levels()[road_tide]) / meter,
+                  double(frame.surface()[presenter]) / meter);
     }
   });
   if (!picture.save(argv[1])) {
