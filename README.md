@@ -1,5 +1,5 @@
 # Floodwater
-Runs shallow water through a virtual street on a presenter's cues, for a renderer in C++. You supply ground heights, inlets, drains, barriers, props and a cue sheet. Each frame gives back the water's surface, its currents and where the props are. Mark any moment, and the same cues from there give the same take.
+Runs shallow water through a virtual street on a presenter's cues, for a renderer in C++. You supply ground heights, inlets, drains, tides, barriers, props and a cue sheet. Each frame gives back the water's surface, its currents, where the props are and each tide's level. Mark any moment, and the same cues from there give the same take.
 
 ## Try it
 You need Stet, and a GNU-compatible compiler with C++20, such as gcc 12.
@@ -9,7 +9,7 @@ cc -O2 -c out/floodwater_rt.c -o out/floodwater_rt.o
 c++ -O2 -std=c++20 -Icpp -Iout cpp/demo.cpp out/floodwater_rt.o out/libfloodwater.a -pthread -o out/demo
 out/demo out/street.ppm
 ```
-The demo floods a street, draws six moments of it, and checks that a second take is identical.
+The demo floods a street, and then has a tide raise the water to one meter, hold it and let it fall. It draws ten moments of that, and checks that a second take is identical.
 
 ## Use it
 Build this as you did the demo.
@@ -51,6 +51,21 @@ int main() {
 
 [cpp/floodwater.hpp](cpp/floodwater.hpp) has the classes, and out/floodwater.h describes each field. [NOTES.md](NOTES.md) has the limits, and how props and barriers behave.
 
+## Cue a level
+A tide is an inlet and a drain in one, which works toward a level. In the street above, this one has the water at one meter on frame 250, holds it, and takes it away between frames 500 and 750.
+```cpp
+scene.openings = {{.kind = tide, .column = 0, .row = 0, .columns = 100, .rows = 40, .rate = 10 * meter, .level = 0}};
+const std::vector<Cue> sheet = {set_level(0, 0, 1 * meter, 250), set_level(500, 0, 0, 250)};
+```
+`frame.levels()[0]` is its level, for the caption. That list has a place for each opening, so use the same position as in the cue.
+
+**Where to lay a tide**
+- **Cover the whole road, including where the presenter stands.** Only its own cells are held at the level, and the rest have to fill by flowing. In the demo's street, a tide over the road met a five-second rise to 1 m on the frame, and stayed within a millimeter. With one over just the first meter of road, the middle was still dry on that frame, and later overshot by 13 cm.
+- **Keep it off anything that should stay dry until it's topped, or keep a pond afterward,** such as a sunken yard or the far side of sandbags. Under the tide, those fill and drain along with the road.
+- **Give it a rate well above the speed of the rise,** since it also feeds the cells around it. 10 m a second suits a street.
+- **A level is a height, not a depth.** For a meter of water at the presenter, add the height of the ground there. To dry the road, go down to its lowest point.
+- **An open tide drains whatever is above its level,** including what an inlet pours. To let a river run first, start the tide at a rate of 0, and have its level near the water's when you open it.
+
 ## Speed
 These are for a whole frame at 50 frames a second, on four cores of a Xeon. At that rate a frame has 20 ms.
 
@@ -61,6 +76,15 @@ These are for a whole frame at 50 frames a second, on four cores of a Xeon. At t
 | 51 m square, with 100 props | 512 × 512, of 10 cm | 4.7 ms | 13 MB |
 | The same, with 1,000 props | | 16 ms | |
 | 102 m square | 1,024 × 1,024, of 10 cm | 19 ms | 50 MB |
+
+A tide that covers the whole street adds about a quarter. These were measured together, in a street with one prop.
+
+| Cells | With no tide | With a tide over all of them |
+|-|-:|-:|
+| 400 × 160, of 10 cm | 1.1 ms | 1.3 ms |
+| 800 × 320, of 5 cm | 5.7 ms | 7.8 ms |
+| 512 × 512, of 10 cm | 3.4 ms | 4.0 ms |
+| 1,024 × 1,024, of 10 cm | 15 ms | 18 ms |
 
 Making or restoring a mark takes about as long as two frames of 10 cm cells. The time for floating props grows with the square of their number, to about 120 ms for 4,000.
 
@@ -75,10 +99,15 @@ These are about the Stet library, up to the C functions that it exports.
 - No scene or cue makes an index or a sum go out of range. The exceptions are counters, and the sum of a frame's poured and drained units, which are checked as they run. Running out of memory aborts the process.
 
 **The water**
-- From one frame to the next, the total changes by exactly what the frame says was poured and drained. Nothing is poured unless an inlet is open, or drained unless a drain is. A frame shows each cell's depth and surface, and their total is the one that it reports.
-- Each time that an opening runs, it changes only its own cells, each by one step's share of its rate or as much of that as the cell allows.
+- From one frame to the next, the total changes by exactly what the frame says was poured and drained. Nothing is poured unless an inlet or a tide is open, or drained unless a drain or a tide is. A frame shows each cell's depth and surface, and their total is the one that it reports.
+- Each time that an opening runs, it changes only its own cells, each by one step's share of its rate or as much of that as the cell and a tide's level allow.
 - In each of the solver's steps, no cell gives away more than it held.
-- Take any set of dry cells with no open inlet. It's still dry after a frame, unless in one of that frame's steps the surface in a cell beside it was above the ground and the barriers between. So no water gets in around the grid's edge, or at a corner. How high the water gets in that cell is only tested.
+- Take any set of dry cells, none of which is under an open inlet, or an open tide whose level is above its ground. It's still dry after a frame, unless in one of that frame's steps the surface in a cell beside it was above the ground and the barriers between. So no water gets in around the grid's edge, or at a corner. How high the water gets in that cell is only tested.
+
+**The tides**
+- Each time that a tide runs, it takes no cell past its level, or further from it. The water flows after that, so how near the level a frame's surface is, is only tested.
+- `advance` starts the move of the last level cue on the sheet that names a tide for this frame, from the tide's present level. Any other move goes on by one frame, whatever the rate and the sheet.
+- After k frames of d, the level has come k/d of the way, rounded toward the old level, and then it stays at the new one. A frame shows each tide's level.
 
 **The props**
 - A frame shows each prop in the scene's order. It's afloat if its underside clears all the ground and barriers under its footprint, and otherwise rests on the highest of them.
@@ -87,7 +116,7 @@ These are about the Stet library, up to the C functions that it exports.
 - Two props that are apart stay apart.
 
 **Marks**
-- Restoring a mark gives back exactly the flood that was marked, and advancing it with the same cues gives exactly the same flood again.
+- Restoring a mark gives back exactly the flood that was marked, and advancing it with the same cues gives exactly the same flood again. That includes any move that's under way.
 
 The rules about a whole frame speak of the deepest that each cell was during it. `Flood.peaks` records that for the proofs alone, so read the lines that set it as part of those claims.
 
@@ -97,6 +126,8 @@ The proofs say what water and props can't do, and would hold if neither ever mov
 - That water does spill once it tops a curb or a barrier, and doesn't heap up behind it. The rate is checked only for a curb. A thin barrier passes up to 40% more than the formula for a broad weir.
 - That the flood is nearly the same at any frame rate.
 - That each opening runs once a step, in the scene's order, and so passes its exact rate over a second.
+- That a tide works toward the later frame's level, and that what it pours isn't set off against what it drains. Tests compare both with a plain version.
+- That a tide holds a street at its level, and that a basin outside it keeps what's below its rim.
 - That props pick up the current at their centers in about half a second, however slow it is, slide along walls, and ignore a prop that they already overlap. The check for what's in a prop's way is proved exact, but not the speed and height that it's given.
 - The currents in a frame, and which reason a refusal gives.
 - The C++ classes. They check each opening's and cue's `kind` on every call, since the C functions abort on one that they don't know.
