@@ -62,6 +62,7 @@ const std::vector<Cue> sheet = {set_level(0, 0, 1 * meter, 250), set_level(500, 
 **Where to lay a tide**
 - **Cover the whole road, including where the presenter stands.** Only its own cells are held at the level, and the rest have to fill by flowing. In the demo's street, a tide over the road met a five-second rise to 1 m on the frame, and stayed within a millimeter. With one over just the first meter of road, the middle was still dry on that frame, and later overshot by 13 cm.
 - **Keep it off anything that should stay dry until it's topped, or keep a pond afterward,** such as a sunken yard or the far side of sandbags. Under the tide, those fill and drain along with the road.
+- **A tide makes no current of its own.** Under one that covers everything, props rise straight up. To carry them along, run an inlet first, as the demo does.
 - **Give it a rate well above the speed of the rise,** since it also feeds the cells around it. 10 m a second suits a street.
 - **A level is a height, not a depth.** For a meter of water at the presenter, add the height of the ground there. To dry the road, go down to its lowest point.
 - **An open tide drains whatever is above its level,** including what an inlet pours. To let a river run first, start the tide at a rate of 0, and have its level near the water's when you open it.
