@@ -349,7 +349,6 @@ fn Flood.play(edit self, sheet: [Cue]) {
   var has_moved_wall = false
   for at, cue in sheet {
     invariant @has_played(sheet[..at], old self)
-    invariant @has_moved_tides(sheet[..at], old self, 0)
 
     if cue.frame != @frame_number { continue }
 

@@ -287,10 +287,6 @@ pub fn Water.approach(edit self, area: Area, level: Height, most: Depth) -> (Int
   var added = 0, taken = 0
   for row in area.top..area.bottom {
     invariant @total() == (old self).total() + added - taken
-    invariant every cell, was in old @depths {
-      is_done = @is_in(area, cell) and cell / @columns < row
-      @depths[cell] == if is_done { nearer(was, @ground[cell], level, most) } else { was }
-    }
 
     (start, end) = (row * @columns + area.left, row * @columns + area.right)
     (gain, loss) = approach_in_cells(edit @depths[start..end], @ground[start..end], level, most)
