@@ -1,16 +1,18 @@
 # Notes
 
 ## Open questions
-None.
+1. **Should a tow drag a prop that's aground, or take it through a wall?** The ticket has it head straight for its spot from the cue's frame on, but doesn't lift rule 5. So the rule is kept: the prop waits until it floats, and a wall stops it.
+2. **Should a towed prop push other props aside?** The ticket doesn't say, so it doesn't. Even a bin can hold up a towed car.
 
 ## Rules that must always hold
 1. **No water appears or vanishes.** It's counted in whole units, and only inlets, drains and tides change the total. From frame to frame, it changes by exactly what the frame says was poured and drained.
 2. **No cell gives away more than it holds.**
 3. **A basin stays dry until water tops its rim,** whether that's a curb or a barrier, unless an inlet or a tide pours straight into it.
-4. **The same cues from a mark give the same take,** bit for bit, even from the middle of a tide's move.
-5. **A prop stays put until the water is deep enough to lift it,** and never passes through a wall.
+4. **The same cues from a mark give the same take,** bit for bit, even from the middle of a tide's move or a tow.
+5. **A prop stays put until the water is deep enough to lift it,** and never passes through a wall, even under tow.
 6. **A bad scene or cue can't take the show off the air.** It's refused with a reason, and changes nothing.
 7. **A tide never takes a cell past its level.** It neither pours above it nor drains below it.
+8. **A tow never takes a prop past its spot, or further from it.**
 
 ## Other rules
 Water
@@ -39,23 +41,32 @@ Barriers
 
 Props
 - A prop floats when the surface at its center, less its draft, is at or above the highest ground or barrier under its footprint. Otherwise it rests on that, so a barrier that's raised under a prop lifts it.
-- A floating prop takes about half a second to pick up the current at its center. It slides along whatever its underside doesn't clear, and along other props, which it doesn't push. Props that start out overlapping ignore each other until they part.
+- A floating prop that isn't being towed takes about half a second to pick up the current at its center.
+- A floating prop slides along whatever its underside doesn't clear, and along other props, which it doesn't push. Props that start out overlapping ignore each other until they part.
 - A prop that's stranded loses its speed, and one that's blocked loses its speed along that axis.
 - Anything that should never float belongs in the ground.
 - If a prop's size is odd, the extra micrometer is on the far side of its center.
+
+Tows
+- From its cue's frame on, a tow moves a floating prop in place of the current. The prop heads straight for the spot at the cue's speed, with no run-up.
+- It stops with its center exactly on the spot, and stays there however the water flows. It still rises and falls with the water.
+- A towed prop that's aground waits. One that's blocked keeps the part of its speed that's along the other axis, so it slides, but never goes around by a way that leads from the spot. Once it's free, it heads straight for the spot from where it is, and doesn't make up the time.
+- A tow lasts until the next tow cue for that prop, even if its own cue is taken off the sheet.
+- A speed of 0 lets the prop go, and that cue's spot is ignored. The prop then picks up the current from rest. If it wasn't being towed before that frame, the cue does nothing.
 
 Cues and marks
 - A cue for frame n acts between frames n and n + 1. The sheet needn't be sorted, and of two cues for one thing on one frame, the later in the sheet wins.
 - A cue for a frame that has passed does nothing, until a mark from before it is restored.
 - One bad cue refuses the whole sheet, even if it isn't due yet.
-- A mark holds the rates, barrier tops, tide levels and moves of its moment, but not the cue sheet. It can be restored into any flood, which then takes on the mark's scene.
+- A mark holds the rates, barrier tops, tide levels, moves and tows of its moment, but not the cue sheet. It can be restored into any flood, which then takes on the mark's scene.
 
 Limits
 - A grid has 1 to 65,535 columns and rows, of cells from 1 mm to 1,000 m wide.
 - The ground has a height for each cell, and the water has a depth for each or for none.
 - Heights, including a barrier's top and a tide's level, are within 1,000 m of 0. Depths are from 0 to 1,000 m, and rates from 0 to 1,000 m a second.
 - A prop's sizes and draft are at least 1, and its draft is at most 1,000 m. An opening has at least one cell.
-- A cue's frame is 0 or later, and it names an opening or a barrier that the scene has. A level cue names a tide, and its length is from 1 to 1,000,000 frames.
+- A cue's frame is 0 or later, and it names an opening, a barrier or a prop that the scene has. A level cue names a tide, and its length is from 1 to 1,000,000 frames.
+- A tow cue's speed is from 0 to 5 m a second. Unless that's 0, the prop has to lie wholly on the grid at the spot. The spot needn't be one that it can reach.
 - The frame rate is at least 1 a second, as a ratio of numbers up to 1,000,000.
 - Openings, barriers and props lie wholly on the grid, and the openings cover at most 2³² cells between them.
 - A cue or an opening whose `kind` isn't one of its constants is bad. The C++ classes refuse it, but the C functions under them abort.
