@@ -15,7 +15,8 @@ import ./src/pace { FrameRate, Pace }
 import ./src/problem { Problem }
 import ./src/props { Body, Pose, Prop }
 import ./src/rims
-import ./src/units { CellCount, CellSize, Depth, Height }
+import ./src/tows { Speed, Tow }
+import ./src/units { CellCount, CellSize, Depth, Distance, Height }
 import ./src/water { Water }
 
 // A meter, in micrometers.
@@ -174,7 +175,9 @@ fn checked_depths(water: [i32], cells: Size) -> List<Depth> fails Problem {
 // frame. Pass the whole cue sheet each time, since the flood doesn't keep it. It needn't be sorted.
 export fn Flood.advance(edit self, sheet: [Cue]) fails Problem uses nothing {
   // Only a bad cue is refused, and then nothing changes.
-  claim fails == old sheet.any(cue => not cue.is_valid(@valves, @walls.size))
+  claim fails == old sheet.any(
+    cue => not cue.is_valid(@valves, @walls.size, @bodies, @water, @pace.cell_size)
+  )
   claim if fails { identical(self, old self) } else { @frame_number == old @frame_number + 1 }
 
   // The cues do what they say, and the rest of the street stays as it was.
@@ -208,7 +211,7 @@ export fn Flood.advance(edit self, sheet: [Cue]) fails Problem uses nothing {
 
   claim props.stay_apart(@bodies, old @bodies)
 
-  cues.check(sheet, @valves, @walls.size)
+  cues.check(sheet, @valves, @walls.size, @bodies, @water, @pace.cell_size)
   @play(sheet)
 
   // Between two frames, a tide works toward the later one's level.
@@ -343,7 +346,10 @@ spec fn Flood.has_moved_tides(self, sheet: [Cue], earlier: Flood, frames: Int) -
 }
 
 fn Flood.play(edit self, sheet: [Cue]) {
-  proved require every cue in sheet { cue.is_valid(@valves, @walls.size) }
+  proved require every cue in sheet {
+    cue.is_valid(@valves, @walls.size, @bodies, @water, @pace.cell_size)
+  }
+
   claim @has_played(sheet, old self) and @has_moved_tides(sheet, old self, 0)
 
   var has_moved_wall = false
@@ -360,6 +366,11 @@ fn Flood.play(edit self, sheet: [Cue]) {
       }
       :set_level(change) =>
         @valves[change.opening].move.redirect(Height(change.level), Length(change.frames))
+      // It's a step under tow that takes away a prop's glide, so a tow that's overruled on its own
+      // frame leaves no trace.
+      :set_tow(change) if change.speed == 0 => @bodies[change.prop].tow = none
+      :set_tow(change) => @bodies[change.prop].tow =
+        Tow.new(Distance(change.x), Distance(change.y), Speed(change.speed))
     }
   }
 

@@ -1,6 +1,6 @@
 import sim
 import ./src/barriers { Corner }
-import ./src/cues { LevelChange, RateChange, TopChange }
+import ./src/cues { LevelChange, RateChange, TopChange, TowChange }
 import ./src/openings { OpeningKind }
 
 // Describes a scene in lists that a test can change. It starts flat and dry, with cells of 10 cm,
@@ -953,6 +953,109 @@ test "the longest move, from the lowest level to the highest, rises 2 mm a frame
   for k in 1..=100 {
     expect flood.run(1, sheet).levels[0] == -1000 * meter + 2000 * k
   }
+}
+
+fn set_tow(frame: Int, prop: Int, spot: (Int, Int), speed: Int) -> Cue {
+  Cue { frame, action: :set_tow(TowChange { prop, x: spot.0, y: spot.1, speed }) }
+}
+
+fn bin_at(x: Int, y: Int) -> Prop {
+  Prop { x, y, size_x: 600_000, size_y: 600_000, draft: 80_000 }
+}
+
+// Ten meters by eight of still water that's a meter deep, with a bin in it.
+fn pool() -> Street {
+  Street {
+    ..Street(100, 80),
+    water: List.filled(8000, i32(meter)),
+    props: [bin_at(2 * meter, 2 * meter)],
+  }
+}
+
+fn Pose.place(self) -> (Int, Int) { (@x, @y) }
+
+fn Pose.distance_to(self, spot: (Int, Int)) -> F64 {
+  (F64(@x - spot.0).powi(2) + F64(@y - spot.1).powi(2)).sqrt()
+}
+
+// Returns the first prop's pose in the present frame, and after each of some more.
+fn Flood.track(edit self, frames: Int, sheet: [Cue] = []) -> List<Pose> {
+  var poses: List<Pose> = [@frame().props[0]]
+  for _ in 0..frames { poses.push(@run(1, sheet).props[0]) }
+  poses
+}
+
+test "a tow takes a prop straight to its spot, and holds it there" {
+  var flood = pool().flood()
+  poses = flood.track(500, [set_tow(10, 0, (5 * meter, 6 * meter), meter)])
+  expect poses[10].place() == (2 * meter, 2 * meter)
+  expect poses[11].place() == (2_012_000, 2_016_000)
+  expect poses[135].distance_to((3_500_000, 4 * meter)) <= 10_000.0
+  expect poses[260..].all(pose => pose.place() == (5 * meter, 6 * meter))
+  expect poses.all(pose => pose.z == 920_000)
+}
+
+test "a tow cue replaces a tow, and the later of two wins" {
+  var flood = pool().flood()
+  poses = flood.track(300, [
+    set_tow(10, 0, (5 * meter, 6 * meter), meter),
+    set_tow(135, 0, (9 * meter, 7 * meter), 5 * meter),
+    set_tow(135, 0, (3_500_000, meter), 2 * meter),
+  ])
+
+  expect poses[185].distance_to((3_500_000, 2 * meter)) <= 20_000.0
+  expect poses[215..].all(pose => pose.place() == (3_500_000, meter))
+}
+
+test "a towed prop rises with the tide" {
+  var flood = Street { ..pool(), openings: [tide_over(100, 80, meter, 10 * meter)] }.flood()
+  sheet = [set_level(0, 0, 2 * meter, 100), set_tow(0, 0, (6 * meter, 2 * meter), 2 * meter)]
+  poses = flood.track(150, sheet)
+  expect poses[50].distance_to((4 * meter, 2 * meter)) <= 10_000.0 and poses[50].z == 1_420_000
+  expect poses[105..].all(pose => (pose.x, pose.y, pose.z) == (6 * meter, 2 * meter, 1_920_000))
+}
+
+test "a mark holds a tow, which goes on without its cue, but not one that's yet to begin" {
+  var flood = pool().flood()
+  sheet = [set_tow(10, 0, (5 * meter, 6 * meter), meter)]
+  _ = flood.run_to(5, sheet)
+  early = flood.mark()
+  _ = flood.run_to(100, sheet)
+  middle = flood.mark()
+  first_take = List.filled_by(200, _ => flood.run(1, sheet))
+
+  flood.restore(middle)
+  for frame in first_take { expect flood.run(1) == frame }
+
+  flood.restore(early)
+  expect flood.track(295).all(pose => pose.place() == (2 * meter, 2 * meter))
+}
+
+test "a bad tow cue is refused before it's due, and changes nothing" {
+  var flood = pool().flood()
+  spot = (5 * meter, 6 * meter)
+  bad = each(
+    set_tow(9, 1, spot, meter),
+    set_tow(9, 1, spot, 0),
+    set_tow(9, -1, spot, meter),
+    set_tow(-1, 0, spot, meter),
+    set_tow(9, 0, spot, -1),
+    set_tow(9, 0, spot, 5 * meter + 1),
+    set_tow(9, 0, (299_999, 2 * meter), meter),
+    set_tow(9, 0, (2 * meter, 7_700_001), meter),
+    set_tow(9, 0, (Int.max_value(), Int.min_value()), meter),
+  )
+
+  before = flood.frame()
+  expect flood.advance([set_tow(0, 0, spot, meter), bad]) fails :bad_cue(1)
+  expect flood.frame() == before
+  expect flood.run(1).props == before.props
+}
+
+test "a spot can be in the grid's corner, and one with a speed of 0 can be anywhere" {
+  var flood = pool().flood()
+  sheet = [set_tow(0, 0, (300_000, 300_000), 5 * meter), set_tow(40, 0, (-1, -1), 0)]
+  expect flood.track(50, sheet)[30..].all(pose => pose.place() == (300_000, 300_000))
 }
 
 // A small street that has one of everything, with rates that leave remainders.

@@ -62,6 +62,13 @@ inline Cue set_level(int64_t frame, int64_t opening, int64_t level, int64_t fram
           .action = {.kind = floodwater_Action_set_level, .set_level = {opening, level, frames}}};
 }
 
+// A cue that tows a floating prop straight to a spot for its center, and holds it there. `speed` is
+// in micrometers a second, up to 5 meters. A speed of 0 lets the prop go, and the spot is ignored.
+inline Cue set_tow(int64_t frame, int64_t prop, int64_t x, int64_t y, int64_t speed) {
+  return {.frame = frame,
+          .action = {.kind = floodwater_Action_set_tow, .set_tow = {prop, x, y, speed}}};
+}
+
 // Limits the threads that share the work of this thread's calls. With 1 no thread is started, and 0
 // means one for each core, which is the default. The frames are the same for any limit.
 inline void limit_threads(int most) { floodwater_limit_threads(most); }
@@ -112,7 +119,7 @@ inline void check_kinds(std::span<const Cue> sheet) {
   for (int64_t i = 0; i < std::ssize(sheet); i++) {
     const auto kind = sheet[i].action.kind;
     if (kind != floodwater_Action_set_rate && kind != floodwater_Action_set_top &&
-        kind != floodwater_Action_set_level) {
+        kind != floodwater_Action_set_level && kind != floodwater_Action_set_tow) {
       throw Refused({.kind = floodwater_Problem_bad_cue, .bad_cue = i});
     }
   }

@@ -175,6 +175,28 @@ void a_tide_over_the_road_holds_a_meter_and_floats_a_car() {
   }
 }
 
+void a_tow_holds_a_bin_in_a_stream_and_leaves_the_water_alone() {
+  Scene scene = flat_street(200, 40);
+  scene.water.assign(200 * 40, meter);
+  scene.openings = {{inlet, 0, 0, 10, 40, 50 * cm}, {drain, 190, 0, 10, 40, 50 * cm}};
+  scene.props = {{5 * meter, 2 * meter, 60 * cm, 60 * cm, 8 * cm}};
+  const std::vector<Cue> sheet = {set_tow(0, 0, 5 * meter, 2 * meter, meter),
+                                  set_tow(500, 0, 0, 0, 0)};
+
+  Flood flood(scene), uncued(scene);
+  Frame frame, uncued_frame;
+  while (frame.number() < 1000) {
+    flood.advance(sheet, frame);
+    uncued.advance({}, uncued_frame);
+    const Pose bin = frame.props()[0];
+    if (frame.number() <= 500) EXPECT(bin.x == 5 * meter && bin.y == 2 * meter);
+    EXPECT(std::ranges::equal(frame.depth(), uncued_frame.depth()));
+    EXPECT(std::ranges::equal(frame.current_x(), uncued_frame.current_x()));
+    EXPECT(std::ranges::equal(frame.current_y(), uncued_frame.current_y()));
+  }
+  EXPECT(frame.props()[0].x > 6 * meter);
+}
+
 void a_bad_cue_is_refused() {
   Flood flood(flat_street(3, 3));
   Frame frame;
@@ -185,16 +207,17 @@ void a_bad_cue_is_refused() {
 }
 
 void an_unknown_kind_is_refused() {
-  for (uint8_t kind : {3, 255}) {
+  using Kinds = std::pair<uint8_t, uint8_t>;
+  for (const auto &[opening_kind, cue_kind] : {Kinds{3, 4}, Kinds{255, 255}}) {
     Scene scene = flat_street(1, 1);
-    scene.openings = {{inlet, 0, 0, 1, 1, 0}, {kind, 0, 0, 1, 1, 0}};
+    scene.openings = {{inlet, 0, 0, 1, 1, 0}, {opening_kind, 0, 0, 1, 1, 0}};
     EXPECT(refusal([&] { Flood flood(scene); }).starts_with("opening 1 "));
 
     scene.openings.pop_back();
     Flood flood(scene);
     Frame frame;
     std::vector<Cue> sheet = {set_rate(0, 0, meter), set_rate(100, 0, 0)};
-    sheet[1].action.kind = kind;
+    sheet[1].action.kind = cue_kind;
     EXPECT(refusal([&] { flood.advance(sheet, frame); }).starts_with("cue 1 "));
     flood.advance({}, frame);
     EXPECT(frame.number() == 1 && frame.total() == 0);
@@ -356,6 +379,7 @@ int main() {
   the_longest_move_arrives_on_its_frame();
   a_tide_tops_sandbags_and_leaves_a_pond_behind_them();
   a_tide_over_the_road_holds_a_meter_and_floats_a_car();
+  a_tow_holds_a_bin_in_a_stream_and_leaves_the_water_alone();
   a_bad_cue_is_refused();
   an_unknown_kind_is_refused();
   a_gate_holds_until_its_cue();

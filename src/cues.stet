@@ -1,12 +1,19 @@
 import ./moves { Length }
 import ./openings { Rate, Valve }
 import ./problem { Problem }
-import ./units { Height, meter }
+import ./props { Body }
+import ./tows { Speed }
+import ./units { CellSize, Height, meter }
+import ./water { Water }
 
 // Something that happens on the way from frame `frame` to the next.
 pub data Cue { frame: Int, action: Action }
 
-pub type Action = set_rate(RateChange) | set_top(TopChange) | set_level(LevelChange)
+pub type Action =
+  | set_rate(RateChange)
+  | set_top(TopChange)
+  | set_level(LevelChange)
+  | set_tow(TowChange)
 
 // `opening` is a position in the scene's list.
 pub data RateChange { opening: Int, rate: Int }
@@ -18,14 +25,33 @@ pub data TopChange { barrier: Int, top: Int }
 // position in the scene's list.
 pub data LevelChange { opening: Int, level: Int, frames: Int }
 
+// Tows a prop until its center is at `x` and `y`, and holds it there. `prop` is a position in the
+// scene's list, and `speed` is in micrometers a second. A speed of 0 lets the prop go.
+pub data TowChange { prop: Int, x: Int, y: Int, speed: Int }
+
 // Refuses a cue sheet if any cue on it is bad, so that a mistake shows up before it's due.
-pub fn check(cues: [Cue], valves: [Valve], barriers: Size) fails Problem {
-  if cues.find_where(cue => not cue.is_valid(valves, barriers)) is some(index) {
+pub fn check(
+  cues: [Cue],
+  valves: [Valve],
+  barriers: Size,
+  bodies: [Body],
+  water: Water,
+  cell_size: CellSize,
+) fails Problem {
+  if cues.find_where(cue => not cue.is_valid(valves, barriers, bodies, water, cell_size))
+      is some(index) {
     fail :bad_cue(index)
   }
 }
 
-pub fn Cue.is_valid(self, valves: [Valve], barriers: Size) -> Bool {
+pub fn Cue.is_valid(
+  self,
+  valves: [Valve],
+  barriers: Size,
+  bodies: [Body],
+  water: Water,
+  cell_size: CellSize,
+) -> Bool {
   // `advance` refuses just what this does, so here are the limits in NOTES.md.
   claim result
     == (@frame >= 0 and match @action {
@@ -36,6 +62,9 @@ pub fn Cue.is_valid(self, valves: [Valve], barriers: Size) -> Bool {
         and valves[change.opening].kind == :tide
         and -1000 * meter <= change.level <= 1000 * meter
         and 1 <= change.frames <= 1_000_000
+      :set_tow(change) => 0 <= change.prop < bodies.size
+        and 0 <= change.speed <= 5 * meter
+        and (change.speed == 0 or bodies[change.prop].fits_at(change.x, change.y, water, cell_size))
     })
 
   if @frame < 0 { return false }
@@ -47,6 +76,11 @@ pub fn Cue.is_valid(self, valves: [Valve], barriers: Size) -> Bool {
       and valve.kind == :tide
       and Height.of(change.level) is not none
       and Length.of(change.frames) is not none
+    :set_tow(change) => {
+      body = bodies.get(change.prop) else return false
+      if change.speed == 0 { return true }
+      Speed.of(change.speed) is not none and body.fits_at(change.x, change.y, water, cell_size)
+    }
   }
 }
 

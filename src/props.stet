@@ -2,7 +2,8 @@
 
 import ./pace { Pace }
 import ./problem { Problem }
-import ./units { Area, CellSize, max_depth, meter }
+import ./tows { Tow }
+import ./units { Area, CellSize, Distance, max_depth, meter }
 import ./water { Direction, Water, has_each_cell, stays_within }
 
 // Something that floats, such as a bin or a car. Its footprint is a rectangle that doesn't turn.
@@ -23,7 +24,6 @@ pub data Pose { x: Int, y: Int, z: Int, is_afloat: Bool }
 // About how long a prop takes to pick up the current's speed.
 const lag_seconds = 0.5
 
-type Distance = Int where 0 <= it <= 65_535 * 1000 * meter
 type Draft = Int where 1 <= it <= max_depth
 
 // The stretch of one axis that a footprint covers, which doesn't include `end`.
@@ -35,7 +35,7 @@ fn Span.center(self) -> Distance {
   @start + (@end - @start) / 2
 }
 
-spec fn Span.size(self) -> Int { @end - @start }
+fn Span.size(self) -> Int { @end - @start }
 
 fn Span.overlaps(self, other: Span) -> Bool {
   claim result == (max(@start, other.start) < min(@end, other.end))
@@ -118,6 +118,7 @@ pub type Body {
   pub readonly draft: Draft,
   x_glide: Glide = Glide {},
   y_glide: Glide = Glide {},
+  pub tow: Tow? = none,
 }
 
 spec fn Footprint.is_on(self, water: Water, cell_size: CellSize) -> Bool {
@@ -151,11 +152,12 @@ pub spec fn all_on_grid(bodies: [Body], water: Water, cell_size: CellSize) -> Bo
 // Whether each body is at rest, with the place, the size and the draft of its prop.
 pub spec fn are_as_given(bodies: [Body], props: [Prop]) -> Bool {
   bodies.size == props.size and every index, prop in props {
-    Body { footprint, draft, x_glide, y_glide } = bodies[index]
+    Body { footprint, draft, x_glide, y_glide, tow } = bodies[index]
     (footprint.x.center(), footprint.y.center()) == (prop.x, prop.y)
       and (footprint.x.size(), footprint.y.size(), draft) == (prop.size_x, prop.size_y, prop.draft)
       and x_glide.is_still()
       and y_glide.is_still()
+      and tow is none
   }
 }
 
@@ -204,6 +206,12 @@ fn span_around(center: Int, size: Int, limit: Distance) -> Span? {
   if not (0 <= center <= limit and 1 <= size <= limit) { return none }
   start = center - size / 2
   span_within(start, start + size, limit)
+}
+
+// Whether it would lie wholly on the grid with its center at `x` and `y`.
+pub fn Body.fits_at(self, x: Int, y: Int, water: Water, cell_size: CellSize) -> Bool {
+  span_around(x, @footprint.x.size(), water.columns * cell_size) is not none
+    and span_around(y, @footprint.y.size(), water.rows * cell_size) is not none
 }
 
 // The cell that its center is in.
@@ -344,15 +352,19 @@ fn Body.drifted(self, all: [Body], water: Water, pace: Pace) -> Body {
 
   cell_size = pace.cell_size
   pose = @pose(water, cell_size)
-  if not pose.is_afloat { return Body { footprint: @footprint, draft: @draft } }
+  var next = Body { footprint: @footprint, draft: @draft, tow: @tow }
+  if not pose.is_afloat { return next }
 
-  grip = F32(pace.step_seconds() / (pace.step_seconds() + lag_seconds))
-  (x_current, y_current) = water.current_at(@footprint.center_cell(water, cell_size))
-  (x_step, x_glide) = @x_glide.carried(x_current, grip, cell_size)
-  (y_step, y_glide) = @y_glide.carried(y_current, grip, cell_size)
+  ((x_step, x_glide), (y_step, y_glide)) = if edit next.tow is some(tow) {
+    (x_pull, y_pull) = tow.pull(pose.x, pose.y, pace)
+    ((x_pull, Glide {}), (y_pull, Glide {}))
+  } else {
+    grip = F32(pace.step_seconds() / (pace.step_seconds() + lag_seconds))
+    (x_current, y_current) = water.current_at(@footprint.center_cell(water, cell_size))
+    (@x_glide.carried(x_current, grip, cell_size), @y_glide.carried(y_current, grip, cell_size))
+  }
 
   // Each axis is tried by itself, so a prop slides along what it can't pass.
-  var next = Body { footprint: @footprint, draft: @draft }
   if slid(next.footprint, :x, x_step, pose.z, all, water, cell_size) is some(footprint) {
     (next.footprint, next.x_glide) = (footprint, x_glide)
   }

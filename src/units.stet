@@ -15,6 +15,9 @@ pub type CellCount = Int where 1 <= it <= 65_535
 
 pub type CellSize = Int where meter / 1000 <= it <= 1000 * meter
 
+// From the grid's first edge.
+pub type Distance = Int where 0 <= it <= 65_535 * 1000 * meter
+
 // A line between columns or rows, where 0 is the grid's first edge.
 pub type GridLine = Int where 0 <= it <= 65_535
 

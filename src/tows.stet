@@ -1,0 +1,42 @@
+// How a tow takes a prop to its spot.
+
+import ./pace { Pace }
+import ./units { CellSize, Distance, meter }
+
+// In micrometers a second.
+pub type Speed = Int where 1 <= it <= 5 * meter
+
+// A tow that has arrived holds its prop on the spot, which is at `x` and `y`.
+pub type Tow {
+  pub readonly x: Distance,
+  pub readonly y: Distance,
+  pub readonly speed: Speed,
+
+  // What rounding to whole micrometers has left over. In a short step, that may be all there is.
+  x_remainder: F64 = 0.0,
+  y_remainder: F64 = 0.0,
+}
+
+pub fn Tow.new(x: Distance, y: Distance, speed: Speed) -> Tow { Tow { x, y, speed } }
+
+// Returns how far one step takes a prop whose center is at `x` and `y`, along each axis. It aims
+// afresh each time, since the prop may have been held up or have slid along something.
+pub fn Tow.pull(edit self, x: Distance, y: Distance, pace: Pace) -> (Int, Int) {
+  (x_gap, y_gap) = (@x - x, @y - y)
+  if x_gap == 0 and y_gap == 0 { return (0, 0) }
+
+  gap = (F64(x_gap) * F64(x_gap) + F64(y_gap) * F64(y_gap)).sqrt()
+  share = F64(@speed) * pace.step_seconds() / gap
+  (x_step, x_remainder) = part_of(x_gap, share, @x_remainder, pace.cell_size)
+  (y_step, y_remainder) = part_of(y_gap, share, @y_remainder, pace.cell_size)
+  (@x_remainder, @y_remainder) = (x_remainder, y_remainder)
+  (x_step, y_step)
+}
+
+// Returns a share of a gap, but no more than all of it, and the next remainder. The fastest tow
+// crosses a quarter of a cell in a step, so it never meets the limit of a whole one.
+fn part_of(gap: Int, share: F64, remainder: F64, cell_size: CellSize) -> (Int, F64) {
+  due = F64(gap) * share + remainder
+  step = due.round().to_int_clamped(gap.clamp(-cell_size, 0), gap.clamp(0, cell_size))
+  (step, due - F64(step))
+}
