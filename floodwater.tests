@@ -1058,6 +1058,159 @@ test "a spot can be in the grid's corner, and one with a speed of 0 can be anywh
   expect flood.track(50, sheet)[30..].all(pose => pose.place() == (300_000, 300_000))
 }
 
+// A tow to a place along an axis, for a prop that's `across` from the grid's side.
+fn tow_along(axis: Axis, frame: Int, place: Int, speed: Int, across: Int = 50_000) -> Cue {
+  set_tow(frame, 0, if axis == :x { (place, across) } else { (across, place) }, speed)
+}
+
+test "a cue tows the prop that it names, even against the stream, and no other" {
+  named = each(0, 1)
+  props = [crate(meter, 200_000, 50_000), crate(3 * meter, 200_000, 50_000)]
+  var flood = Street { ..stream(), props }.flood(), uncued = Street { ..stream(), props }.flood()
+  spot = (props[named].x - 500_000, 50_000)
+  poses = flood.run(100, [set_tow(0, named, spot, meter)]).props
+  expect poses[named].place() == spot
+  expect poses[1 - named] == uncued.run(100).props[1 - named]
+}
+
+test "a prop that's let go picks up the current from rest, on its way or on its spot" {
+  (axis, speed) = (each(Axis.all), each(100_000, 5 * meter))
+  var flood = railed_stream(axis)
+  sheet = [
+    set_top(3000, 0, 0),
+    tow_along(axis, 3050, 500_000, speed, across: 100_000),
+    tow_along(axis, 3060, -1, 0),
+  ]
+
+  _ = flood.run(60, sheet)
+  for frame in 0..50 {
+    expected = 1.0 - (-(F64(frame) + 0.5) / 25.0).exp()
+    expect flood.pace_of_prop(axis, sheet).is_near(expected, 0.03)
+  }
+}
+
+test "letting go of a free prop does nothing, even after a tow cue on the same frame" {
+  street = Street { ..stream(), props: [crate(meter, 200_000, 50_000)] }
+  var flood = street.flood(), uncued = street.flood()
+  (tow, let_go) = (tow_along(:x, 100, 500_000, meter), tow_along(:x, 100, 500_000, 0))
+  sheet: List<Cue> = if each(true, false) { [tow, let_go] } else { [let_go] }
+  expect flood.track(150, sheet) == uncued.track(150)
+}
+
+test "a towed prop waits for the water to lift it, and again while it's stranded" {
+  axis = each(Axis.all)
+  var flood = Street {
+    ..Street(20, 1),
+    water: List.filled(20, i32(49_999)),
+    openings: [tide_over(20, 1, 49_999, 100 * meter)],
+    props: [crate(200_000, 100_000, 50_000)],
+  }.flood_along(axis)
+
+  poses = flood.track(120, [
+    tow_along(axis, 0, 1_200_000, meter),
+    set_level(20, 0, 50_000, 1),
+    set_level(30, 0, 0, 1),
+    set_level(60, 0, 100_000, 1),
+  ])
+
+  for number, pose in poses {
+    frames_afloat = (number - 20).clamp(0, 10) + (number - 60).clamp(0, 40)
+    expect pose.along(axis) == 200_000 + 20_000 * frames_afloat
+  }
+}
+
+// Still water that's 30 cm deep, with a prop that's 10 cm square.
+fn pond(columns: Int, rows: Int, x: Int, y: Int) -> Street {
+  Street {
+    ..Street(columns, rows),
+    water: List.filled(columns * rows, i32(300_000)),
+    props: [Prop { x, y, size_x: 100_000, size_y: 100_000, draft: 50_000 }],
+  }
+}
+
+test "a gate stops a towed prop, which goes on at its own speed when that opens" {
+  axis = each(Axis.all)
+  street = Street { ..pond(20, 1, 150_000, 50_000), barriers: [barrier((10, 0), (10, 1), 250_001)] }
+  var flood = street.flood_along(axis)
+  poses = flood.track(150, [tow_along(axis, 0, 1_550_000, meter), set_top(100, 0, 250_000)])
+  for number, pose in poses {
+    frames_free = min(number, 40) + (number - 100).clamp(0, 30)
+    expect pose.along(axis) == 150_000 + 20_000 * frames_free
+  }
+}
+
+test "a towed prop slides off the end of a wall, and then heads for its spot" {
+  street = Street { ..pond(20, 20, 850_000, 150_000), barriers: [barrier((10, 0), (10, 8), meter)] }
+  var flood = street.flood()
+  poses = flood.track(150, [set_tow(0, 0, (1_800_000, 1_800_000), meter)])
+  expect poses.all(pose => pose.x <= 950_000 or pose.y >= 850_000)
+  expect poses[150].place() == (1_800_000, 1_800_000)
+}
+
+test "of two props that are towed to one spot, the second stops against the first" {
+  var street = pond(20, 1, 150_000, 50_000)
+  street.props.push(crate(1_500_000, 100_000, 50_000))
+  var flood = street.flood()
+  spot = (1_200_000, 50_000)
+  poses = flood.run(100, [set_tow(0, 0, spot, meter), set_tow(0, 1, spot, meter)]).props
+  expect (poses[0].x, poses[1].x) == (1_100_000, 1_200_000)
+}
+
+test "a prop of an odd size can be towed right up to the grid's edges, and no further" {
+  var street = pond(5, 5, 250_000, 250_000)
+  (street.props[0].size_x, street.props[0].size_y) = (100_001, 3)
+  var flood = street.flood()
+  off_grid = each((49_999, 1), (50_000, 0), (450_000, 499_998), (449_999, 499_999))
+  expect flood.advance([set_tow(0, 0, off_grid, meter)]) fails :bad_cue(0)
+  for number, spot in [(50_000, 1), (449_999, 499_998)] {
+    expect flood.run(10, [set_tow(10 * number, 0, spot, 5 * meter)]).props[0].place() == spot
+  }
+}
+
+test "the slowest tow goes a micrometer a second" {
+  (axis, sign) = (each(Axis.all), each(1, -1))
+  var flood = pond(3, 1, 150_000, 50_000).flood_along(axis)
+  sheet = [tow_along(axis, 0, 150_000 + 3 * sign, 1)]
+  for gone in [1, 2, 3, 3] {
+    expect flood.run(50, sheet).props[0].along(axis) == 150_000 + gone * sign
+  }
+}
+
+type Thousandths = Int where 0 <= it <= 1000
+
+test "a tow keeps to a plain straight line, at any speed, cell size and frame rate" (
+  from: (Thousandths, Thousandths),
+  to: (Thousandths, Thousandths),
+  speed: Speed,
+) {
+  (cell_size, frames, seconds) =
+    each((1000, 1000, 1), (100_000, 60_000, 1001), (100_000, 1_000_000, 1), (1000 * meter, 1, 1))
+
+  // Some of these trips are short enough to end, however little a frame goes.
+  scale = max(1, cell_size / 500 / 10.pow(Sim.below(5)))
+  start = (from.0 * scale, from.1 * scale)
+  spot = (to.0 * scale, to.1 * scale)
+  var flood = Street {
+    ..pond(3, 3, 0, 0),
+    cell_size,
+    frame_rate: FrameRate { frames, seconds },
+    props: [Prop { x: start.0, y: start.1, size_x: 1, size_y: 1, draft: 1 }],
+  }.flood()
+
+  poses = flood.track(30, [set_tow(0, 0, spot, speed)])
+  length = poses[0].distance_to(spot)
+  for number, pose in poses {
+    gone = F64(speed * number * seconds) / F64(frames)
+    if gone >= length + 1.0 or length == 0.0 {
+      expect pose.place() == spot
+    } else {
+      share = min(gone / length, 1.0)
+      expect F64(pose.x).is_near(F64(start.0) + F64(spot.0 - start.0) * share, 2.0)
+      expect F64(pose.y).is_near(F64(start.1) + F64(spot.1 - start.1) * share, 2.0)
+    }
+  }
+}
+
 // A small street that has one of everything, with rates that leave remainders.
 fn busy_street() -> Street {
   Street {
@@ -1085,6 +1238,7 @@ type Direction =
   | gate(Setting)
   | tide(Setting)
   | level(Setting, Frames)
+  | tow(Bool, Thousandths, Thousandths, Setting)
 
 type Script = List<Direction> where it.size <= 20
 
@@ -1099,6 +1253,10 @@ fn sheet_for(script: [Direction], start: Int) -> List<Cue> {
       :gate(top) => sheet.push(set_top(start + offset, 0, top))
       :tide(rate) => sheet.push(set_rate(start + offset, 2, rate))
       :level(level, frames) => sheet.push(set_level(start + offset, 2, level, frames))
+      :tow(is_first, x, y, speed) => {
+        spot = (40_000 + 520 * x, 40_000 + 220 * y)
+        sheet.push(set_tow(start + offset, if is_first { 0 } else { 1 }, spot, 5 * speed))
+      }
     }
   }
 
@@ -1154,6 +1312,28 @@ test "whatever the cues, the water adds up and no prop sinks into the ground" (s
     expect frame.total == frames[number - 1].total + frame.poured - frame.drained
     for pose in frame.props {
       expect pose.z >= street.ground[pose.y / 100_000 * 6 + pose.x / 100_000]
+    }
+  }
+}
+
+test "whatever the cues, no towed prop gets further from its spot or goes past it" (
+  script: Script,
+) {
+  var flood = busy_street().flood()
+  sheet = sheet_for(script, 0)
+  frames = flood.record(sheet)
+  var tows = List.filled(2, TowChange { prop: 0, x: 0, y: 0, speed: 0 })
+  for number in 0..frames.size - 1 {
+    for cue in sheet {
+      if cue.frame == number and cue.action is :set_tow(change) { tows[change.prop] = change }
+    }
+
+    for prop, tow in tows {
+      if tow.speed == 0 { continue }
+      (was, now) = (frames[number].props[prop], frames[number + 1].props[prop])
+      expect now.distance_to((tow.x, tow.y)) <= was.distance_to((tow.x, tow.y))
+      expect (tow.x - was.x) * (tow.x - now.x) >= 0 and (tow.y - was.y) * (tow.y - now.y) >= 0
+      expect now.distance_to(was.place()) <= F64(tow.speed) * 1001.0 / 60_000.0 + 2.0
     }
   }
 }

@@ -260,7 +260,8 @@ Scene busy_street() {
   scene.openings = {{.kind = inlet, .column = 0, .row = 5, .columns = 4, .rows = 30, .rate = meter},
                     {tide, 100, 50, 100, 100, 77'777, 1 * cm}};
   scene.barriers = {{.from = {20, 0}, .to = {30, 40}, .top = 20 * cm}};
-  scene.props = {{.x = meter, .y = meter, .size_x = 30 * cm, .size_y = 40 * cm, .draft = 5 * cm}};
+  scene.props = {{.x = meter, .y = meter, .size_x = 30 * cm, .size_y = 40 * cm, .draft = 5 * cm},
+                 {.x = 5 * meter, .y = 10 * meter, .size_x = 30 * cm, .size_y = 30 * cm, .draft = mm}};
   return scene;
 }
 
@@ -286,9 +287,10 @@ std::string take(Flood &flood) {
   return bytes;
 }
 
-// The mark is in the middle of the tide's move.
+// The mark is in the middle of the tide's move, and of the second prop's tow.
 Mark mark_at_frame_30(Flood &flood) {
-  const std::vector<Cue> sheet = {set_level(10, 1, 10 * cm, 70)};
+  const std::vector<Cue> sheet = {set_level(10, 1, 10 * cm, 70),
+                                  set_tow(20, 1, 6 * meter, 8 * meter, 777'777)};
   Frame frame;
   while (frame.number() < 30) flood.advance(sheet, frame);
   return flood.mark();
@@ -360,6 +362,23 @@ void run_at_the_limits(int columns, int rows, int64_t cell_size, bool has_tide) 
   }
 }
 
+void the_longest_and_fastest_tow_keeps_its_speed() {
+  const int64_t length = int64_t{65'535} * 1000 * meter;
+  Scene scene = flat_street(65'535, 1);
+  scene.cell_size = 1000 * meter;
+  scene.frame_rate = {.frames = 1, .seconds = 1};
+  scene.water.assign(65'535, meter);
+  scene.props = {{length - 1, 0, 1, 1, 1}};
+  const std::vector<Cue> sheet = {set_tow(0, 0, 0, 0, 5 * meter)};
+
+  Flood flood(scene);
+  Frame frame;
+  while (frame.number() < 100) {
+    flood.advance(sheet, frame);
+    EXPECT(frame.props()[0].x == length - 1 - frame.number() * 5 * meter);
+  }
+}
+
 void the_limits_can_be_reached() {
   for (bool has_tide : {false, true}) {
     run_at_the_limits(65'535, 64, 1000 * meter, has_tide);
@@ -386,6 +405,7 @@ int main() {
   a_wave_lifts_a_bin_and_carries_it();
   a_take_repeats_bit_for_bit();
   several_threads_replay_one_mark_at_once();
+  the_longest_and_fastest_tow_keeps_its_speed();
   the_limits_can_be_reached();
   std::puts("The C++ tests passed.");
 }
