@@ -211,6 +211,12 @@ export fn Flood.advance(edit self, sheet: [Cue]) fails Problem uses nothing {
 
   claim props.stay_apart(@bodies, old @bodies)
 
+  // A tow never takes a prop past its spot, or further from it, and leaves it no speed of its own.
+  claim if succeeds {
+    props.have_neared_spots(@bodies, old @bodies)
+      and every body in @bodies { body.is_still_if_towed() }
+  }
+
   cues.check(sheet, @valves, @walls.size, @bodies, @water, @pace.cell_size)
   @play(sheet)
 
@@ -223,6 +229,7 @@ export fn Flood.advance(edit self, sheet: [Cue]) fails Problem uses nothing {
   for _ in 0..@pace.steps_per_frame {
     invariant props.are_alike(@bodies, old @bodies)
     invariant @has_kept_penned(old @bodies)
+    invariant props.have_neared_spots(@bodies, old @bodies)
 
     @step(physics)
   }
@@ -248,6 +255,9 @@ fn Flood.step(edit self, physics: Physics) {
   claim every cell, peak in old @peaks { peak <= @peaks[cell] }
   claim @has_left_aground(old @bodies) and @has_kept_penned(old @bodies)
   claim props.stay_apart(@bodies, old @bodies)
+  claim props.are_towed_alike(@bodies, old @bodies)
+    and props.have_neared_spots(@bodies, old @bodies)
+  claim every body in @bodies { body.is_still_if_towed() }
 
   openings.run(edit @valves, @pace, edit @water, edit @exchange)
   @peaks = proof_only(rims.deeper_of(@peaks, @water.depths))
@@ -309,11 +319,12 @@ spec fn Flood.has_kept_penned(self, earlier: [Body]) -> Bool {
   }
 }
 
-// Whether each rate and top is what the sheet's cues for the earlier flood's frame make it, and the
-// openings and barriers are otherwise as they were.
+// Whether each rate, top and tow is what the sheet's cues for the earlier flood's frame make it,
+// and the openings and barriers are otherwise as they were.
 spec fn Flood.has_played(self, sheet: [Cue], earlier: Flood) -> Bool {
   are_valves_cued(@valves, earlier.valves, sheet, earlier.frame_number)
     and are_walls_cued(@walls, earlier.walls, sheet, earlier.frame_number)
+    and are_bodies_cued(@bodies, earlier.bodies, sheet, earlier.frame_number)
 }
 
 spec fn are_valves_cued(valves: [Valve], earlier: [Valve], sheet: [Cue], frame: Int) -> Bool {
@@ -328,6 +339,17 @@ spec fn are_walls_cued(walls: [Wall], earlier: [Wall], sheet: [Cue], frame: Int)
   walls.size == earlier.size and every index, was in earlier {
     walls[index].top == cues.top_after(sheet, frame, index, was.top)
       and walls[index].faces == was.faces
+  }
+}
+
+spec fn are_bodies_cued(bodies: [Body], earlier: [Body], sheet: [Cue], frame: Int) -> Bool {
+  bodies.size == earlier.size and every index, was in earlier {
+    setting = bodies[index].tow_setting()
+    match cues.tow_change(sheet, frame, index) {
+      none => setting == was.tow_setting()
+      some(change) if change.speed == 0 => setting is none
+      some(change) => setting == (change.x, change.y, change.speed)
+    }
   }
 }
 
@@ -351,10 +373,12 @@ fn Flood.play(edit self, sheet: [Cue]) {
   }
 
   claim @has_played(sheet, old self) and @has_moved_tides(sheet, old self, 0)
+  claim props.are_same_but_for_tows(@bodies, old @bodies)
 
   var has_moved_wall = false
   for at, cue in sheet {
     invariant @has_played(sheet[..at], old self)
+    invariant props.are_same_but_for_tows(@bodies, old @bodies)
 
     if cue.frame != @frame_number { continue }
 

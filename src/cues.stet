@@ -113,3 +113,11 @@ pub spec fn level_change(sheet: [Cue], frame: Int, opening: Int) -> LevelChange?
 
   level_change(sheet[..sheet.size - 1], frame, opening)
 }
+
+// The last of a frame's tow cues that names a prop.
+pub spec fn tow_change(sheet: [Cue], frame: Int, prop: Int) -> TowChange? {
+  cue = try sheet.last()
+  if cue.frame == frame and cue.action is :set_tow(change) and change.prop == prop { return change }
+
+  tow_change(sheet[..sheet.size - 1], frame, prop)
+}

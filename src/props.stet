@@ -174,6 +174,40 @@ spec fn Footprint.is_sized_as(self, other: Footprint) -> Bool {
   @x.size() == other.x.size() and @y.size() == other.y.size()
 }
 
+// The spot and the speed that it's being towed with.
+pub spec fn Body.tow_setting(self) -> (Int, Int, Int)? {
+  tow = try @tow
+  (tow.x, tow.y, tow.speed)
+}
+
+// Whether two lists of props differ in nothing but their tows.
+pub spec fn are_same_but_for_tows(bodies: [Body], others: [Body]) -> Bool {
+  bodies.size == others.size and every index, other in others {
+    identical(bodies[index], Body { ..other, tow: bodies[index].tow })
+  }
+}
+
+pub spec fn are_towed_alike(bodies: [Body], others: [Body]) -> Bool {
+  bodies.size == others.size
+    and every index, other in others { bodies[index].tow_setting() == other.tow_setting() }
+}
+
+// Whether each towed prop is between where it was earlier and its spot.
+pub spec fn have_neared_spots(bodies: [Body], earlier: [Body]) -> Bool {
+  bodies.size == earlier.size and every index, was in earlier { bodies[index].has_neared_spot(was) }
+}
+
+spec fn Body.has_neared_spot(self, was: Body) -> Bool {
+  if @tow is some(tow) { tow.is_neared(was.footprint.center(), @footprint.center()) }
+}
+
+spec fn Footprint.center(self) -> (Int, Int) { (@x.center(), @y.center()) }
+
+// Whether it would start from rest if it were let go.
+pub spec fn Body.is_still_if_towed(self) -> Bool {
+  @tow is none or (@x_glide.is_still() and @y_glide.is_still())
+}
+
 // Whether each prop is wholly in a street of this size. An odd size's extra micrometer is on the
 // far side of the center.
 pub spec fn are_good(props: [Prop], street_x: Int, street_y: Int) -> Bool {
@@ -210,6 +244,12 @@ fn span_around(center: Int, size: Int, limit: Distance) -> Span? {
 
 // Whether it would lie wholly on the grid with its center at `x` and `y`.
 pub fn Body.fits_at(self, x: Int, y: Int, water: Water, cell_size: CellSize) -> Bool {
+  spec left = x - @footprint.x.size() / 2
+  spec top = y - @footprint.y.size() / 2
+  claim result
+    == (0 <= left <= water.columns * cell_size - @footprint.x.size()
+      and 0 <= top <= water.rows * cell_size - @footprint.y.size())
+
   span_around(x, @footprint.x.size(), water.columns * cell_size) is not none
     and span_around(y, @footprint.y.size(), water.rows * cell_size) is not none
 }
@@ -305,6 +345,8 @@ pub fn drift(edit bodies: [Body], water: Water, pace: Pace) {
   claim all_on_grid(bodies, water, pace.cell_size)
   claim are_alike(bodies, old bodies)
   claim stay_apart(bodies, old bodies)
+  claim are_towed_alike(bodies, old bodies) and have_neared_spots(bodies, old bodies)
+  claim every body in bodies { body.is_still_if_towed() }
 
   // No current moves a prop that's in less water than its draft.
   claim every index, before in old bodies {
@@ -336,6 +378,9 @@ fn Body.drifted(self, all: [Body], water: Water, pace: Pace) -> Body {
   claim every other in all {
     if @is_apart_from(other) { result.is_apart_from(other) }
   }
+
+  claim result.tow_setting() == @tow_setting()
+  claim result.has_neared_spot(self) and result.is_still_if_towed()
 
   // One that's stranded loses its speed.
   claim if not water.is_clear(@footprint.area(pace.cell_size), @keel(water, pace.cell_size)) {

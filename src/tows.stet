@@ -19,9 +19,24 @@ pub type Tow {
 
 pub fn Tow.new(x: Distance, y: Distance, speed: Speed) -> Tow { Tow { x, y, speed } }
 
+// Whether a move ends between where it began and the spot, along each axis.
+pub spec fn Tow.is_neared(self, from: (Int, Int), to: (Int, Int)) -> Bool {
+  // Such a move can't add to the distance in a straight line either.
+  claim if result { @squared_distance(to) <= @squared_distance(from) }
+
+  min(from.0, @x) <= to.0 <= max(from.0, @x) and min(from.1, @y) <= to.1 <= max(from.1, @y)
+}
+
+spec fn Tow.squared_distance(self, place: (Int, Int)) -> Int {
+  (place.0 - @x) * (place.0 - @x) + (place.1 - @y) * (place.1 - @y)
+}
+
 // Returns how far one step takes a prop whose center is at `x` and `y`, along each axis. It aims
 // afresh each time, since the prop may have been held up or have slid along something.
 pub fn Tow.pull(edit self, x: Distance, y: Distance, pace: Pace) -> (Int, Int) {
+  claim @is_neared((x, y), (x + result.0, y + result.1))
+  claim (@x, @y, @speed) == old (@x, @y, @speed)
+
   (x_gap, y_gap) = (@x - x, @y - y)
   if x_gap == 0 and y_gap == 0 { return (0, 0) }
 
