@@ -1,5 +1,5 @@
 // Floods a street on cue, and then has a tide raise the water to one meter, hold it and let it fall.
-// Goes back to a mark for a second take, and compares the two.
+// A tow keeps the car in that shot. Goes back to a mark for a second take, and compares the two.
 //
 //     demo PICTURE.ppm [CELL_MM]
 //
@@ -23,10 +23,12 @@ constexpr int fps = 50, street_length = 40 * meter, street_width = 16 * meter;
 constexpr int mark_frame = 3 * fps, last_frame = 60 * fps;
 constexpr std::array pictured_seconds = {4, 8, 14, 22, 27, 37, 40, 48, 52, 60};
 constexpr int presenter_x = 10 * meter, presenter_y = 8 * meter;
+constexpr int car_spot_x = 1650 * cm, car_spot_y = 650 * cm, shot_frame = 40 * fps;
 
 // Positions in the scene's lists.
 enum { river, grate, road_tide };
 enum { sandbags };
+enum { road_bin, pallet, sidewalk_bin, car };
 
 // In meters: a cambered road between curbs, then sidewalks, houses and one sunken yard.
 double ground_at(double x, double y) {
@@ -70,6 +72,11 @@ Scene street(int cell_size) {
 }
 
 const std::vector<Cue> sheet = {
+    // The car sets off when the water lifts it. The bin is held where it stands, or the river would
+    // pin it against the car and block the tow.
+    set_tow(0, car, car_spot_x, car_spot_y, 150 * cm),
+    set_tow(0, road_bin, 5 * meter, 6 * meter, meter),
+
     set_rate(1 * fps, river, 25 * cm),  // The river comes over its bank,
     set_rate(6 * fps, river, 80 * cm),  // and then surges.
     set_top(25 * fps, sandbags, -meter),
@@ -191,16 +198,22 @@ int main(int argc, char **argv) {
   const int64_t presenter =
       presenter_y / scene.cell_size * scene.columns + presenter_x / scene.cell_size;
   Picture picture;
+  bool is_car_in_shot = true;
   const size_t first = run_take(flood, [&](const Frame &frame) {
+    const Pose &pose = frame.props()[car];
+    const bool is_on_spot = pose.x == car_spot_x && pose.y == car_spot_y;
+    if (frame.number() >= shot_frame && !is_on_spot) is_car_in_shot = false;
+
     for (size_t panel = 0; panel < pictured_seconds.size(); panel++) {
       if (frame.number() != pictured_seconds[panel] * fps) continue;
       picture.draw(panel, scene, frame);
       std::printf("%2d s: %5.1f cubic meters, %d props afloat, tide at %6.3f m, surface at the "
-                  "presenter %6.3f m\n",
+                  "presenter %6.3f m, car %4.1f m from her\n",
                   pictured_seconds[panel], frame.total() * 1e-12 * cell_mm * cell_mm,
                   int(std::ranges::count(frame.props(), true, &Pose::is_afloat)),
                   double(frame.levels()[road_tide]) / meter,
-                  double(frame.surface()[presenter]) / meter);
+                  double(frame.surface()[presenter]) / meter,
+                  std::hypot(pose.x - presenter_x, pose.y - presenter_y) / meter);
     }
   });
   if (!picture.save(argv[1])) {
@@ -208,8 +221,10 @@ int main(int argc, char **argv) {
     return 1;
   }
 
+  std::puts(is_car_in_shot ? "The car was on its spot for the shot." : "The car MISSED its spot.");
+
   flood.restore(mark);
   const bool is_same = run_take(flood, [](const Frame &) {}) == first;
   std::puts(is_same ? "The second take was identical." : "The second take DIFFERED.");
-  return is_same ? 0 : 1;
+  return is_same && is_car_in_shot ? 0 : 1;
 }
