@@ -35,7 +35,7 @@ fn Span.center(self) -> Distance {
   @start + (@end - @start) / 2
 }
 
-fn Span.size(self) -> Int { @end - @start }
+spec fn Span.size(self) -> Int { @end - @start }
 
 fn Span.overlaps(self, other: Span) -> Bool {
   claim result == (max(@start, other.start) < min(@end, other.end))
@@ -250,8 +250,8 @@ pub fn Body.fits_at(self, x: Int, y: Int, water: Water, cell_size: CellSize) -> 
     == (0 <= left <= water.columns * cell_size - @footprint.x.size()
       and 0 <= top <= water.rows * cell_size - @footprint.y.size())
 
-  span_around(x, @footprint.x.size(), water.columns * cell_size) is not none
-    and span_around(y, @footprint.y.size(), water.rows * cell_size) is not none
+  span_around(x, @footprint.x.end - @footprint.x.start, water.columns * cell_size) is not none
+    and span_around(y, @footprint.y.end - @footprint.y.start, water.rows * cell_size) is not none
 }
 
 // The cell that its center is in.
