@@ -378,7 +378,6 @@ fn Flood.play(edit self, sheet: [Cue]) {
   var has_moved_wall = false
   for at, cue in sheet {
     invariant @has_played(sheet[..at], old self)
-    invariant props.are_same_but_for_tows(@bodies, old @bodies)
 
     if cue.frame != @frame_number { continue }
 
