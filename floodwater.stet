@@ -97,6 +97,9 @@ pub type Flood {
   valves: List<Valve>,
   walls: List<Wall>,
   bodies: List<Body>,
+
+  // One for each body. Kept in the bodies, they'd slow each prop's search for others in its way.
+  towing: List<Tow?>,
   frame_number: Int = 0,
   exchange: Exchange = Exchange {},
 
@@ -104,6 +107,7 @@ pub type Flood {
   peaks: ProofOnly<List<Depth>>,
 }
   claim @peaks.size == @water.depths.size
+  claim @towing.size == @bodies.size
   claim every valve in @valves { valve.fits(@water, @pace) }
   claim props.all_on_grid(@bodies, @water, @pace.cell_size)
 
@@ -122,6 +126,9 @@ export fn Flood.new(scene: Scene) -> Flood fails Problem {
   claim if succeeds { openings.are_as_given(result.valves, scene.openings) }
   claim if succeeds { barriers.are_as_given(result.walls, scene.barriers) }
   claim if succeeds { props.are_as_given(result.bodies, scene.props) }
+  claim if succeeds {
+    every tow in result.towing { tow is none }
+  }
 
   columns = CellCount.of(scene.columns) else fail :bad_grid_size
   rows = CellCount.of(scene.rows) else fail :bad_grid_size
@@ -134,8 +141,9 @@ export fn Flood.new(scene: Scene) -> Flood fails Problem {
   walls = barriers.walls_for(scene.barriers, water)
   barriers.place(walls, edit water)
   bodies = props.bodies_for(scene.props, water, cell_size)
+  towing = List<Tow?>.filled(bodies.size, none)
   spec peaks = water.depths
-  Flood { pace, water, valves, walls, bodies, peaks: proof_only(peaks) }
+  Flood { pace, water, valves, walls, bodies, towing, peaks: proof_only(peaks) }
 }
 
 spec fn Flood.has_grid_of(self, scene: Scene) -> Bool {
@@ -213,8 +221,8 @@ export fn Flood.advance(edit self, sheet: [Cue]) fails Problem uses nothing {
 
   // A tow never takes a prop past its spot, or further from it, and leaves it no speed of its own.
   claim if succeeds {
-    props.have_neared_spots(@bodies, old @bodies)
-      and every body in @bodies { body.is_still_if_towed() }
+    props.have_neared_spots(@bodies, old @bodies, @towing)
+      and props.are_still_if_towed(@bodies, @towing)
   }
 
   cues.check(sheet, @valves, @walls.size, @bodies, @water, @pace.cell_size)
@@ -229,7 +237,7 @@ export fn Flood.advance(edit self, sheet: [Cue]) fails Problem uses nothing {
   for _ in 0..@pace.steps_per_frame {
     invariant props.are_alike(@bodies, old @bodies)
     invariant @has_kept_penned(old @bodies)
-    invariant props.have_neared_spots(@bodies, old @bodies)
+    invariant props.have_neared_spots(@bodies, old @bodies, @towing)
 
     @step(physics)
   }
@@ -255,9 +263,9 @@ fn Flood.step(edit self, physics: Physics) {
   claim every cell, peak in old @peaks { peak <= @peaks[cell] }
   claim @has_left_aground(old @bodies) and @has_kept_penned(old @bodies)
   claim props.stay_apart(@bodies, old @bodies)
-  claim props.are_towed_alike(@bodies, old @bodies)
-    and props.have_neared_spots(@bodies, old @bodies)
-  claim every body in @bodies { body.is_still_if_towed() }
+  claim tows.are_set_alike(@towing, old @towing)
+  claim props.have_neared_spots(@bodies, old @bodies, @towing)
+  claim props.are_still_if_towed(@bodies, @towing)
 
   openings.run(edit @valves, @pace, edit @water, edit @exchange)
   @peaks = proof_only(rims.deeper_of(@peaks, @water.depths))
@@ -287,7 +295,7 @@ fn Flood.step(edit self, physics: Physics) {
     rims.pen_holds(pen, body, @walls, @water, @peaks, @pace.cell_size)
   }
 
-  props.drift(edit @bodies, @water, @pace)
+  props.drift(edit @bodies, edit @towing, @water, @pace)
 }
 
 // Whether a basin has had nothing to pour into it in the last frame, and no water above its rim.
@@ -324,7 +332,7 @@ spec fn Flood.has_kept_penned(self, earlier: [Body]) -> Bool {
 spec fn Flood.has_played(self, sheet: [Cue], earlier: Flood) -> Bool {
   are_valves_cued(@valves, earlier.valves, sheet, earlier.frame_number)
     and are_walls_cued(@walls, earlier.walls, sheet, earlier.frame_number)
-    and are_bodies_cued(@bodies, earlier.bodies, sheet, earlier.frame_number)
+    and are_tows_cued(@towing, earlier.towing, sheet, earlier.frame_number)
 }
 
 spec fn are_valves_cued(valves: [Valve], earlier: [Valve], sheet: [Cue], frame: Int) -> Bool {
@@ -342,11 +350,11 @@ spec fn are_walls_cued(walls: [Wall], earlier: [Wall], sheet: [Cue], frame: Int)
   }
 }
 
-spec fn are_bodies_cued(bodies: [Body], earlier: [Body], sheet: [Cue], frame: Int) -> Bool {
-  bodies.size == earlier.size and every index, was in earlier {
-    setting = bodies[index].tow_setting()
+spec fn are_tows_cued(towing: [Tow?], earlier: [Tow?], sheet: [Cue], frame: Int) -> Bool {
+  towing.size == earlier.size and every index, was in earlier {
+    setting = tows.setting_of(towing[index])
     match cues.tow_change(sheet, frame, index) {
-      none => setting == was.tow_setting()
+      none => setting == tows.setting_of(was)
       some(change) if change.speed == 0 => setting is none
       some(change) => setting == (change.x, change.y, change.speed)
     }
@@ -373,7 +381,7 @@ fn Flood.play(edit self, sheet: [Cue]) {
   }
 
   claim @has_played(sheet, old self) and @has_moved_tides(sheet, old self, 0)
-  claim props.are_same_but_for_tows(@bodies, old @bodies)
+  claim identical(@bodies, old @bodies)
 
   var has_moved_wall = false
   for at, cue in sheet {
@@ -391,9 +399,9 @@ fn Flood.play(edit self, sheet: [Cue]) {
         @valves[change.opening].move.redirect(Height(change.level), Length(change.frames))
       // It's a step under tow that takes away a prop's glide, so a tow that's overruled on its own
       // frame leaves no trace.
-      :set_tow(change) if change.speed == 0 => @bodies[change.prop].tow = none
-      :set_tow(change) => @bodies[change.prop].tow =
-        Tow.new(Distance(change.x), Distance(change.y), Speed(change.speed))
+      :set_tow(change) if change.speed == 0 => @towing[change.prop] = none
+      :set_tow(change) =>
+        @towing[change.prop] = Tow.new(Distance(change.x), Distance(change.y), Speed(change.speed))
     }
   }
 

@@ -118,7 +118,6 @@ pub type Body {
   pub readonly draft: Draft,
   x_glide: Glide = Glide {},
   y_glide: Glide = Glide {},
-  pub tow: Tow? = none,
 }
 
 spec fn Footprint.is_on(self, water: Water, cell_size: CellSize) -> Bool {
@@ -152,12 +151,11 @@ pub spec fn all_on_grid(bodies: [Body], water: Water, cell_size: CellSize) -> Bo
 // Whether each body is at rest, with the place, the size and the draft of its prop.
 pub spec fn are_as_given(bodies: [Body], props: [Prop]) -> Bool {
   bodies.size == props.size and every index, prop in props {
-    Body { footprint, draft, x_glide, y_glide, tow } = bodies[index]
+    Body { footprint, draft, x_glide, y_glide } = bodies[index]
     (footprint.x.center(), footprint.y.center()) == (prop.x, prop.y)
       and (footprint.x.size(), footprint.y.size(), draft) == (prop.size_x, prop.size_y, prop.draft)
       and x_glide.is_still()
       and y_glide.is_still()
-      and tow is none
   }
 }
 
@@ -174,39 +172,27 @@ spec fn Footprint.is_sized_as(self, other: Footprint) -> Bool {
   @x.size() == other.x.size() and @y.size() == other.y.size()
 }
 
-// The spot and the speed that it's being towed with.
-pub spec fn Body.tow_setting(self) -> (Int, Int, Int)? {
-  tow = try @tow
-  (tow.x, tow.y, tow.speed)
-}
-
-// Whether two lists of props differ in nothing but their tows.
-pub spec fn are_same_but_for_tows(bodies: [Body], others: [Body]) -> Bool {
-  bodies.size == others.size and every index, other in others {
-    identical(bodies[index], Body { ..other, tow: bodies[index].tow })
-  }
-}
-
-pub spec fn are_towed_alike(bodies: [Body], others: [Body]) -> Bool {
-  bodies.size == others.size
-    and every index, other in others { bodies[index].tow_setting() == other.tow_setting() }
-}
-
 // Whether each towed prop is between where it was earlier and its spot.
-pub spec fn have_neared_spots(bodies: [Body], earlier: [Body]) -> Bool {
-  bodies.size == earlier.size and every index, was in earlier { bodies[index].has_neared_spot(was) }
+pub spec fn have_neared_spots(bodies: [Body], earlier: [Body], towing: [Tow?]) -> Bool {
+  bodies.size == earlier.size == towing.size
+    and every index, was in earlier { bodies[index].has_neared_spot(was, towing[index]) }
 }
 
-spec fn Body.has_neared_spot(self, was: Body) -> Bool {
-  if @tow is some(tow) { tow.is_neared(was.footprint.center(), @footprint.center()) }
+spec fn Body.has_neared_spot(self, was: Body, tow: Tow?) -> Bool {
+  if tow is some(active) {
+    active.is_neared(was.footprint.center(), @footprint.center())
+  }
 }
 
 spec fn Footprint.center(self) -> (Int, Int) { (@x.center(), @y.center()) }
 
-// Whether it would start from rest if it were let go.
-pub spec fn Body.is_still_if_towed(self) -> Bool {
-  @tow is none or (@x_glide.is_still() and @y_glide.is_still())
+// Whether each towed prop would start from rest if it were let go.
+pub spec fn are_still_if_towed(bodies: [Body], towing: [Tow?]) -> Bool {
+  bodies.size == towing.size
+    and every index, body in bodies { towing[index] is none or body.is_still() }
 }
+
+spec fn Body.is_still(self) -> Bool { @x_glide.is_still() and @y_glide.is_still() }
 
 // Whether each prop is wholly in a street of this size. An odd size's extra micrometer is on the
 // far side of the center.
@@ -339,14 +325,14 @@ pub proof fn center_is_in(body: Body, pen: Set<Int>, water: Water, cell_size: Ce
   has_each_cell(water, body.footprint.area(cell_size), pen, column, row)
 }
 
-// Moves each prop on by one step.
-pub fn drift(edit bodies: [Body], water: Water, pace: Pace) {
-  proved require all_on_grid(bodies, water, pace.cell_size)
+// Moves each prop on by one step, by its tow if it has one.
+pub fn drift(edit bodies: [Body], edit towing: [Tow?], water: Water, pace: Pace) {
+  proved require all_on_grid(bodies, water, pace.cell_size), towing.size == bodies.size
   claim all_on_grid(bodies, water, pace.cell_size)
   claim are_alike(bodies, old bodies)
   claim stay_apart(bodies, old bodies)
-  claim are_towed_alike(bodies, old bodies) and have_neared_spots(bodies, old bodies)
-  claim every body in bodies { body.is_still_if_towed() }
+  claim tows.are_set_alike(towing, old towing)
+  claim have_neared_spots(bodies, old bodies, towing) and are_still_if_towed(bodies, towing)
 
   // No current moves a prop that's in less water than its draft.
   claim every index, before in old bodies {
@@ -364,10 +350,12 @@ pub fn drift(edit bodies: [Body], water: Water, pace: Pace) {
     }
   }
 
-  for index in 0..bodies.size { bodies[index] = bodies[index].drifted(bodies, water, pace) }
+  for index in 0..bodies.size {
+    bodies[index] = bodies[index].drifted(edit towing[index], bodies, water, pace)
+  }
 }
 
-fn Body.drifted(self, all: [Body], water: Water, pace: Pace) -> Body {
+fn Body.drifted(self, edit tow: Tow?, all: [Body], water: Water, pace: Pace) -> Body {
   proved require @footprint.is_on(water, pace.cell_size)
   claim result.footprint.is_on(water, pace.cell_size) and result.is_like(self)
   claim if @depth_at_center(water, pace.cell_size) < @draft { result.footprint == @footprint }
@@ -379,8 +367,8 @@ fn Body.drifted(self, all: [Body], water: Water, pace: Pace) -> Body {
     if @is_apart_from(other) { result.is_apart_from(other) }
   }
 
-  claim result.tow_setting() == @tow_setting()
-  claim result.has_neared_spot(self) and result.is_still_if_towed()
+  claim tows.setting_of(tow) == tows.setting_of(old tow)
+  claim result.has_neared_spot(self, tow) and (tow is none or result.is_still())
 
   // One that's stranded loses its speed.
   claim if not water.is_clear(@footprint.area(pace.cell_size), @keel(water, pace.cell_size)) {
@@ -397,11 +385,10 @@ fn Body.drifted(self, all: [Body], water: Water, pace: Pace) -> Body {
 
   cell_size = pace.cell_size
   pose = @pose(water, cell_size)
-  var next = Body { footprint: @footprint, draft: @draft, tow: @tow }
-  if not pose.is_afloat { return next }
+  if not pose.is_afloat { return Body { footprint: @footprint, draft: @draft } }
 
-  ((x_step, x_glide), (y_step, y_glide)) = if edit next.tow is some(tow) {
-    (x_pull, y_pull) = tow.pull(pose.x, pose.y, pace)
+  ((x_step, x_glide), (y_step, y_glide)) = if edit tow is some(active) {
+    (x_pull, y_pull) = active.pull(pose.x, pose.y, pace)
     ((x_pull, Glide {}), (y_pull, Glide {}))
   } else {
     grip = F32(pace.step_seconds() / (pace.step_seconds() + lag_seconds))
@@ -410,6 +397,7 @@ fn Body.drifted(self, all: [Body], water: Water, pace: Pace) -> Body {
   }
 
   // Each axis is tried by itself, so a prop slides along what it can't pass.
+  var next = Body { footprint: @footprint, draft: @draft }
   if slid(next.footprint, :x, x_step, pose.z, all, water, cell_size) is some(footprint) {
     (next.footprint, next.x_glide) = (footprint, x_glide)
   }

@@ -19,6 +19,14 @@ pub type Tow {
 
 pub fn Tow.new(x: Distance, y: Distance, speed: Speed) -> Tow { Tow { x, y, speed } }
 
+// The spot and the speed.
+pub spec fn setting_of(tow: Tow?) -> (Int, Int, Int)? { tow.map(it => (it.x, it.y, it.speed)) }
+
+pub spec fn are_set_alike(tows: [Tow?], others: [Tow?]) -> Bool {
+  tows.size == others.size
+    and every index, other in others { setting_of(tows[index]) == setting_of(other) }
+}
+
 // Whether a move ends between where it began and the spot, along each axis.
 pub spec fn Tow.is_neared(self, from: (Int, Int), to: (Int, Int)) -> Bool {
   // Such a move can't add to the distance in a straight line either.
