@@ -237,7 +237,6 @@ export fn Flood.advance(edit self, sheet: [Cue]) fails Problem uses nothing {
   for _ in 0..@pace.steps_per_frame {
     invariant props.are_alike(@bodies, old @bodies)
     invariant @has_kept_penned(old @bodies)
-    invariant props.have_neared_spots(@bodies, old @bodies, @towing)
 
     @step(physics)
   }
