@@ -9,7 +9,7 @@ cc -O2 -c out/floodwater_rt.c -o out/floodwater_rt.o
 c++ -O2 -std=c++20 -Icpp -Iout cpp/demo.cpp out/floodwater_rt.o out/libfloodwater.a -pthread -o out/demo
 out/demo out/street.ppm
 ```
-The demo floods a street, and then has a tide raise the water to one meter, hold it and let it fall. It draws ten moments of that, and checks that a second take is identical.
+The demo floods a street, and then has a tide raise the water to one meter, hold it and let it fall. A tow keeps the car in that shot. It draws ten moments, and checks that the car is on its spot and that a second take is identical.
 
 ## Use it
 Build this as you did the demo.
@@ -67,6 +67,20 @@ const std::vector<Cue> sheet = {set_level(0, 0, 1 * meter, 250), set_level(500, 
 - **A level is a height, not a depth.** For a meter of water at the presenter, add the height of the ground there. To dry the road, go down to its lowest point.
 - **An open tide drains whatever is above its level,** including what an inlet pours. To let a river run first, start the tide at a rate of 0, and have its level near the water's when you open it.
 
+## Tow a prop
+A tow moves a floating prop in place of the current, and then holds it on its spot. In the first street, this takes the bin to (8 m, 1 m) at 2 m a second once the gate is down, and lets it go at frame 380.
+```cpp
+const std::vector<Cue> sheet = {set_rate(10, 0, 50 * cm), set_top(200, 0, 0),
+                                set_tow(200, 0, 8 * meter, 1 * meter, 2 * meter), set_tow(380, 0, 0, 0, 0)};
+```
+`set_tow` takes a frame, the prop's position in `scene.props`, the x and y for its center, and a speed of up to 5 m a second. A speed of 0 lets it go. It has arrived when `frame.props()` shows it exactly on the spot.
+
+**To keep a prop in the shot**
+- **Cue it before the water comes.** A prop that's aground waits, and sets off when it floats, so the current never gets hold of it. The demo's car is cued at frame 0, floats at about 22 s, and is on its spot by 27 s.
+- **Allow the distance divided by the speed, from when it floats.** It doesn't make up for time that it spends stranded or blocked.
+- **Leave it a clear, straight way.** Walls, other props and anything that its underside doesn't clear all stop it, and nothing reports that, so check in rehearsal. To go around something, cue one leg at a time.
+- **Hold any prop that could drift into its way,** by towing that to where it stands. Otherwise the demo's river pins a bin against the car, and the car is late.
+
 ## Speed
 These are for a whole frame at 50 frames a second, on four cores of a Xeon. At that rate a frame has 20 ms.
 
@@ -87,7 +101,7 @@ A tide that covers the whole street adds about a quarter. These were measured to
 | 512 × 512, of 10 cm | 3.4 ms | 4.0 ms |
 | 1,024 × 1,024, of 10 cm | 15 ms | 18 ms |
 
-Making or restoring a mark takes about as long as two frames of 10 cm cells. The time for floating props grows with the square of their number, to about 120 ms for 4,000.
+Making or restoring a mark takes about as long as two frames of 10 cm cells. The time for floating props grows with the square of their number, to about 120 ms for 4,000. A towed prop costs about the same as a free one.
 
 ## What's proved
 These are about the Stet library, up to the C functions that it exports.
@@ -116,8 +130,14 @@ These are about the Stet library, up to the C functions that it exports.
 - All that a prop passes over in a step is at or below its underside. And take any set of cells that holds a whole prop. It still does after a frame, unless in one of that frame's steps the water there was high enough to lift the prop over its rim.
 - Two props that are apart stay apart.
 
+**The tows**
+- `advance` gives each prop the spot and speed of the last tow cue on the sheet that names it for this frame, or lets it go if that speed is 0. The others keep their tows, whatever the sheet. A new flood has none.
+- After a frame, a towed prop's center is between where it was and its spot, along each axis. So it never passes the spot or gets further from it, and once it's there it stays. That it gets there is only tested.
+- A frame under tow leaves a prop with no speed of its own, so it's at rest when it's let go.
+- All the rules for props above hold under tow too.
+
 **Marks**
-- Restoring a mark gives back exactly the flood that was marked, and advancing it with the same cues gives exactly the same flood again. That includes any move that's under way.
+- Restoring a mark gives back exactly the flood that was marked, and advancing it with the same cues gives exactly the same flood again. That includes any move or tow that's under way.
 
 The rules about a whole frame speak of the deepest that each cell was during it. `Flood.peaks` records that for the proofs alone, so read the lines that set it as part of those claims.
 
@@ -130,6 +150,8 @@ The proofs say what water and props can't do, and would hold if neither ever mov
 - That a tide works toward the later frame's level, and that what it pours isn't set off against what it drains. Tests compare both with a plain version.
 - That a tide holds a street at its level, and that a basin outside it keeps what's below its rim.
 - That props pick up the current at their centers in about half a second, however slow it is, slide along walls, and ignore a prop that they already overlap. The check for what's in a prop's way is proved exact, but not the speed and height that it's given.
+- That a towed prop goes straight, at its speed, and arrives, even after it's been stranded or blocked. Tests compare a clear run with a plain straight line, to within 2 micrometers.
+- That a tow leaves the water alone, and that letting go of a free prop doesn't change its drift.
 - The currents in a frame, and which reason a refusal gives.
 - The C++ classes. They check each opening's and cue's `kind` on every call, since the C functions abort on one that they don't know.
 - That the built library's takes match bit for bit, on one thread or several, and under another rounding mode. That's been run only on x86-64.
