@@ -104,10 +104,10 @@ A tide that covers the whole street adds about a quarter. These were measured to
 Making or restoring a mark takes about as long as two frames of 10 cm cells. The time for floating props grows with the square of their number, to about 120 ms for 4,000. A towed prop costs about the same as a free one.
 
 ## What's proved
-These are about the Stet library, up to the C functions that it exports.
+These are about the Stet library, up to the C functions that it exports. Each frame is worked out in one or more short steps, and in each the openings run, the water flows and then the props move.
 
 **The scene and the cues**
-- A scene or a cue sheet is refused just when it's outside the limits in NOTES.md, and a refused sheet changes nothing.
+- A scene or a cue sheet is refused just when it's outside the limits in NOTES.md, and a refused sheet changes nothing. The exception is an unknown `kind`, on which the C functions abort. Only the C++ classes refuse that.
 - A new flood has the scene's ground, water, openings, barriers and props. A barrier stands between just those cells whose centers its line passes between.
 - `advance` gives each opening the rate, and each barrier the top, of the last cue on the sheet that names it for this frame. The others keep theirs. It doesn't change the ground, where the openings and barriers are, or a prop's size or draft.
 - Where barriers overlap, the highest is the one that counts, whatever the cues have been.
@@ -117,18 +117,18 @@ These are about the Stet library, up to the C functions that it exports.
 - From one frame to the next, the total changes by exactly what the frame says was poured and drained. Nothing is poured unless an inlet or a tide is open, or drained unless a drain or a tide is. A frame shows each cell's depth and surface, and their total is the one that it reports.
 - Each time that an opening runs, it changes only its own cells, each by one step's share of its rate or as much of that as the cell and a tide's level allow.
 - In each of the solver's steps, no cell gives away more than it held.
-- Take any set of dry cells, none of which is under an open inlet, or an open tide whose level is above its ground. It's still dry after a frame, unless in one of that frame's steps the surface in a cell beside it was above the ground and the barriers between. So no water gets in around the grid's edge, or at a corner. How high the water gets in that cell is only tested.
+- A dry basin stays dry until the water in a cell beside it tops its rim, or an inlet or a tide pours straight into it. A basin is any set of cells, and its rim is the ground and barriers around it. So no water gets in around the grid's edge, or at a corner.
 
 **The tides**
-- Each time that a tide runs, it takes no cell past its level, or further from it. The water flows after that, so how near the level a frame's surface is, is only tested.
+- Each time that a tide runs, it takes no cell past its level, or further from it. But the water flows after that, so a frame can show a cell past the level, and a tide that's just below a rim can still spill over it.
 - `advance` starts the move of the last level cue on the sheet that names a tide for this frame, from the tide's present level. Any other move goes on by one frame, whatever the rate and the sheet.
 - After k frames of d, the level has come k/d of the way, rounded toward the old level, and then it stays at the new one. A frame shows each tide's level.
 
 **The props**
-- A frame shows each prop in the scene's order. It's afloat if its underside clears all the ground and barriers under its footprint, and otherwise rests on the highest of them.
+- A frame shows each prop in the scene's order. It floats with its underside one draft below the surface at its center, if that clears all the ground and barriers under it. Otherwise it rests on the highest of them.
 - A frame doesn't move a prop sideways unless, in one of its steps, the water at the prop's center was as deep as its draft. A prop that's aground in a step stays put, and loses its speed.
-- All that a prop passes over in a step is at or below its underside. And take any set of cells that holds a whole prop. It still does after a frame, unless in one of that frame's steps the water there was high enough to lift the prop over its rim.
-- Two props that are apart stay apart.
+- A prop never passes through a wall: all that it passes over in a step is at or below its underside. One that's wholly in a basin stays there until the water is high enough to lift it over the rim.
+- Two props that don't overlap never will.
 
 **The tows**
 - `advance` gives each prop the spot and speed of the last tow cue on the sheet that names it for this frame, or lets it go if that speed is 0. The others keep their tows, whatever the sheet. A new flood has none.
@@ -139,12 +139,12 @@ These are about the Stet library, up to the C functions that it exports.
 **Marks**
 - Restoring a mark gives back exactly the flood that was marked, and advancing it with the same cues gives exactly the same flood again. That includes any move or tow that's under way.
 
-The rules about a whole frame speak of the deepest that each cell was during it. `Flood.peaks` records that for the proofs alone, so read the lines that set it as part of those claims.
+The rules about basins go by the highest that the water got in any of a frame's steps, which may be more than the frame shows. `Flood.peaks` records that for the proofs alone, so read the lines that set it as part of those claims. How high the water should get is only tested.
 
 ## What's only tested
 The proofs say what water and props can't do, and would hold if neither ever moved. These are left to tests:
 - That the water moves realistically, with its caps on speed and depth. Tests compare it with the textbook answers for a burst dam, a wave and a weir, and with a plain version of the solver.
-- That water does spill once it tops a curb or a barrier, and doesn't heap up behind it. The rate is checked only for a curb. A thin barrier passes up to 40% more than the formula for a broad weir.
+- That water does spill once it tops a curb or a barrier, and doesn't heap up behind it. Under a tide with a current, it can heap up by a few centimeters without spilling (see [REVIEWS.md](REVIEWS.md)). The rate of a spill is checked only for a curb. A thin barrier passes up to 40% more than the formula for a broad weir.
 - That the flood is nearly the same at any frame rate.
 - That each opening runs once a step, in the scene's order, and so passes its exact rate over a second.
 - That a tide works toward the later frame's level, and that what it pours isn't set off against what it drains. Tests compare both with a plain version.
