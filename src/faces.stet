@@ -236,15 +236,14 @@ simd fn accelerate_band(
 
     free = (pushed * physics.kept(speed, 0.5 * held)).clamp(-physics.top_speed, physics.top_speed)
 
-    upstream_head = min(if free > 0.0 { head_behind } else { head_ahead }, max_flowing_depth)
-    exact = free * F32(upstream_head) + rounding.copysign(free)
-    wanted = i32(exact.to_int_clamped(-max_flowing_depth, max_flowing_depth))
+    is_forward = pushed > 0.0
+    upstream_head = min(if is_forward { head_behind } else { head_ahead }, max_flowing_depth)
+    taker_depth = if is_forward { depths[i] } else { depths[behind] }
+    wanted = i32((free.abs() * F32(upstream_head) + rounding).to_int_clamped(0, max_flowing_depth))
+    units = min(wanted, most_allowed(upstream_head, taker_depth))
     is_moving = (upstream_head > 0) & (free.abs() > physics.least_speed)
     speeds[i - first] = if is_moving { free } else { 0.0 }
-    flows[i - first] = max(
-      min(wanted, most_allowed(head_behind, depths[i])),
-      -most_allowed(head_ahead, depths[behind]),
-    )
+    flows[i - first] = if is_forward { units } else { -units }
   }
 }
 
