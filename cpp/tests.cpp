@@ -3,6 +3,7 @@
 #include <cfenv>
 #include <cstdio>
 #include <cstdlib>
+#include <future>
 #include <numeric>
 #include <thread>
 
@@ -238,6 +239,77 @@ void a_gate_holds_until_its_cue() {
   }
 }
 
+// A river with a wall along one side. The middle barrier is a gap of 1 m.
+Scene river() {
+  Scene scene = flat_street(200, 60);
+  scene.water.resize(200 * 60);
+  std::fill_n(scene.water.begin(), 200 * 30, meter);
+  scene.openings = {{inlet, 0, 0, 10, 30, meter}, {drain, 190, 0, 10, 30, meter}};
+  scene.barriers = {{{0, 30}, {100, 30}, 2 * meter},
+                    {{100, 30}, {110, 30}, 2 * meter},
+                    {{110, 30}, {200, 30}, 2 * meter}};
+  return scene;
+}
+
+// The same river, with its columns and rows exchanged.
+Scene turned_river() {
+  Scene scene = river();
+  std::swap(scene.columns, scene.rows);
+  for (int cell = 0; cell < 60 * 200; cell++) scene.water[cell] = cell % 60 < 30 ? meter : 0;
+  scene.openings = {{inlet, 0, 0, 30, 10, meter}, {drain, 0, 190, 30, 10, meter}};
+  for (Barrier &barrier : scene.barriers) {
+    std::swap(barrier.from.column, barrier.from.row);
+    std::swap(barrier.to.column, barrier.to.row);
+  }
+  return scene;
+}
+
+// Lowers a river's gap at 120 s, and gives the liters beyond it at 150 s. Each take has a thread.
+std::shared_future<double> liters_spilled(Scene scene, int fps, int top) {
+  scene.frame_rate.frames = fps;
+  return std::async(std::launch::async, [=] {
+    limit_threads(1);
+    const std::vector<Cue> sheet = {set_top(120 * fps, 1, top)};
+    Flood flood(scene);
+    Frame frame;
+    while (frame.number() < 150 * fps) flood.advance(sheet, frame);
+
+    int64_t units = 0;
+    for (int cell = 0; cell < 200 * 60; cell++) {
+      if ((scene.columns == 200 ? cell / 200 : cell % 60) >= 30) units += frame.depth()[cell];
+    }
+    return units * 1e-5;
+  });
+}
+
+void a_river_spills_over_a_low_wall_at_any_frame_rate() {
+  Scene still = river();
+  still.openings.clear();
+  std::fill_n(still.water.begin(), 200 * 30, 994 * mm);
+  const auto from_still = liters_spilled(still, 50, 98 * cm);
+  const auto takes = {liters_spilled(river(), 50, 98 * cm), liters_spilled(river(), 60, 98 * cm),
+                      liters_spilled(river(), 250, 98 * cm),
+                      liters_spilled(turned_river(), 50, 98 * cm)};
+
+  EXPECT(85 <= from_still.get() && from_still.get() <= 115);
+  for (const auto &take : takes) {
+    EXPECT(50 <= take.get() && take.get() <= 120);
+    for (const auto &other : takes) EXPECT(take.get() <= 1.05 * other.get());
+  }
+}
+
+void a_river_spills_over_a_curb_at_any_frame_rate() {
+  Scene scene = river();
+  std::fill_n(scene.ground.begin() + 200 * 30 + 100, 10, 98 * cm);
+  const auto takes = {liters_spilled(scene, 50, 0), liters_spilled(scene, 60, 0),
+                      liters_spilled(scene, 250, 0)};
+
+  for (const auto &take : takes) {
+    EXPECT(take.get() >= 40);
+    for (const auto &other : takes) EXPECT(take.get() <= 1.05 * other.get());
+  }
+}
+
 void a_wave_lifts_a_bin_and_carries_it() {
   Scene scene = flat_street(80, 5);
   scene.openings = {{.kind = inlet, .column = 0, .row = 0, .columns = 2, .rows = 5, .rate = meter}};
@@ -402,6 +474,8 @@ int main() {
   a_bad_cue_is_refused();
   an_unknown_kind_is_refused();
   a_gate_holds_until_its_cue();
+  a_river_spills_over_a_low_wall_at_any_frame_rate();
+  a_river_spills_over_a_curb_at_any_frame_rate();
   a_wave_lifts_a_bin_and_carries_it();
   a_take_repeats_bit_for_bit();
   several_threads_replay_one_mark_at_once();
