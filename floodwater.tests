@@ -1,3 +1,4 @@
+import math { pi }
 import sim
 import ./src/barriers { Corner }
 import ./src/cues { LevelChange, RateChange, TopChange, TowChange }
@@ -349,6 +350,111 @@ test "as much spills over sandbags in slow motion as at 25 frames a second" {
   })
 
   expect (F64(spilled[1]) / F64(spilled[0])).is_near(1.0, 0.01)
+}
+
+// Four columns of water behind a wall, and four of lower water beyond it. Barrier 0 is a gap in the
+// wall, from row 8 on. Times are in beats, which last a second for each meter of a cell's width.
+type Weir {
+  cell_size: Int,
+  depth: Int,
+  gap: Int,
+  top: Int,
+  is_curb: Bool = false,
+  openings: List<Opening> = [],
+}
+
+// How a scene is laid on the grid.
+data Layout { axis: Axis, is_mirrored: Bool }
+
+fn Layout.column(self, column: Int) -> Int {
+  if @is_mirrored { 7 - column } else { column }
+}
+
+fn Layout.cell(self, column: Int, row: Int) -> Int {
+  if @axis == :x { row * 8 + @column(column) } else { @column(column) * 16 + row }
+}
+
+fn Weir.flood(self, layout: Layout, frames: Int) -> Flood {
+  var street = Street { ..Street(8, 16), cell_size: @cell_size }
+  street.frame_rate.frames = frames
+  street.water = List.filled(128, i32(@depth))
+  for cell in 0..128 {
+    column = layout.column(cell % 8)
+    if column >= 4 { street.ground[cell] = i32(-2 * @depth) }
+    if column == 4 and @is_curb { (street.ground[cell], street.water[cell]) = (i32(@top), 0) }
+  }
+
+  street.barriers = [(8, 8 + @gap), (0, 8), (8 + @gap, 16)].map(
+    ((from, to)) => barrier((4, from), (4, to), 100 * meter)
+  )
+  street.openings = @openings.map(it => Opening {
+    ..it,
+    column: min(layout.column(it.column), layout.column(it.column + it.columns - 1)),
+  })
+
+  street.flood_along(layout.axis)
+}
+
+// Turns the openings up over 30 beats, and lowers the gap on the 40th. Returns the units that spill
+// in the next 20, and what the formula for a broad weir gives for the surfaces that the frames
+// show.
+fn Weir.spill(self, layout: Layout, frames: Int = 50) -> (F64, F64) {
+  var flood = @flood(layout, frames)
+  beat = frames * @cell_size / meter
+  for n in 1..=40 {
+    share = 0.5 - 0.5 * (F64(min(n, 30)) * pi / 30.0).cos()
+    sheet = List.filled_by(@openings.size, i => {
+      set_rate((n - 1) * beat, i, (F64(@openings[i].rate) * share).to_int_clamped(0, 1000 * meter))
+    })
+
+    _ = flood.run(beat, sheet)
+  }
+
+  before = flood.frame()
+  var formula = 0.0
+  for _ in 0..20 * beat {
+    frame = flood.run(1, [set_top(40 * beat, 0, @top)])
+    for row in 8..8 + @gap {
+      head = F64(max(frame.surface[layout.cell(3, row)] - @top, 0)) / F64(meter)
+      formula += 1.705 * head.pow(1.5) * F64(meter * meter / @cell_size) / F64(frames)
+    }
+  }
+
+  after = flood.frame()
+  beyond = List.filled_by(64, k => layout.cell(4 + k % 4, k / 4))
+  (F64(beyond.sum(cell => Int(after.depth[cell]) - before.depth[cell])), formula)
+}
+
+// Expects the spill to be about what the frames would have a viewer expect, at two frame rates.
+fn Weir.expect_spill(self, layout: Layout, other_frames: Int) {
+  (spilled, formula) = @spill(layout)
+  expect 0.5 * formula <= spilled <= 1.5 * formula
+  expect @spill(layout, other_frames).0.is_near(spilled, 0.05 * spilled)
+}
+
+// An inlet and a drain that make a current along three columns, in micrometers a second.
+fn Weir.current(self, column: Int, speed: Int) -> List<Opening> {
+  rate = speed.abs() * @depth / @cell_size
+  (source, sink) = if speed > 0 { (0, 15) } else { (15, 0) }
+  inlet = Opening { kind: :inlet, column, row: source, columns: 3, rows: 1, rate }
+  [inlet, Opening { ..inlet, kind: :drain, row: sink }]
+}
+
+type WeirDepth = Int where 500_000 <= it <= 3_000_000
+type Gap = Int where 1 <= it <= 4
+type Current = Int where -1_000_000 <= it <= 1_000_000
+
+test "a current on either side of a rim leaves the spill as it would be from still water" (
+  depth: WeirDepth,
+  gap: Gap,
+  is_curb: Bool,
+  currents: (Current, Current),
+  layout: Layout,
+) {
+  (cell_size, other_frames) = sim.one_of([(meter / 10, 60), (meter / 10, 500), (meter / 2, 24)])
+  var weir = Weir { cell_size, depth, gap, top: depth - 30_000, is_curb }
+  weir.openings = weir.current(1, currents.0) + weir.current(5, currents.1)
+  weir.expect_spill(layout, other_frames)
 }
 
 test "a cue opens a gate, and another shuts it" {
