@@ -211,14 +211,27 @@ simd fn accelerate_band(
     sill = max(max(ground[behind], ground[i]), crests[i])
     head_behind = head(ground[behind], depths[behind], sill)
     head_ahead = head(ground[i], depths[i], sill)
+    heads = head_behind + head_ahead
 
-    // Water that runs in from each side brings its speed with it. These are all doubled.
-    from_behind = F32(max(now.flows[behind] + now.flows[i], 0))
-    from_ahead = F32(max(-now.flows[i + along] - now.flows[i], 0))
-    from_left = F32(max(cross_flows[behind] + cross_flows[i], 0))
-    from_right = F32(max(-cross_flows[behind + across] - cross_flows[i + across], 0))
+    // A face is a rim if most of the water beside it is below its sill, or if its barrier stands
+    // out of the water on one side. The currents below a rim don't cross it, so they mustn't hold
+    // back the sheet that does.
+    lower_surface = min(ground[behind] + depths[behind], ground[i] + depths[i])
+    is_rim = (depths[behind] + depths[i] - heads > heads) | (crests[i] > lower_surface)
+
+    // Water that runs in from each side brings its speed with it. At a rim, only as much counts as
+    // crosses: that much in line with the face, and up to that from the left and the right. These
+    // are all doubled.
+    crossing = 2 * now.flows[i]
+    more_behind = if is_rim { 0 } else { now.flows[behind] - now.flows[i] }
+    more_ahead = if is_rim { 0 } else { now.flows[i + along] - now.flows[i] }
+    most = max(i32(crossing.abs()), if is_rim { 0 } else { max_flowing_depth })
+    from_behind = F32(max(crossing + more_behind, 0))
+    from_ahead = F32(max(-crossing - more_ahead, 0))
+    from_left = F32((cross_flows[behind] + cross_flows[i]).clamp(0, most))
+    from_right = F32((-cross_flows[behind + across] - cross_flows[i + across]).clamp(0, most))
     inflow = (from_behind + from_ahead) + (from_left + from_right)
-    held = F32(max(head_behind + head_ahead, 1))
+    held = F32(max(heads, 1))
     per_held = 1.0 / if inflow > held { inflow } else { held }
 
     at = i + across

@@ -1,7 +1,7 @@
 // Compares the solver with a plain version, which finds each neighbor by its column and row.
 
 import sim
-import ./water { Water }
+import ./water as grid { Water }
 
 type Place = (Int, Int)
 
@@ -13,6 +13,7 @@ const directions: [Place; 2] = [(1, 0), (0, 1)]
 type Plain {
   ground: Map<Place, Int>,
   depths: Map<Place, Int>,
+  barriers: Map<Face, Int> = Map(),
   speeds: Map<Face, F32> = Map(),
   flows: Map<Face, Int> = Map(),
 
@@ -35,19 +36,29 @@ fn Plain.flow(self, place: Place, direction: Place) -> Int { @flows.get((place, 
 fn Plain.crossing(self, physics: Physics, rounding: F32, ahead: Place, along: Place) -> (F32, Int) {
   across = (along.1, along.0)
   behind = moved(ahead, along, -1)
-  sill = max(@ground[behind], @ground[ahead])
+  top = @barriers.get((ahead, along)) else open
+  sill = max(max(@ground[behind], @ground[ahead]), top)
   head_behind = max(@ground[behind] + @depths[behind] - sill, 0)
   head_ahead = max(@ground[ahead] + @depths[ahead] - sill, 0)
 
   (beyond, left, right) =
     (moved(ahead, along, 1), moved(ahead, across, -1), moved(ahead, across, 1))
-  inflows = [
-    @flow(behind, along) + @flow(ahead, along),
-    -@flow(beyond, along) - @flow(ahead, along),
+  is_rim = 2 * (head_behind + head_ahead) < @depths[behind] + @depths[ahead]
+    or [behind, ahead].any(place => @ground[place] + @depths[place] < top)
+
+  flow = @flow(ahead, along)
+  sideways = [
     @flow(behind, across) + @flow(ahead, across),
     -@flow(moved(behind, across, 1), across) - @flow(right, across),
-  ].map(units => F32(max(units, 0)))
+  ]
 
+  counted = if is_rim {
+    [2 * flow, -2 * flow, min(sideways[0], 2 * flow.abs()), min(sideways[1], 2 * flow.abs())]
+  } else {
+    [@flow(behind, along) + flow, -@flow(beyond, along) - flow, sideways[0], sideways[1]]
+  }
+
+  inflows = counted.map(units => F32(max(units, 0)))
   held = F32(max(head_behind + head_ahead, 1))
   per_held = 1.0 / max(held, (inflows[0] + inflows[1]) + (inflows[2] + inflows[3]))
   speed = @speed(ahead, along)
@@ -75,7 +86,7 @@ fn Plain.crossing(self, physics: Physics, rounding: F32, ahead: Place, along: Pl
 }
 
 fn Plain.stepped(self, physics: Physics, rounding: F32) -> Plain {
-  var next = Plain { ground: @ground, depths: @depths }
+  var next = Plain { ground: @ground, depths: @depths, barriers: @barriers }
   for ahead, _ in @ground {
     for along in directions {
       behind = moved(ahead, along, -1)
@@ -93,13 +104,26 @@ fn Plain.stepped(self, physics: Physics, rounding: F32) -> Plain {
   next
 }
 
-fn agrees_with_plain(columns: Int, rows: Int, cells: [(Height, Depth)], steps: Int) -> Bool {
+// `tops` puts a barrier on one face of each cell.
+fn agrees_with_plain(
+  columns: Int,
+  rows: Int,
+  cells: [(Height, Depth)],
+  steps: Int,
+  tops: [Height] = [],
+) -> Bool {
   physics = Physics.new(meter / 10, 0.005)
   var water = Water.new(columns, rows, cells.map(it => it.0), cells.map(it => it.1))
   var plain = Plain { ground: Map(), depths: Map() }
   for i, (height, depth) in cells {
     plain.ground[(i % columns, i / columns)] = height
     plain.depths[(i % columns, i / columns)] = depth
+  }
+
+  for i, top in tops {
+    (column, row) = (i % columns, i / columns)
+    water.raise_face(grid.Face { crossed_by: if i % 2 == 0 { :x } else { :y }, column, row }, top)
+    plain.barriers[((column, row), directions[i % 2])] = top
   }
 
   for step in 0..steps {
@@ -119,6 +143,9 @@ test "it agrees with the plain version on a street" (columns: Side, rows: Side) 
     _ => (Height(Sim.below(300_000)), Depth(Sim.below(2) * Sim.below(meter))),
   )
   expect agrees_with_plain(columns, rows, cells, 20)
+
+  tops = List.filled_by(columns * rows, _ => Height(Sim.below(800_000)))
+  expect agrees_with_plain(columns, rows, cells, 20, tops)
 }
 
 test "it agrees with the plain version at any height and depth" (cells: [(Height, Depth); 12]) {
