@@ -1,6 +1,7 @@
 // Tests the built library through floodwater.hpp.
 #include <algorithm>
 #include <cfenv>
+#include <cmath>
 #include <cstdio>
 #include <cstdlib>
 #include <future>
@@ -196,6 +197,42 @@ void a_tow_holds_a_bin_in_a_stream_and_leaves_the_water_alone() {
     EXPECT(std::ranges::equal(frame.current_y(), uncued_frame.current_y()));
   }
   EXPECT(frame.props()[0].x > 6 * meter);
+}
+
+// Tows a bin past the end of a wall, toward x = 25 m. Returns its pose in each frame.
+std::vector<Pose> track_past_a_wall(int spot_y) {
+  Scene scene = flat_street(300, 80);
+  scene.water.assign(300 * 80, meter);
+  scene.barriers = {{{50, 0}, {50, 40}, 2 * meter}};
+  scene.props = {{2 * meter, 420 * cm, 60 * cm, 60 * cm, 8 * cm}};
+  const std::vector<Cue> sheet = {set_tow(0, 0, 25 * meter, spot_y, meter)};
+
+  Flood flood(scene);
+  Frame frame;
+  std::vector<Pose> poses;
+  for (flood.read(frame); frame.number() <= 1300; flood.advance(sheet, frame)) {
+    poses.push_back(frame.props()[0]);
+  }
+  return poses;
+}
+
+void a_tow_that_clips_a_wall_arrives_on_time() {
+  for (int spot_y : {431 * cm, 430 * cm}) {
+    const std::vector<Pose> poses = track_past_a_wall(spot_y);
+    for (size_t number = 1; number < poses.size(); number++) {
+      const Pose was = poses[number - 1], now = poses[number];
+      EXPECT(std::hypot(now.x - was.x, now.y - was.y) <= 20'002);
+      EXPECT(now.x <= 470 * cm || now.y >= 430 * cm);
+      if (number >= 1165) EXPECT(now.x == 25 * meter && now.y == spot_y);
+    }
+  }
+}
+
+void a_tow_stays_against_a_wall_once_it_is_level_with_its_spot() {
+  const std::vector<Pose> poses = track_past_a_wall(425 * cm);
+  for (const Pose &pose : std::span(poses).subspan(150)) {
+    EXPECT(pose.y == 425 * cm && 469 * cm <= pose.x && pose.x <= 470 * cm);
+  }
 }
 
 void a_bad_cue_is_refused() {
@@ -471,6 +508,8 @@ int main() {
   a_tide_tops_sandbags_and_leaves_a_pond_behind_them();
   a_tide_over_the_road_holds_a_meter_and_floats_a_car();
   a_tow_holds_a_bin_in_a_stream_and_leaves_the_water_alone();
+  a_tow_that_clips_a_wall_arrives_on_time();
+  a_tow_stays_against_a_wall_once_it_is_level_with_its_spot();
   a_bad_cue_is_refused();
   an_unknown_kind_is_refused();
   a_gate_holds_until_its_cue();
