@@ -1317,6 +1317,49 @@ test "a tow keeps to a plain straight line, at any speed, cell size and frame ra
   }
 }
 
+type Obstacle = barrier | curb | prop
+
+test "a blocked tow slides at its whole speed until it's level with its spot" (
+  obstacle: Obstacle,
+  axis: Axis,
+  is_backward: Bool,
+  places: (Thousandths, Thousandths),
+  speed: Speed,
+) {
+  (cell_size, frames) = each((1000, 1000), (100_000, 60), (100_000, 1_000_000), (1000 * meter, 1))
+
+  // The prop is a speck that touches column 2, which is shut off. Its spot is on the other side.
+  scale = max(1, cell_size / 500 / 10.pow(Sim.below(5)))
+  (start, end) = (places.0 * scale, places.1 * scale)
+  (x, spot_x) = if is_backward { (3 * cell_size, 0) } else { (2 * cell_size - 1, 4 * cell_size) }
+  var street = Street { ..pond(5, 3, 0, 0), cell_size }
+  street.frame_rate.frames = frames
+  street.props = [Prop { x, y: start, size_x: 1, size_y: 1, draft: 1 }]
+  match obstacle {
+    :barrier => street.barriers = [2, 3].map(column => barrier((column, 0), (column, 3), meter))
+    :curb => for cell in [2, 7, 12] { (street.ground[cell], street.water[cell]) = (1_000_000, 0) }
+    :prop => street.props.push(Prop {
+      x: 5 * cell_size / 2,
+      y: 3 * cell_size / 2,
+      size_x: cell_size,
+      size_y: 3 * cell_size,
+      draft: meter,
+    })
+  }
+
+  var flood = street.flood_along(axis)
+  for number, pose in flood.track(30, [tow_along(axis, 0, spot_x, speed, across: end)]) {
+    gone = F64(speed * number) / F64(frames)
+    slid = (pose.along(if axis == :x { :y } else { :x }) - start) * if end < start { -1 } else { 1 }
+    expect pose.along(axis) == x
+    expect if gone >= F64((end - start).abs() + 2) {
+      slid == (end - start).abs()
+    } else {
+      F64(slid).is_near(min(gone, F64((end - start).abs())), 2.0)
+    }
+  }
+}
+
 // A small street that has one of everything, with rates that leave remainders.
 fn busy_street() -> Street {
   Street {
