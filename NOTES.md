@@ -50,7 +50,7 @@ Props
 Tows
 - From its cue's frame on, a tow moves a floating prop in place of the current. The prop heads straight for the spot at the cue's speed, with no run-up.
 - It stops with its center exactly on the spot, and stays there however the water flows. It still rises and falls with the water.
-- A towed prop that's aground waits. One that's blocked along one axis keeps the part of its speed that's along the other. So it slides, but only until it's level with the spot, and it doesn't look for a way around. Once it's free, it heads straight for the spot from where it is, and doesn't make up the time.
+- A towed prop that's aground waits. One that's blocked along one axis slides along the other at the tow's whole speed, until it's free or level with the spot. It doesn't look for a way around. Once it's free, it heads straight for the spot from where it is, and doesn't make up the time.
 - A tow lasts until the next tow cue for that prop, even if its own cue is taken off the sheet.
 - A speed of 0 lets the prop go, and that cue's spot is ignored. The prop then picks up the current from rest. If it wasn't being towed before that frame, the cue does nothing.
 

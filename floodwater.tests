@@ -1253,6 +1253,16 @@ test "a towed prop slides off the end of a wall, and then heads for its spot" {
   expect poses[150].place() == (1_800_000, 1_800_000)
 }
 
+test "a sliding tow gets into a lane that has less room to spare than a step" {
+  axis = each(Axis.all)
+  var street = pond(30, 3, 150_000, 52_500)
+  street.props[0].size_y = 98_000
+  street.barriers = [barrier((2, 0), (2, 1), meter), barrier((0, 2), (5, 2), meter)]
+  var flood = street.flood_along(axis)
+  poses = flood.track(160, [tow_along(axis, 0, 2_900_000, meter, across: 250_000)])
+  expect poses[160].along(axis) == 2_900_000
+}
+
 test "of two props that are towed to one spot, the second stops against the first" {
   var street = pond(20, 1, 150_000, 50_000)
   street.props.push(crate(1_500_000, 100_000, 50_000))

@@ -4,7 +4,7 @@ import ./pace { Pace }
 import ./problem { Problem }
 import ./tows { Tow }
 import ./units { Area, CellSize, Distance, max_depth, meter }
-import ./water { Direction, Water, has_each_cell, stays_within }
+import ./water { Direction, Water, has_each_cell, part_is_clear, stays_within }
 
 // Something that floats, such as a bin or a car. Its footprint is a rectangle that doesn't turn.
 pub data Prop {
@@ -41,6 +41,13 @@ fn Span.overlaps(self, other: Span) -> Bool {
   claim result == (max(@start, other.start) < min(@end, other.end))
 
   @start < other.end and other.start < @end
+}
+
+// Returns all that it could cover after a move of up to `reach`, within `0..limit`.
+fn Span.widened(self, reach: CellSize, limit: Distance) -> Span {
+  proved require @end <= limit
+
+  Span { start: max(@start - reach, 0), end: min(@end + reach, limit) }
 }
 
 // Returns none unless the span lies within `0..limit`.
@@ -376,25 +383,30 @@ fn Body.drifted(self, edit tow: Tow?, all: [Body], water: Water, pace: Pace) -> 
   }
 
   // All that it passes over, along x and then along y, is at or below its keel.
-  claim result.footprint == @footprint or {
-    corner = Footprint { x: result.footprint.x, y: @footprint.y }
-    keel = @keel(water, pace.cell_size)
-    is_clear_between(@footprint, corner, keel, water, pace.cell_size)
-      and is_clear_between(corner, result.footprint, keel, water, pace.cell_size)
-  }
+  claim result.footprint == @footprint
+    or is_clear_way(
+      @footprint,
+      result.footprint,
+      @keel(water, pace.cell_size),
+      water,
+      pace.cell_size,
+    )
 
   cell_size = pace.cell_size
   pose = @pose(water, cell_size)
   if not pose.is_afloat { return Body { footprint: @footprint, draft: @draft } }
 
-  ((x_step, x_glide), (y_step, y_glide)) = if edit tow is some(active) {
-    (x_pull, y_pull) = active.pull(pose.x, pose.y, pace)
-    ((x_pull, Glide {}), (y_pull, Glide {}))
-  } else {
-    grip = F32(pace.step_seconds() / (pace.step_seconds() + lag_seconds))
-    (x_current, y_current) = water.current_at(@footprint.center_cell(water, cell_size))
-    (@x_glide.carried(x_current, grip, cell_size), @y_glide.carried(y_current, grip, cell_size))
+  if edit tow is some(active) {
+    return Body {
+      footprint: towed(@footprint, edit active, pose.z, all, water, pace),
+      draft: @draft,
+    }
   }
+
+  grip = F32(pace.step_seconds() / (pace.step_seconds() + lag_seconds))
+  (x_current, y_current) = water.current_at(@footprint.center_cell(water, cell_size))
+  (x_step, x_glide) = @x_glide.carried(x_current, grip, cell_size)
+  (y_step, y_glide) = @y_glide.carried(y_current, grip, cell_size)
 
   // Each axis is tried by itself, so a prop slides along what it can't pass.
   var next = Body { footprint: @footprint, draft: @draft }
@@ -407,6 +419,60 @@ fn Body.drifted(self, edit tow: Tow?, all: [Body], water: Water, pace: Pace) -> 
   }
 
   next
+}
+
+// Returns where one step of a tow takes a footprint that's afloat.
+fn towed(
+  from: Footprint,
+  edit tow: Tow,
+  keel: Int,
+  all: [Body],
+  water: Water,
+  pace: Pace,
+) -> Footprint {
+  proved require from.is_on(water, pace.cell_size)
+  claim result.is_on(water, pace.cell_size) and result.is_sized_as(from)
+  claim (tow.x, tow.y, tow.speed) == old (tow.x, tow.y, tow.speed)
+  claim tow.is_neared(from.center(), result.center())
+  claim result == from or is_clear_way(from, result, keel, water, pace.cell_size)
+  claim every other in all {
+    if other.footprint.overlaps(result) { other.footprint.overlaps(from) }
+  }
+
+  claim every pen: Set<Int> {
+    if from.is_in(pen, water, pace.cell_size) and water.encloses(pen, keel) {
+      result.is_in(pen, water, pace.cell_size)
+    }
+  }
+
+  (x, y, cell_size) = (from.x.center(), from.y.center(), pace.cell_size)
+
+  // A step may be tried three ways, so the long search of all the props is done just once.
+  reach = Footprint {
+    x: from.x.widened(cell_size, water.columns * cell_size),
+    y: from.y.widened(cell_size, water.rows * cell_size),
+  }
+
+  near = all.filter(other => other.footprint.overlaps(reach))
+
+  var sliding = copy tow
+  (x_step, y_step) = tow.pull(x, y, pace)
+  after_x = slid(from, :x, x_step, keel, near, water, cell_size)
+  after_y = slid(after_x else from, :y, y_step, keel, near, water, cell_size)
+
+  // If just one axis is blocked, the step is taken again as if the prop had no way to go along that
+  // one, which leaves the whole speed for the other. If there's no room for that, the first try
+  // stands.
+  whole_step = if after_x is none and after_y is not none and y != tow.y {
+    slid(from, :y, sliding.pull(tow.x, y, pace).1, keel, near, water, cell_size)
+  } else if after_y is none and after_x is not none and x != tow.x {
+    slid(from, :x, sliding.pull(x, tow.y, pace).0, keel, near, water, cell_size)
+  } else {
+    none
+  }
+
+  if whole_step is not none { tow = sliding }
+  whole_step else after_y else after_x else from
 }
 
 // The least footprint that covers two others.
@@ -427,6 +493,21 @@ spec fn is_clear_between(
   require from.is_on(water, cell_size), to.is_on(water, cell_size)
 
   water.is_clear(from.joined(to).area(cell_size), keel)
+}
+
+// Whether nothing's above `keel` on the way along x, and then along y.
+spec fn is_clear_way(
+  from: Footprint,
+  to: Footprint,
+  keel: Int,
+  water: Water,
+  cell_size: CellSize,
+) -> Bool {
+  require from.is_on(water, cell_size), to.is_on(water, cell_size)
+
+  corner = Footprint { x: to.x, y: from.y }
+  is_clear_between(from, corner, keel, water, cell_size)
+    and is_clear_between(corner, to, keel, water, cell_size)
 }
 
 // None if that would be off any grid.
@@ -481,6 +562,7 @@ fn slid(
           none
         }
 
+  claim if result is some(to) { is_clear_way(from, to, keel, water, cell_size) }
   claim if result is some(to) {
     every pen: Set<Int> {
       if from.is_in(pen, water, cell_size) and water.encloses(pen, keel) {
@@ -514,5 +596,12 @@ fn slid(
     stays_within(water, from.area(cell_size), path.area(cell_size), pen, keel)
   }
 
+  proof part_is_clear(water, path.area(cell_size), from.area(cell_size), keel)
+  proof part_is_clear(
+    water,
+    path.area(cell_size),
+    from.with_span(direction, after).area(cell_size),
+    keel,
+  )
   from.with_span(direction, after)
 }

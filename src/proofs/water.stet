@@ -7,6 +7,17 @@ pub proof fn has_each_cell(water: Water, area: Area, pen: Set<Int>, column: Int,
   claim pen.has(row * water.columns + column)
 }
 
+pub proof fn part_is_clear(water: Water, area: Area, inner: Area, level: Int) {
+  require area.right <= water.columns, area.bottom <= water.rows, water.is_clear(area, level)
+  require area.left <= inner.left, inner.right <= area.right
+  require area.top <= inner.top, inner.bottom <= area.bottom
+  claim water.is_clear(inner, level)
+
+  prove every row in inner.top..inner.bottom { water.is_row_clear(inner, row, level) } by {
+    prove water.is_row_clear(area, row, level)
+  }
+}
+
 // Widening an area by a cell can't take it out of a pen without taking in some of the pen's rim.
 pub proof fn stays_within(water: Water, area: Area, wider: Area, pen: Set<Int>, level: Int) {
   require wider.right <= water.columns, wider.bottom <= water.rows, wider.widens(area)
