@@ -6,6 +6,7 @@
 #include <cstdlib>
 #include <future>
 #include <numeric>
+#include <optional>
 #include <thread>
 
 #include "floodwater.hpp"
@@ -155,6 +156,43 @@ void a_tide_tops_sandbags_and_leaves_a_pond_behind_them() {
   EXPECT(half_is_between(50, 99 * cm, 101 * cm));
   while (frame.number() < 5000) flood.advance(sheet, frame);
   EXPECT(half_is_between(50, 80 * cm, 81 * cm) && half_is_between(0, 0, mm - 1));
+}
+
+// Runs a river at sandbags of 80 cm, and then raises a tide to 79 cm. Returns the first frame that
+// shows water above them, and the first that shows any beyond them.
+std::pair<std::optional<int64_t>, std::optional<int64_t>> sandbags_under_a_tide(
+    int inlet_rate, int tide_rate, int rise_frames) {
+  Scene scene = flat_street(200, 40);
+  scene.barriers = {{{150, 0}, {150, 40}, 80 * cm}};
+  scene.openings = {{inlet, 0, 0, 5, 40, inlet_rate}, {tide, 0, 0, 150, 40, 0, 20 * cm}};
+  const std::vector<Cue> sheet = {set_rate(300, 0, 0), set_rate(300, 1, tide_rate),
+                                  set_level(300, 1, 79 * cm, rise_frames)};
+
+  Flood flood(scene);
+  Frame frame;
+  std::optional<int64_t> above, wet;
+  while (frame.number() < 1500) {
+    flood.advance(sheet, frame);
+    for (int row = 0; row < 40; row++) {
+      if (!above && frame.surface()[row * 200 + 149] > 801 * mm) above = frame.number();
+      if (!wet && frame.depth()[row * 200 + 150] > 0) wet = frame.number();
+    }
+  }
+  return {above, wet};
+}
+
+void a_tide_keeps_a_current_below_the_sandbags() {
+  for (int inlet_rate : {50 * cm, meter}) {
+    for (int tide_rate : {10 * meter, 1000 * meter}) {
+      const auto [above, wet] = sandbags_under_a_tide(inlet_rate, tide_rate, 250);
+      EXPECT(!above && !wet);
+    }
+  }
+}
+
+void a_wave_that_outruns_a_lower_tide_still_spills() {
+  const auto [above, wet] = sandbags_under_a_tide(meter, 10 * meter, 100);
+  EXPECT(above && wet && *wet <= *above + 10);
 }
 
 void a_tide_over_the_road_holds_a_meter_and_floats_a_car() {
@@ -506,6 +544,8 @@ int main() {
   a_tide_starts_at_its_level();
   the_longest_move_arrives_on_its_frame();
   a_tide_tops_sandbags_and_leaves_a_pond_behind_them();
+  a_tide_keeps_a_current_below_the_sandbags();
+  a_wave_that_outruns_a_lower_tide_still_spills();
   a_tide_over_the_road_holds_a_meter_and_floats_a_car();
   a_tow_holds_a_bin_in_a_stream_and_leaves_the_water_alone();
   a_tow_that_clips_a_wall_arrives_on_time();
