@@ -457,6 +457,29 @@ test "a current on either side of a rim leaves the spill as it would be from sti
   weir.expect_spill(layout, other_frames)
 }
 
+type Inflow = Int where 0 <= it <= 1_000_000
+type Freeboard = Int where 0 <= it <= 50_000
+
+test "where a current ends in a tide at a rim, water spills just if the frames show it above" (
+  depth: WeirDepth,
+  speed: Inflow,
+  freeboard: Freeboard,
+  is_over: Bool,
+  is_curb: Bool,
+  layout: Layout,
+) {
+  (cell_size, frames) = sim.one_of([(meter / 10, 50), (meter / 10, 500), (meter / 2, 24)])
+  top = if is_over { depth - 20_000 - freeboard } else { depth + freeboard }
+
+  rate = speed * depth / cell_size
+  source = Opening { ..opening_at(:inlet, 0, rate), rows: 16 }
+  tide = Opening { ..tide_over(1, 16, depth, 1000 * meter), column: 3 }
+  weir = Weir { cell_size, depth, gap: 4, top, is_curb, openings: [source, tide] }
+  (spilled, formula) = weir.spill(layout, frames)
+  expect (spilled > 0.0) == (formula > 0.0)
+  expect (spilled > 0.0) == is_over
+}
+
 test "a cue opens a gate, and another shuts it" {
   var street = Street { ..Street(1, 4), water: [500_000, 500_000, 0, 0] }
   street.barriers = [barrier((0, 2), (1, 2), meter)]
