@@ -26,7 +26,7 @@ Water
 Tides
 - Each time that a tide runs, it pours into each of its cells whose surface is below its level, and drains each whose surface is above. It changes a cell by as much as an inlet or a drain of its rate would, but stops at the level. A cell whose ground is at or above the level drains until it's dry.
 - It changes only its own cells. A basin inside its rectangle fills, as under an inlet. One outside fills only over its rim, and keeps what's below that.
-- The water flows after the openings have run, so a wave can still carry a tide's cell past the level.
+- The openings run after the water has flowed, so a frame shows a tide's cell at its level unless a wave outruns the tide's rate, or a later opening changes the cell. A wave that does so spills over any rim that it tops.
 - A frame counts what a tide pours as poured, and what it takes as drained. One isn't set off against the other.
 - A level cue for frame n, with a length of d, starts a move from the level at frame n. The level at frame n + k is that plus k/d of the difference, rounded toward the old level, and from frame n + d on it's the new one.
 - Between two frames, a tide works toward the later frame's level, so a length of 1 acts at once.

@@ -103,7 +103,8 @@ pub type Flood {
   frame_number: Int = 0,
   exchange: Exchange = Exchange {},
 
-  // The deepest that each cell has been in any step of the last frame. Only claims read this.
+  // The deepest that each cell has been at either end of any step of the last frame. Only claims
+  // read this.
   peaks: ProofOnly<List<Depth>>,
 }
   claim @peaks.size == @water.depths.size
@@ -244,8 +245,9 @@ export fn Flood.advance(edit self, sheet: [Cue]) fails Problem uses nothing {
   @frame_number += 1
 }
 
-// One of a frame's steps: the openings pass their water, it flows, and then the props drift. Each
-// claim is this step's part of one on `advance`.
+// One of a frame's steps: the water flows, the openings pass theirs, and then the props drift. In
+// that order, the surface that a frame shows is the one that flows next, so what's seen above a rim
+// spills. Each claim is this step's part of one on `advance`.
 fn Flood.step(edit self, physics: Physics) {
   claim @water.total() - @exchange.net() == (old @water).total() - (old @exchange).net()
   claim @exchange.follows(old @exchange, @valves)
@@ -266,20 +268,21 @@ fn Flood.step(edit self, physics: Physics) {
   claim props.have_neared_spots(@bodies, old @bodies, @towing)
   claim props.are_still_if_towed(@bodies, @towing)
 
+  @peaks = proof_only(rims.deeper_of(@peaks, @water.depths))
+  spec before = @water
+  @water.step(physics)
+  spec flowed = @water
   openings.run(edit @valves, @pace, edit @water, edit @exchange)
   @peaks = proof_only(rims.deeper_of(@peaks, @water.depths))
-  spec poured = @water
-  @water.step(physics)
-  @peaks = proof_only(rims.deeper_of(@peaks, @water.depths))
   prove every basin: Set<Int> {
-    if rims.is_dry(basin, poured) and rims.keeps_out(basin, @walls, poured, @peaks) {
-      rims.is_dry(basin, @water)
+    if rims.is_dry(basin, before) and rims.keeps_out(basin, @walls, before, @peaks) {
+      rims.is_dry(basin, flowed)
     }
   } by {
-    prove every cell in 0..poured.depths.size {
-      if basin.has(cell) { not poured.spills_into(cell) }
+    prove every cell in 0..before.depths.size {
+      if basin.has(cell) { not before.spills_into(cell) }
     } by {
-      rims.nothing_spills(basin, @walls, poured, @peaks, cell)
+      rims.nothing_spills(basin, @walls, before, @peaks, cell)
     }
   }
 
