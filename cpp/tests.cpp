@@ -385,6 +385,27 @@ void a_river_spills_over_a_curb_at_any_frame_rate() {
   }
 }
 
+void water_spills_over_a_barrier_beside_an_inlet() {
+  Scene scene = flat_street(100, 40);
+  scene.cell_size = meter;
+  for (int cell = 0; cell < 100 * 40; cell++) scene.water.push_back(cell % 100 < 80 ? 30 * cm : 0);
+  scene.barriers = {{{80, 0}, {80, 40}, 5 * meter}};
+  scene.openings = {{inlet, 79, 18, 1, 1, meter}, {drain, 0, 18, 1, 1, meter}};
+  const std::vector<Cue> sheet = {set_top(10'000, 0, 345 * mm)};
+
+  Flood flood(scene);
+  Frame frame;
+  const auto units_beyond_at = [&](int number) {
+    while (frame.number() < number) flood.advance(sheet, frame);
+    int64_t units = 0;
+    for (int row = 0; row < 40; row++) units += sum(frame.depth().subspan(row * 100 + 80, 20));
+    return units;
+  };
+
+  EXPECT(units_beyond_at(10'000) == 0);
+  EXPECT(units_beyond_at(10'500) >= 1000);  // A liter.
+}
+
 void a_wave_lifts_a_bin_and_carries_it() {
   Scene scene = flat_street(80, 5);
   scene.openings = {{.kind = inlet, .column = 0, .row = 0, .columns = 2, .rows = 5, .rate = meter}};
@@ -555,6 +576,7 @@ int main() {
   a_gate_holds_until_its_cue();
   a_river_spills_over_a_low_wall_at_any_frame_rate();
   a_river_spills_over_a_curb_at_any_frame_rate();
+  water_spills_over_a_barrier_beside_an_inlet();
   a_wave_lifts_a_bin_and_carries_it();
   a_take_repeats_bit_for_bit();
   several_threads_replay_one_mark_at_once();
