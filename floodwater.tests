@@ -395,10 +395,8 @@ fn Weir.flood(self, layout: Layout, frames: Int) -> Flood {
   street.flood_along(layout.axis)
 }
 
-// Turns the openings up over 30 beats, and lowers the gap on the 40th. Returns the units that spill
-// in the next 20, and what the formula for a broad weir gives for the surfaces that the frames
-// show.
-fn Weir.spill(self, layout: Layout, frames: Int = 50) -> (F64, F64) {
+// Turns the openings up over 30 beats, and stops on the 40th.
+fn Weir.running(self, layout: Layout, frames: Int) -> Flood {
   var flood = @flood(layout, frames)
   beat = frames * @cell_size / meter
   for n in 1..=40 {
@@ -410,6 +408,14 @@ fn Weir.spill(self, layout: Layout, frames: Int = 50) -> (F64, F64) {
     _ = flood.run(beat, sheet)
   }
 
+  flood
+}
+
+// Lowers the gap once the openings are running. Returns the units that spill in the next 20 beats,
+// and what the formula for a broad weir gives for the surfaces that the frames show.
+fn Weir.spill(self, layout: Layout, frames: Int = 50) -> (F64, F64) {
+  var flood = @running(layout, frames)
+  beat = frames * @cell_size / meter
   before = flood.frame()
   var formula = 0.0
   for _ in 0..20 * beat {
@@ -425,10 +431,12 @@ fn Weir.spill(self, layout: Layout, frames: Int = 50) -> (F64, F64) {
   (F64(beyond.sum(cell => Int(after.depth[cell]) - before.depth[cell])), formula)
 }
 
-// Expects the spill to be about what the frames would have a viewer expect, at two frame rates.
-fn Weir.expect_spill(self, layout: Layout, other_frames: Int) {
+// Expects the spill to be about what the frames would have a viewer expect, at two frame rates. The
+// formula is for water at rest, so water that's heading for the rim may pass more.
+fn Weir.expect_spill(self, layout: Layout, other_frames: Int, is_approaching: Bool = false) {
   (spilled, formula) = @spill(layout)
-  expect 0.5 * formula <= spilled <= 1.5 * formula
+  expect 0.5 * formula <= spilled
+  expect is_approaching or spilled <= 1.5 * formula
   expect @spill(layout, other_frames).0.is_near(spilled, 0.05 * spilled)
 }
 
@@ -457,12 +465,11 @@ test "a current on either side of a rim leaves the spill as it would be from sti
   weir.expect_spill(layout, other_frames)
 }
 
-type Inflow = Int where 0 <= it <= 1_000_000
 type Freeboard = Int where 0 <= it <= 50_000
 
-test "where a current ends in a tide at a rim, water spills just if the frames show it above" (
+test "where a current meets a tide at a rim, water spills just if the frames show it above" (
   depth: WeirDepth,
-  speed: Inflow,
+  speed: Current,
   freeboard: Freeboard,
   is_over: Bool,
   is_curb: Bool,
@@ -471,13 +478,43 @@ test "where a current ends in a tide at a rim, water spills just if the frames s
   (cell_size, frames) = sim.one_of([(meter / 10, 50), (meter / 10, 500), (meter / 2, 24)])
   top = if is_over { depth - 20_000 - freeboard } else { depth + freeboard }
 
-  rate = speed * depth / cell_size
-  source = Opening { ..opening_at(:inlet, 0, rate), rows: 16 }
+  // A negative speed runs away from the wall, and then the tide feeds it.
+  rate = speed.abs() * depth / cell_size
+  source = Opening { ..opening_at(if speed > 0 { :inlet } else { :drain }, 0, rate), rows: 16 }
   tide = Opening { ..tide_over(1, 16, depth, 1000 * meter), column: 3 }
   weir = Weir { cell_size, depth, gap: 4, top, is_curb, openings: [source, tide] }
   (spilled, formula) = weir.spill(layout, frames)
   expect (spilled > 0.0) == (formula > 0.0)
   expect (spilled > 0.0) == is_over
+}
+
+test "no inlet or drain on either side of a rim holds back a spill" (
+  depth: WeirDepth,
+  speeds: (Current, Current),
+  is_curb: Bool,
+  layout: Layout,
+) {
+  (cell_size, other_frames) = sim.one_of([(meter / 10, 60), (meter / 10, 500), (meter / 2, 24)])
+  var weir = Weir { cell_size, depth, gap: 1, top: 0 }
+
+  // Each is right beside the gap, and another in a far corner makes up for it.
+  for (column, corner, speed) in [(3, 0, speeds.0), (if is_curb { 5 } else { 4 }, 7, speeds.1)] {
+    rate = 2 * speed.abs() * depth / cell_size
+    (beside, far) = if speed > 0 {
+      (OpeningKind.inlet, OpeningKind.drain)
+    } else {
+      (:drain, :inlet)
+    }
+
+    weir.openings += [
+      Opening { ..opening_at(beside, column, rate), row: 8 },
+      opening_at(far, corner, rate),
+    ]
+  }
+
+  weir.top = weir.running(layout, 50).frame().surface[layout.cell(3, 8)] - 30_000
+  weir.is_curb = is_curb
+  weir.expect_spill(layout, other_frames, is_approaching: speeds.0 < 0)
 }
 
 test "a cue opens a gate, and another shuts it" {
