@@ -877,8 +877,8 @@ test "a prop slides along a wall that it can't pass" {
   street.props = [Prop { x: 150_000, y: 75_000, size_x: 50_000, size_y: 50_000, draft: 280_000 }]
   axis = each(Axis.all)
   var flood = street.flood_along(axis)
-  pose = flood.run(25).props[0]
-  expect pose.along(axis) > 200_000
+  pose = flood.run(30).props[0]
+  expect pose.along(axis) > 220_000
   expect pose.along(if axis == :x { :y } else { :x }) == 75_000
 }
 

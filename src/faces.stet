@@ -110,6 +110,15 @@ pub fn Motion.fits(self, cells: Size, columns: Size) -> Bool {
 // millimeters of a flood would never run off.
 pub fn rounding_at(step: u8) -> F32 { F32(step *% 159) / 256.0 }
 
+// These skip the care for NaN that makes `max` and `min` slow.
+inline fn at_least(value: F32, low: F32) -> F32 {
+  if value > low { value } else { low }
+}
+
+inline fn at_most(value: F32, high: F32) -> F32 {
+  if value < high { value } else { high }
+}
+
 // Returns how far a cell's water stands above a sill.
 inline fn head(ground: Height, depth: Depth, sill: Crest) -> i32 {
   max(ground + depth, sill) - sill
@@ -236,15 +245,20 @@ simd fn accelerate_band(
 
     at = i + across
     speed = now.speeds[at]
-    carried = (now.speeds[at - along] - speed) * (from_behind * per_held)
-      + (now.speeds[at + along] - speed) * (from_ahead * per_held)
+
+    // Water that's running away from a rim, as it does from an inlet, can't pull a spill back.
+    most_away: F32 = if is_rim { 0.0 } else { 1.0 }
+    carried = (at_least(now.speeds[at - along], -most_away) - speed) * (from_behind * per_held)
+      + (at_most(now.speeds[at + along], most_away) - speed) * (from_ahead * per_held)
       + (now.speeds[at - across] - speed) * (from_left * per_held)
       + (now.speeds[at + across] - speed) * (from_right * per_held)
 
-    gain_behind =
-      (now.flows[behind] - now.flows[i]) + (cross_flows[behind] - cross_flows[behind + across])
-    gain_ahead = (now.flows[i] - now.flows[i + along]) + (cross_flows[i] - cross_flows[i + across])
-    smoothed = physics.smoothed(gain_behind - gain_ahead, max(depths[behind], depths[i]))
+    // A rim gets no smoothing. What flows out of an inlet's cell counts as a loss here, and the
+    // pull toward it would hold up a ridge of several centimeters.
+    gain_behind = more_behind + (cross_flows[behind] - cross_flows[behind + across])
+    gain_ahead = (cross_flows[i] - cross_flows[i + across]) - more_ahead
+    excess = if is_rim { 0 } else { gain_behind - gain_ahead }
+    smoothed = physics.smoothed(excess, max(depths[behind], depths[i]))
     pushed = speed + carried + smoothed + physics.gravity * F32(head_behind - head_ahead)
 
     free = (pushed * physics.kept(speed, 0.5 * held)).clamp(-physics.top_speed, physics.top_speed)

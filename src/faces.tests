@@ -64,10 +64,13 @@ fn Plain.crossing(self, physics: Physics, rounding: F32, ahead: Place, along: Pl
   speed = @speed(ahead, along)
   var carried = F32(0)
   for side, neighbor in [behind, beyond, left, right] {
-    carried += (@speed(neighbor, along) - speed) * (inflows[side] * per_held)
+    theirs = @speed(neighbor, along)
+    is_leaving = (neighbor == behind and theirs < 0.0) or (neighbor == beyond and theirs > 0.0)
+    brought = if is_rim and is_leaving { 0.0 } else { theirs }
+    carried += (brought - speed) * (inflows[side] * per_held)
   }
 
-  excess = (@gains.get(behind) else 0) - (@gains.get(ahead) else 0)
+  excess = if is_rim { 0 } else { (@gains.get(behind) else 0) - (@gains.get(ahead) else 0) }
   deeper = min(max(@depths[behind], @depths[ahead]), max_flowing_depth)
   smoothed = physics.smoothing * F32(excess) / F32(max(max(deeper, excess.abs()), 1))
   pushed = speed + carried + smoothed + physics.gravity * F32(head_behind - head_ahead)
