@@ -288,5 +288,5 @@ pub inline fn Motion.current_at(self, axis: Axis, cell: Size, depth: Depth) -> F
 // a face's speed than its flow accounts for. The extra unit is what rounding may have left out.
 inline fn felt_speed(speed: F32, flow: Flow, per_depth: F32) -> F32 {
   limit = F32(flow.abs() + 1) * per_depth
-  (if speed.abs() < limit { speed } else { limit }).copysign(speed)
+  at_most(at_least(speed, -limit), limit)
 }
