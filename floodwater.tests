@@ -352,6 +352,19 @@ test "as much spills over sandbags in slow motion as at 25 frames a second" {
   expect (F64(spilled[1]) / F64(spilled[0])).is_near(1.0, 0.01)
 }
 
+// The units that a thin sheet spills over a barrier in a second, in cells of 1 m.
+fn trickle(head: Int, frames: Int) -> F64 {
+  var street = Street { ..Street(2, 1), cell_size: meter, water: [i32(meter + head), 0] }
+  street.frame_rate.frames = frames
+  street.barriers = [barrier((1, 0), (1, 1), meter)]
+  var flood = street.flood()
+  F64(flood.run(frames).depth[1])
+}
+
+test "4 mm of water spills over a barrier in extreme slow motion too" {
+  expect (trickle(4000, 40_000) / trickle(4000, 50)).is_near(1.0, 0.05)
+}
+
 // Four columns of water behind a wall, and four of lower water beyond it. Barrier 0 is a gap in the
 // wall, from row 8 on. Times are in beats, which last a second for each meter of a cell's width.
 type Weir {
