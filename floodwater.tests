@@ -365,6 +365,14 @@ test "4 mm of water spills over a barrier in extreme slow motion too" {
   expect (trickle(4000, 40_000) / trickle(4000, 50)).is_near(1.0, 0.05)
 }
 
+type ThinHead = Int where 1000 <= it <= 20_000
+type SlowMotion = Int where 1000 <= it <= 100_000
+
+test "any thin sheet spills the same at any frame rate" (head: ThinHead, frames: SlowMotion) {
+  usual = trickle(head, 50)
+  expect trickle(head, frames).is_near(usual, 3.0 + 0.05 * usual)
+}
+
 // Four columns of water behind a wall, and four of lower water beyond it. Barrier 0 is a gap in the
 // wall, from row 8 on. Times are in beats, which last a second for each meter of a cell's width.
 type Weir {
