@@ -107,8 +107,13 @@ pub fn Motion.fits(self, cells: Size, columns: Size) -> Bool {
 
 // Returns a step's rounding. It's spread evenly from 0 to 1 over the steps, so a trickle of a tenth
 // of a unit moves one unit in every tenth step. If flows were always rounded down, the last
-// millimeters of a flood would never run off.
-pub fn rounding_at(step: u8) -> F32 { F32(step *% 159) / 256.0 }
+// millimeters of a flood would never run off. Each round of 256 steps is shifted a little from the
+// last, or a trickle of under 1/256 of a unit would never move, and a short step makes many of
+// those.
+pub fn rounding_at(step: u16) -> F32 {
+  (in_round, round) = (u8.wrap(step), u8(step >> 8))
+  (F32(in_round *% 159) + F32(round *% 159) / 256.0) / 256.0
+}
 
 // These skip the care for NaN that makes `max` and `min` slow.
 inline fn at_least(value: F32, low: F32) -> F32 {

@@ -131,7 +131,7 @@ fn agrees_with_plain(
 
   for step in 0..steps {
     water.step(physics)
-    plain = plain.stepped(physics, rounding_at(u8(step)))
+    plain = plain.stepped(physics, rounding_at(u16(step)))
     if water.depths.map(it => Int(it)) != plain.depths.values() { return false }
   }
 
@@ -162,6 +162,11 @@ test "it agrees with the plain version where one band meets the next" {
 }
 
 test "every rounding is used once in 256 steps" {
-  roundings = List.filled_by(256, step => rounding_at(u8(step)))
+  roundings = List.filled_by(256, step => rounding_at(u16(step)))
   expect roundings.sorted_by(it => it) == List.filled_by(256, n => F32(n) / 256.0)
+}
+
+test "every finer rounding is used once in 65,536 steps" {
+  roundings = List.filled_by(65_536, step => rounding_at(u16(step)))
+  expect roundings.sorted_by(it => it) == List.filled_by(65_536, n => F32(n) / 65_536.0)
 }

@@ -16,7 +16,7 @@ pub type Water {
   pub readonly y_motion: Motion,
 
   // Counts the steps, around and around.
-  phase: u8 = 0,
+  phase: u16 = 0,
 
   // A step writes the next motion here, and then swaps it in.
   x_spare: Motion,
