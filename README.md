@@ -62,10 +62,20 @@ const std::vector<Cue> sheet = {set_level(0, 0, 1 * meter, 250), set_level(500, 
 **Where to lay a tide**
 - **Cover the whole road, including where the presenter stands.** Only its own cells are held at the level, and the rest have to fill by flowing. In the demo's street, a tide over the road met a five-second rise to 1 m on the frame, and stayed within a millimeter. With one over just the first meter of road, the middle was still dry on that frame, and later overshot by 13 cm.
 - **Keep it off anything that should stay dry until it's topped, or keep a pond afterward,** such as a sunken yard or the far side of sandbags. Under the tide, those fill and drain along with the road.
-- **A tide makes no current of its own.** Under one that covers everything, props rise straight up. To carry them along, run an inlet first, as the demo does.
 - **Give it a rate well above the speed of the rise,** since it also feeds the cells around it. 10 m a second suits a street.
 - **A level is a height, not a depth.** For a meter of water at the presenter, add the height of the ground there. To dry the road, go down to its lowest point.
 - **An open tide drains whatever is above its level,** including what an inlet pours. To let a river run first, start the tide at a rate of 0, and have its level near the water's when you open it.
+
+**To have props rise straight up,** the tide has to keep all the water level. Otherwise it runs downhill and takes them along, for a minute or more.
+- **Cover everything, and start from dry ground or still water,** with no inlet or drain open.
+- **Start the level at the lowest ground,** or at the water's surface if there is any. On a slope that falls 40 cm, a level that starts at the top and jumps to 1 m sends a bin 44 cm.
+- **Spread the rise over enough frames for the rate.** With cells of 10 cm at 50 frames a second, the rate has to be four times the speed of the rise, and with cells of 5 cm, eight times. On that slope, a jump from the bottom at a rate of 1 m a second sends the bin 4.4 m.
+
+This lifts it straight up. A tow to where a prop stands holds it there under any tide. To carry props along instead, run an inlet first, as the demo does.
+```cpp
+scene.openings = {{.kind = tide, .column = 0, .row = 0, .columns = 200, .rows = 60, .rate = 10 * meter, .level = -40 * cm}};
+const std::vector<Cue> sheet = {set_level(0, 0, 1 * meter, 250)};
+```
 
 ## Tow a prop
 A tow moves a floating prop in place of the current, and then holds it on its spot. In the first street, this takes the bin to (8 m, 1 m) at 2 m a second once the gate is down, and lets it go at frame 380.
@@ -148,7 +158,7 @@ The proofs say what water and props can't do, and would hold if neither ever mov
 - That the flood is nearly the same at any frame rate.
 - That each opening runs once a step, in the scene's order, and so passes its exact rate over a second.
 - That a tide works toward the later frame's level, and that what it pours isn't set off against what it drains. Tests compare both with a plain version.
-- That a tide holds a street at its level, and that a basin outside it keeps what's below its rim.
+- That a tide holds a street at its level, that props rise straight up under one that keeps up, and that a basin outside it keeps what's below its rim.
 - That props pick up the current at their centers in about half a second, however slow it is, slide along walls, and ignore a prop that they already overlap. The check for what's in a prop's way is proved exact, but not the speed and height that it's given.
 - That a towed prop goes straight, at its speed, and arrives, even after it's been stranded or blocked. Tests compare a clear run with a plain straight line, to within 2 micrometers.
 - That a tow leaves the water alone, and that letting go of a free prop doesn't change its drift.

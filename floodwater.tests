@@ -1093,6 +1093,20 @@ test "a rate cue and a level cue on one frame both act, and a length of 1 acts a
   expect flood.run(1, if each(true, false) { sheet.reversed() } else { sheet }).stands_at(meter)
 }
 
+type RiseFrames = Int where 1 <= it <= 60
+
+test "a prop rises straight up under a tide whose rate keeps up in every step" (
+  frames: RiseFrames,
+) {
+  // The level starts at the lowest ground, and rises by 1.2 m. A frame is four steps.
+  var street = Street { ..Street(20, 6), props: [bin_at(meter, 300_000)] }
+  street.ground = List.filled_by(120, cell => i32((19 - cell % 20) * 10_000))
+  street.openings = [tide_over(20, 6, 0, 4 * 50 * 1_200_000.ceil_div(frames))]
+  var flood = street.flood()
+  poses = flood.track(100, [set_level(0, 0, 1_200_000, frames)])
+  expect poses.all(pose => pose.place() == (meter, 300_000)) and poses[100].z == 1_120_000
+}
+
 test "a mark holds a move, which goes on without its cue" {
   var flood = tank(0, 100 * meter)
   sheet = [set_level(0, 0, meter, 100)]

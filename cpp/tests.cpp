@@ -215,6 +215,20 @@ void a_tide_over_the_road_holds_a_meter_and_floats_a_car() {
   }
 }
 
+void a_tide_that_starts_below_a_slope_lifts_a_bin_straight_up() {
+  Scene scene = flat_street(200, 60);
+  for (int cell = 0; cell < 200 * 60; cell++) scene.ground[cell] = -(cell % 200) * 2 * mm;
+  scene.props = {{10 * meter, 3 * meter, 60 * cm, 60 * cm, 8 * cm}};
+  scene.openings = {{tide, 0, 0, 200, 60, 10 * meter, -40 * cm}};
+  const std::vector<Cue> sheet = {set_level(0, 0, meter, 250)};
+
+  Flood flood(scene);
+  Frame frame;
+  while (frame.number() < 3000) flood.advance(sheet, frame);
+  const Pose bin = frame.props()[0];
+  EXPECT(std::hypot(bin.x - 10 * meter, bin.y - 3 * meter) <= mm && bin.z == 92 * cm);
+}
+
 void a_tow_holds_a_bin_in_a_stream_and_leaves_the_water_alone() {
   Scene scene = flat_street(200, 40);
   scene.water.assign(200 * 40, meter);
@@ -568,6 +582,7 @@ int main() {
   a_tide_keeps_a_current_below_the_sandbags();
   a_wave_that_outruns_a_lower_tide_still_spills();
   a_tide_over_the_road_holds_a_meter_and_floats_a_car();
+  a_tide_that_starts_below_a_slope_lifts_a_bin_straight_up();
   a_tow_holds_a_bin_in_a_stream_and_leaves_the_water_alone();
   a_tow_that_clips_a_wall_arrives_on_time();
   a_tow_stays_against_a_wall_once_it_is_level_with_its_spot();
