@@ -1,8 +1,7 @@
 # Notes
 
 ## Open questions
-1. **Should a tow drag a prop that's aground, or take it through a wall?** The ticket has it head straight for its spot from the cue's frame on, but doesn't lift rule 5. So the rule is kept: the prop waits until it floats, and a wall stops it.
-2. **Should a towed prop push other props aside?** The ticket doesn't say, so it doesn't. Even a bin can hold up a towed car.
+None.
 
 ## Rules that must always hold
 1. **No water appears or vanishes.** It's counted in whole units, and only inlets, drains and tides change the total. From frame to frame, it changes by exactly what the frame says was poured and drained.
@@ -12,14 +11,17 @@
 5. **A prop stays put until the water is deep enough to lift it,** and never passes through a wall, even under tow.
 6. **A bad scene or cue can't take the show off the air.** It's refused with a reason, and changes nothing.
 7. **A tide never takes a cell past its level.** It neither pours above it nor drains below it.
-8. **A tow never takes a prop past its spot, or further from it.**
+8. **A tow never takes a prop past its spot, or further from it,** and never goes faster than its speed, even as it slides.
+9. **Water that the frames show standing above a curb or a barrier spills,** if there's lower water or dry ground beyond it.
+10. **Another frame rate gives nearly the same flood,** spills included, though not bit for bit.
 
 ## Other rules
 Water
 - The grid's edges are walls. To let water run off the set, put a drain along the edge.
 - Water that's exactly level with a rim doesn't spill, and it never passes between cells that touch only at a corner.
 - A current is at most 5 m/s along each axis, and only 8 m of the water's depth flows.
-- Another frame rate gives nearly the same flood, but not bit for bit.
+- A spill goes by how far the water stands above the rim. A current along the rim or away from it doesn't hold it back, and one that heads for it adds to it.
+- Water has momentum, so a sheet that's running back off a curb can take a second to turn around. A rim that's under water on both sides lets a current cross either way.
 - Receding water leaves a film that's slow to run off. After ten minutes, a street of 20 m still has 1 or 2 mm if it slopes, and 8 mm if it's flat. Draw that as wet ground.
 - A drain takes no more than its cells hold, and doesn't make up the shortfall later. An inlet stops at a cell that's 1,000 m deep. Openings that overlap act in the scene's order.
 
@@ -50,7 +52,8 @@ Props
 Tows
 - From its cue's frame on, a tow moves a floating prop in place of the current. The prop heads straight for the spot at the cue's speed, with no run-up.
 - It stops with its center exactly on the spot, and stays there however the water flows. It still rises and falls with the water.
-- A towed prop that's aground waits. One that's blocked along one axis slides along the other at the tow's whole speed, until it's free or level with the spot. It doesn't look for a way around. Once it's free, it heads straight for the spot from where it is, and doesn't make up the time.
+- A towed prop that's aground waits, and one that's blocked pushes nothing aside. No frame reports either.
+- A towed prop that's blocked along one axis slides along the other at the tow's whole speed, until it's free or level with the spot. It doesn't look for a way around. Once it's free, it heads straight for the spot from where it is, and doesn't make up the time.
 - A tow lasts until the next tow cue for that prop, even if its own cue is taken off the sheet.
 - A speed of 0 lets the prop go, and that cue's spot is ignored. The prop then picks up the current from rest. If it wasn't being towed before that frame, the cue does nothing.
 
@@ -72,6 +75,10 @@ Limits
 - A cue or an opening whose `kind` isn't one of its constants is bad. The C++ classes refuse it, but the C functions under them abort.
 - Marks are kept in memory, and can't be written to a file. To get one back after a restart, run the same scene and cues up to its frame.
 - Running out of memory aborts the process, whether in making a flood, a mark or a frame. Each mark takes about 50 bytes a cell, so keep only those that you need.
+- In C++, `meter` is an `int`, so work out a length of over 2,147 m in 64 bits, as in `int64_t{5000} * meter`.
+- Deep water meets more drag than on a real street, so a long one floods deeper at its head. A stream that's 1 m deep, at about 1 m a second, falls 37 cm over 80 m, where a real one would fall about 2.
+- Shallow water gains little speed on a steeper slope. It runs hardly any faster down 30% than down 10%.
+- Props can jam in a gap for good, as two bins of 60 cm do in one of 1 m.
 - Props hold back no water, and displace none. Put anything that should dam the street into the ground or the barriers.
 - Props don't turn or tilt. One that's carried to a drop, such as a sunken yard's edge, stays on the edge until the water below rises to it.
 - Props have no height, so a floating ball is stopped by a sunken car, even 3 m above it.

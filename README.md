@@ -60,7 +60,7 @@ const std::vector<Cue> sheet = {set_level(0, 0, 1 * meter, 250), set_level(500, 
 `frame.levels()[0]` is its level, for the caption. That list has a place for each opening, so use the same position as in the cue.
 
 **Where to lay a tide**
-- **Cover the whole road, including where the presenter stands.** Only its own cells are held at the level, and the rest have to fill by flowing. In the demo's street, a tide over the road met a five-second rise to 1 m on the frame, and stayed within a millimeter. With one over just the first meter of road, the middle was still dry on that frame, and later overshot by 13 cm.
+- **Cover the whole road, including where the presenter stands.** Only its own cells are held at the level, and the rest have to fill by flowing. In the demo's street, a tide over the road met a five-second rise to 1 m on the frame, and stayed within a millimeter at the presenter. That isn't true of the whole road, where waves that outran the tide's rate stood up to 13 cm higher. With one over just the first meter of road, the middle was still dry on that frame, and later overshot by 13 cm.
 - **Keep it off anything that should stay dry until it's topped, or keep a pond afterward,** such as a sunken yard or the far side of sandbags. Under the tide, those fill and drain along with the road.
 - **Give it a rate well above the speed of the rise,** since it also feeds the cells around it. 10 m a second suits a street.
 - **A level is a height, not a depth.** For a meter of water at the presenter, add the height of the ground there. To dry the road, go down to its lowest point.
@@ -88,7 +88,7 @@ const std::vector<Cue> sheet = {set_rate(10, 0, 50 * cm), set_top(200, 0, 0),
 **To keep a prop in the shot**
 - **Cue it before the water comes.** A prop that's aground waits, and sets off when it floats, so the current never gets hold of it. The demo's car is cued at frame 0, floats at about 22 s, and is on its spot by 27 s.
 - **Allow the distance divided by the speed, from when it floats.** It doesn't make up for time that it spends stranded or blocked.
-- **Leave it a clear, straight way.** Walls, other props and anything that its underside doesn't clear all stop it, and nothing reports that, so check in rehearsal. To go around something, cue one leg at a time.
+- **Leave it a clear, straight way.** Walls, other props and anything that its underside doesn't clear all block it, and nothing reports that, so check in rehearsal. A prop that only clips something slides along it at the tow's speed, until it's free or level with its spot. To go around something, cue one leg at a time.
 - **Hold any prop that could drift into its way,** by towing that to where it stands. Otherwise the demo's river pins a bin against the car, and the car is late.
 
 ## Speed
@@ -114,7 +114,7 @@ A tide that covers the whole street adds about a quarter. These were measured to
 Making or restoring a mark takes about as long as two frames of 10 cm cells. The time for floating props grows with the square of their number, to about 120 ms for 4,000. A towed prop costs about the same as a free one.
 
 ## What's proved
-These are about the Stet library, up to the C functions that it exports. Each frame is worked out in one or more short steps, and in each the openings run, the water flows and then the props move.
+These are about the Stet library, up to the C functions that it exports. Each frame is worked out in one or more short steps, and in each the water flows, the openings run and then the props move.
 
 **The scene and the cues**
 - A scene or a cue sheet is refused just when it's outside the limits in NOTES.md, and a refused sheet changes nothing. The exception is an unknown `kind`, on which the C functions abort. Only the C++ classes refuse that.
@@ -130,7 +130,7 @@ These are about the Stet library, up to the C functions that it exports. Each fr
 - A dry basin stays dry until the water in a cell beside it tops its rim, or an inlet or a tide pours straight into it. A basin is any set of cells, and its rim is the ground and barriers around it. So no water gets in around the grid's edge, or at a corner.
 
 **The tides**
-- Each time that a tide runs, it takes no cell past its level, or further from it. But the water flows after that, so a frame can show a cell past the level, and a tide that's just below a rim can still spill over it.
+- Each time that a tide runs, it takes no cell past its level, or further from it. But a wave can outrun its rate, so a frame can show a cell past the level, and water can spill over a rim that's above the level.
 - `advance` starts the move of the last level cue on the sheet that names a tide for this frame, from the tide's present level. Any other move goes on by one frame, whatever the rate and the sheet.
 - After k frames of d, the level has come k/d of the way, rounded toward the old level, and then it stays at the new one. A frame shows each tide's level.
 
@@ -149,18 +149,18 @@ These are about the Stet library, up to the C functions that it exports. Each fr
 **Marks**
 - Restoring a mark gives back exactly the flood that was marked, and advancing it with the same cues gives exactly the same flood again. That includes any move or tow that's under way.
 
-The rules about basins go by the highest that the water got in any of a frame's steps, which may be more than the frame shows. `Flood.peaks` records that for the proofs alone, so read the lines that set it as part of those claims. How high the water should get is only tested.
+The rules about basins go by the highest that the water stood before or after any of a frame's steps, which may be more than the frame shows. `Flood.peaks` records that for the proofs alone, so read the lines that set it as part of those claims. How high the water should get is only tested.
 
 ## What's only tested
 The proofs say what water and props can't do, and would hold if neither ever moved. These are left to tests:
 - That the water moves realistically, with its caps on speed and depth. Tests compare it with the textbook answers for a burst dam, a wave and a weir, and with a plain version of the solver.
-- That water does spill once it tops a curb or a barrier, and doesn't heap up behind it. Under a tide with a current, it can heap up by a few centimeters without spilling (see [REVIEWS.md](REVIEWS.md)). The rate of a spill is checked only for a curb. A thin barrier passes up to 40% more than the formula for a broad weir.
-- That the flood is nearly the same at any frame rate.
-- That each opening runs once a step, in the scene's order, and so passes its exact rate over a second.
+- That water which the frames show above a curb or a barrier does spill, whatever currents and openings are beside it, and doesn't heap up behind it. Tests compare the amount with the formula for a broad weir. From still water, a thin barrier passes more than that: a review saw 49% more, and a slanting one passes about 50% more, or 65% under 60 cm of water.
+- That the flood and its spills are nearly the same at any frame rate.
+- That each opening runs once a step, after the flow and in the scene's order, and so passes its exact rate over a second.
 - That a tide works toward the later frame's level, and that what it pours isn't set off against what it drains. Tests compare both with a plain version.
 - That a tide holds a street at its level, that props rise straight up under one that keeps up, and that a basin outside it keeps what's below its rim.
 - That props pick up the current at their centers in about half a second, however slow it is, slide along walls, and ignore a prop that they already overlap. The check for what's in a prop's way is proved exact, but not the speed and height that it's given.
-- That a towed prop goes straight, at its speed, and arrives, even after it's been stranded or blocked. Tests compare a clear run with a plain straight line, to within 2 micrometers.
+- That a towed prop goes straight, at its speed, and arrives, even after it's been stranded or blocked. That it slides at that speed, and no faster. Tests compare a clear run and a slide with a plain straight line, to within 2 micrometers.
 - That a tow leaves the water alone, and that letting go of a free prop doesn't change its drift.
 - The currents in a frame, and which reason a refusal gives.
 - The C++ classes. They check each opening's and cue's `kind` on every call, since the C functions abort on one that they don't know.

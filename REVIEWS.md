@@ -1,4 +1,5 @@
 # Reviews
+These are about the code as it was then. Their bugs have been dealt with and their questions settled, and NOTES.md says what holds today.
 
 ## 2027-01-07, at 0150ed1
 Two small bugs, both with tides. None was found in tows, marks or the count of water.
