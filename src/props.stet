@@ -587,7 +587,6 @@ fn slid(
   }
 
   prove path.area(cell_size).widens(from.area(cell_size))
-  prove water.is_clear(path.area(cell_size), keel)
   prove every pen: Set<Int> {
     if from.is_in(pen, water, cell_size) and water.encloses(pen, keel) {
       path.is_in(pen, water, cell_size)

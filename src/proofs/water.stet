@@ -12,10 +12,6 @@ pub proof fn part_is_clear(water: Water, area: Area, inner: Area, level: Int) {
   require area.left <= inner.left, inner.right <= area.right
   require area.top <= inner.top, inner.bottom <= area.bottom
   claim water.is_clear(inner, level)
-
-  prove every row in inner.top..inner.bottom { water.is_row_clear(inner, row, level) } by {
-    prove water.is_row_clear(area, row, level)
-  }
 }
 
 // Widening an area by a cell can't take it out of a pen without taking in some of the pen's rim.
