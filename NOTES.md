@@ -76,7 +76,7 @@ Limits
 - Marks are kept in memory, and can't be written to a file. To get one back after a restart, run the same scene and cues up to its frame.
 - Running out of memory aborts the process, whether in making a flood, a mark or a frame. Each mark takes about 50 bytes a cell, so keep only those that you need.
 - In C++, `meter` is an `int`, so work out a length of over 2,147 m in 64 bits, as in `int64_t{5000} * meter`.
-- Deep water meets more drag than on a real street, so a long one floods deeper at its head. A stream that's 1 m deep, at about 1 m a second, falls 37 cm over 80 m, where a real one would fall about 2.
+- Deep water meets more drag than on a real street, so a long one floods deeper at its head. A stream that's over 1 m deep, at 0.8 m a second, falls 37 cm over 80 m, where a real one would fall about 2.
 - Shallow water gains little speed on a steeper slope. It runs hardly any faster down 30% than down 10%.
 - Props can jam in a gap for good, as two bins of 60 cm do in one of 1 m.
 - Props hold back no water, and displace none. Put anything that should dam the street into the ground or the barriers.

@@ -68,14 +68,15 @@ const std::vector<Cue> sheet = {set_level(0, 0, 1 * meter, 250), set_level(500, 
 
 **To have props rise straight up,** the tide has to keep all the water level. Otherwise it runs downhill and takes them along, for a minute or more.
 - **Cover everything, and start from dry ground or still water,** with no inlet or drain open.
-- **Start the level at the lowest ground,** or at the water's surface if there is any. On a slope that falls 40 cm, a level that starts at the top and jumps to 1 m sends a bin 44 cm.
+- **Start the level at or below the lowest ground,** or at the water's surface if there is any. On a slope that falls 40 cm, a level that starts at the top and jumps to 1 m sends a bin 44 cm.
 - **Spread the rise over enough frames for the rate.** With cells of 10 cm at 50 frames a second, the rate has to be four times the speed of the rise, and with cells of 5 cm, eight times. On that slope, a jump from the bottom at a rate of 1 m a second sends the bin 4.4 m.
 
-This lifts it straight up. A tow to where a prop stands holds it there under any tide. To carry props along instead, run an inlet first, as the demo does.
+On the same slope, this lifts the bin straight up.
 ```cpp
 scene.openings = {{.kind = tide, .column = 0, .row = 0, .columns = 200, .rows = 60, .rate = 10 * meter, .level = -40 * cm}};
 const std::vector<Cue> sheet = {set_level(0, 0, 1 * meter, 250)};
 ```
+Under any other tide, hold a prop by towing it to where it stands. To carry props along instead, run an inlet first, as the demo does.
 
 ## Tow a prop
 A tow moves a floating prop in place of the current, and then holds it on its spot. In the first street, this takes the bin to (8 m, 1 m) at 2 m a second once the gate is down, and lets it go at frame 380.
