@@ -164,6 +164,41 @@ test "a frame rate that's out of range is refused" {
   }.flood() fails :bad_frame_rate
 }
 
+fn Street.refusal(self) -> Text {
+  _ = @flood() catch problem { return problem.message() }
+  "it wasn't refused"
+}
+
+test "a scene with many faults is refused for the first, in the order of its fields" {
+  var street = Street {
+    columns: 3,
+    rows: 3,
+    cell_size: 999,
+    frame_rate: FrameRate { frames: 0, seconds: 1 },
+    ground: List.filled(8, i32(0)),
+    water: List.filled(8, i32(0)),
+    openings: [opening_at(:inlet, 3, 0)],
+    barriers: [barrier((0, 0), (4, 0), meter)],
+    props: [Prop { x: 0, y: 0, size_x: 100_000, size_y: 100_000, draft: 1 }],
+  }
+
+  expect street.refusal().starts_with("a cell has")
+  street.cell_size = meter / 10
+  expect street.refusal().starts_with("the frame rate")
+  street.frame_rate.frames = 50
+  expect street.refusal().starts_with("the ground needs")
+  street.ground.push(0)
+  expect street.refusal().starts_with("the water needs")
+  street.water.push(0)
+  expect street.refusal().starts_with("opening 0")
+  street.openings[0].column = 2
+  expect street.refusal().starts_with("barrier 0")
+  street.barriers[0].to.column = 3
+  expect street.refusal().starts_with("prop 0")
+  (street.props[0].x, street.props[0].y) = (50_000, 50_000)
+  expect street.flood() succeeds
+}
+
 fn opening_at(kind: OpeningKind, column: Int, rate: Int) -> Opening {
   Opening { kind, column, row: 0, columns: 1, rows: 1, rate }
 }
@@ -179,6 +214,15 @@ test "an inlet pours exactly its rate, however slow that is" {
   street.openings = [Opening { kind: :inlet, column: 1, row: 1, columns: 3, rows: 2, rate }]
   var flood = street.flood()
   expect flood.run(30).total == 7 * 6 * rate
+}
+
+test "what an inlet pours in a frame's last step has yet to flow" {
+  // In cells of 1 m, a frame is one step.
+  openings = [opening_at(:inlet, 0, meter / 2)]
+  var flood = Street { ..Street(2, 1), cell_size: meter, openings }.flood()
+  frame = flood.run(1)
+  expect frame.depth == [10_000, 0] and frame.poured == 10_000
+  expect frame.current_x == [0.0, 0.0] and frame.current_y == [0.0, 0.0]
 }
 
 test "an opening covers only its own cells" {
@@ -598,6 +642,30 @@ test "a barrier at any slant holds back exactly the cells on one side of its lin
     past_line = 6 * (2 * across + 1) - (12 * near + (far - near) * (2 * along + 1))
     if past_line != 0 { expect (depth == 0) == (past_line > 0) }
   }
+}
+
+// Three by three cells, with 60 cm of water in the last one of the first row.
+fn square(barriers: [Barrier]) -> Flood {
+  Street { ..Street(3, 3), water: [0, 0, 600_000, 0, 0, 0, 0, 0, 0], barriers }.flood()
+}
+
+test "a center that's right on a barrier goes with the later columns, whichever end comes first" {
+  var flood = square([barrier((0, 0), (3, 3), 2 * meter)])
+  var reversed = square([barrier((3, 3), (0, 0), 2 * meter)])
+  for _ in 0..3000 {
+    frame = flood.run(1)
+    expect [3, 6, 7].all(cell => frame.depth[cell] == 0)
+    expect reversed.run(1) == frame
+  }
+
+  settled = flood.frame()
+  expect [0, 1, 2, 4, 5, 8].all(cell => (settled.depth[cell] - 100_000).abs() <= 1000)
+}
+
+test "a barrier with no length is accepted, and holds nothing back" {
+  var flood = square([barrier((2, 1), (2, 1), 2 * meter)]), bare = square([])
+  expect flood.frame() == bare.frame()
+  for _ in 0..3000 { expect flood.run(1) == bare.run(1) }
 }
 
 type RingLine = Int where 1 <= it <= 6
@@ -1357,6 +1425,40 @@ test "a sliding tow gets into a lane that has less room to spare than a step" {
   var flood = street.flood_along(axis)
   poses = flood.track(160, [tow_along(axis, 0, 2_900_000, meter, across: 250_000)])
   expect poses[160].along(axis) == 2_900_000
+}
+
+// The pool, with two gates that meet at (5 m, 5 m) and shut the bin in.
+fn corner() -> Flood {
+  barriers = [barrier((50, 0), (50, 50), 2 * meter), barrier((0, 50), (50, 50), 2 * meter)]
+  Street { ..pool(), barriers }.flood()
+}
+
+// Tows the bin toward a spot beyond the gates, which open at frame 500.
+const corner_sheet: List<Cue> = [
+  set_tow(0, 0, (8 * meter, 6 * meter), meter),
+  set_top(500, 0, 0),
+  set_top(500, 1, 0),
+]
+
+test "a tow that slides into a corner waits there, and goes on when the gates open" {
+  var flood = corner()
+  poses = flood.track(750, corner_sheet)
+  stuck = poses[215]
+  expect 4_690_000 <= stuck.x <= 4_700_000 and 4_690_000 <= stuck.y <= 4_700_000
+  expect poses[215..=500].all(pose => pose == stuck)
+  expect poses[680..].all(pose => pose.place() == (8 * meter, 6 * meter))
+}
+
+test "a mark holds a tow in the middle of a slide, but not the cues that would free it" {
+  var flood = corner()
+  _ = flood.run_to(185, corner_sheet)
+  mark = flood.mark()
+  first_take = flood.track(500 - 185, corner_sheet)
+  expect first_take[1].place() == (first_take[0].x, first_take[0].y + 20_000)
+
+  flood.restore(mark)
+  expect flood.track(500 - 185) == first_take
+  expect flood.run_to(750, []).props[0] == first_take[500 - 185]
 }
 
 test "of two props that are towed to one spot, the second stops against the first" {
