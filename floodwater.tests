@@ -3,6 +3,7 @@ import sim
 import ./src/barriers { Corner }
 import ./src/cues { LevelChange, RateChange, TopChange, TowChange }
 import ./src/openings { OpeningKind }
+import ./src/water { Direction }
 
 // Describes a scene in lists that a test can change. It starts flat and dry, with cells of 10 cm,
 // at 50 frames a second.
@@ -63,19 +64,13 @@ test "a frame from another flood is overwritten" {
 }
 
 test "the current at a burst dam is the same along either axis, at any frame rate" {
-  is_along_x = each(true, false)
-  frames = each(24, 50, 120)
-  var street = if is_along_x { Street(100, 1) } else { Street(1, 100) }
+  (direction, frames) = (each(Direction.all), each(24, 50, 120))
+  var street = Street(100, 1)
   street.frame_rate.frames = frames
   street.water = List.filled_by(100, cell => if cell < 50 { i32(meter / 2) } else { 0 })
-  var flood = street.flood()
+  var flood = street.flood_along(direction)
   frame = flood.run(frames)
-
-  (along, across) = if is_along_x {
-    (frame.current_x, frame.current_y)
-  } else {
-    (frame.current_y, frame.current_x)
-  }
+  (along, across) = (frame.current_along(direction), frame.current_along(other_than(direction)))
 
   // With no drag it would be 1.51 meters a second, and a second of drag takes about 0.1 off that.
   expect along[50].is_near(1.42, 0.04)
@@ -376,7 +371,7 @@ test "a still pond never rises by spilling over its rim" (width: NotchWidth, is_
     street.barriers.push(barrier((10, 0), (10, width), rim))
   }
 
-  var flood = street.flood_along(each(Axis.all))
+  var flood = street.flood_along(each(Direction.all))
   for _ in 0..100 {
     expect flood.run(1).surface.all(height => height <= level + 100)
   }
@@ -430,14 +425,14 @@ type Weir {
 }
 
 // How a scene is laid on the grid.
-data Layout { axis: Axis, is_mirrored: Bool }
+data Layout { direction: Direction, is_mirrored: Bool }
 
 fn Layout.column(self, column: Int) -> Int {
   if @is_mirrored { 7 - column } else { column }
 }
 
 fn Layout.cell(self, column: Int, row: Int) -> Int {
-  if @axis == :x { row * 8 + @column(column) } else { @column(column) * 16 + row }
+  if @direction == :x { row * 8 + @column(column) } else { @column(column) * 16 + row }
 }
 
 fn Weir.flood(self, layout: Layout, frames: Int) -> Flood {
@@ -458,7 +453,7 @@ fn Weir.flood(self, layout: Layout, frames: Int) -> Flood {
     column: min(layout.column(it.column), layout.column(it.column + it.columns - 1)),
   })
 
-  street.flood_along(layout.axis)
+  street.flood_along(layout.direction)
 }
 
 // Turns the openings up over 30 beats, and stops on the 40th.
@@ -605,10 +600,9 @@ test "a cue moves the barrier that it names, and no other" {
 }
 
 test "lowering a barrier leaves another in the same place standing" {
-  (columns, rows) = each((2, 1), (1, 2))
-  var street = Street { ..Street(columns, rows), water: [500_000, 0] }
-  street.barriers = List.filled(2, barrier((columns - 1, rows - 1), (1, 1), meter))
-  var flood = street.flood()
+  var street = Street { ..Street(2, 1), water: [500_000, 0] }
+  street.barriers = List.filled(2, barrier((1, 0), (1, 1), meter))
+  var flood = street.flood_along(each(Direction.all))
   expect flood.run(10, [set_top(0, each(0, 1), 0)]).depth == street.water
 }
 
@@ -627,20 +621,20 @@ test "lowering a barrier on the grid's edge doesn't open the edge" {
 }
 
 test "a barrier at any slant holds back exactly the cells on one side of its line" {
-  (near, far, is_tall, is_reversed) =
-    (each(1, 2, 5), each(1, 3, 4, 5), each(true, false), each(true, false))
-  (start, end) = if is_tall { ((near, 0), (far, 6)) } else { ((0, near), (6, far)) }
+  (near, far) = (each(1, 2, 5), each(1, 3, 4, 5))
   var street = Street(6, 6)
-  street.barriers = [
-    if is_reversed { barrier(end, start, meter) } else { barrier(start, end, meter) },
-  ]
+  street.barriers = [each(barrier((near, 0), (far, 6), meter), barrier((far, 6), (near, 0), meter))]
   street.water = List.filled_by(36, cell => if cell == 0 { 900_000 } else { 0 })
-  var flood = street.flood()
+  direction = each(Direction.all)
+  var flood = street.flood_along(direction)
+  frame = flood.run(150)
 
-  for cell, depth in flood.run(150).depth {
-    (across, along) = if is_tall { (cell % 6, cell / 6) } else { (cell / 6, cell % 6) }
-    past_line = 6 * (2 * across + 1) - (12 * near + (far - near) * (2 * along + 1))
-    if past_line != 0 { expect (depth == 0) == (past_line > 0) }
+  for row in 0..6 {
+    for column in 0..6 {
+      is_dry = frame.depth[frame.cell_along(direction, column, row)] == 0
+      past_line = 6 * (2 * column + 1) - (12 * near + (far - near) * (2 * row + 1))
+      if past_line != 0 { expect is_dry == (past_line > 0) }
+    }
   }
 }
 
@@ -718,8 +712,8 @@ fn stream() -> Street {
 }
 
 // Returns the flood for a street, or for its mirror image with x and y swapped.
-fn Street.flood_along(self, axis: Axis) -> Flood {
-  if axis == :x { return @flood() }
+fn Street.flood_along(self, direction: Direction) -> Flood {
+  if direction == :x { return @flood() }
 
   turned = List.filled_by(@ground.size, cell => cell % @rows * @columns + cell / @rows)
   Street {
@@ -727,7 +721,7 @@ fn Street.flood_along(self, axis: Axis) -> Flood {
     columns: @rows,
     rows: @columns,
     ground: turned.map(cell => @ground[cell]),
-    water: turned.map(cell => @water[cell]),
+    water: if @water.is_empty() { [] } else { turned.map(cell => @water[cell]) },
     openings: @openings.map(it => Opening {
       ..it,
       column: it.row,
@@ -742,10 +736,21 @@ fn Street.flood_along(self, axis: Axis) -> Flood {
   }.flood()
 }
 
-type Axis = x | y
+fn other_than(direction: Direction) -> Direction {
+  if direction == :x { :y } else { :x }
+}
 
-fn Pose.along(self, axis: Axis) -> Int {
-  if axis == :x { @x } else { @y }
+fn Frame.current_along(self, direction: Direction) -> [F32] {
+  if direction == :x { @current_x } else { @current_y }
+}
+
+// Takes a column and a row of the street as it was before it was turned.
+fn Frame.cell_along(self, direction: Direction, column: Int, row: Int) -> Int {
+  if direction == :x { row * @columns + column } else { column * @columns + row }
+}
+
+fn Pose.along(self, direction: Direction) -> Int {
+  if direction == :x { @x } else { @y }
 }
 
 test "a prop rests on the ground until the water is as deep as its draft, and then rises with it" {
@@ -793,7 +798,7 @@ type SlowSpeed = Int where 100 <= it <= 10_000
 test "a free prop goes as far as the current does, at any cell size and frame rate" (
   speed: SlowSpeed,
   is_backward: Bool,
-  axis: Axis,
+  direction: Direction,
 ) {
   (cell_size, frames) =
     each((2000, 500), (10_000, 200), (100_000, 200), (100_000, 2000), (meter, 50))
@@ -806,34 +811,28 @@ test "a free prop goes as far as the current does, at any cell size and frame ra
     water: List.filled(20, i32(20_000)),
     openings: [opening_at(:inlet, source, rate), opening_at(:drain, sink, rate)],
     props: [Prop { x: 10 * cell_size, y: cell_size / 2, size_x: 100, size_y: 100, draft: 1000 }],
-  }.flood_along(axis)
+  }.flood_along(direction)
 
   // Follows the currents that the frames show, half a second behind.
   var place = F64(10 * cell_size), pace = 0.0, frame = flood.frame()
   for _ in 0..frames {
-    cell = frame.props[0].along(axis) / cell_size
+    cell = frame.props[0].along(direction) / cell_size
     frame = flood.run(1)
-    current = F64(if axis == :x { frame.current_x[cell] } else { frame.current_y[cell] })
+    current = F64(frame.current_along(direction)[cell])
     pace += (current - pace) * (1.0 - (-2.0 / F64(frames)).exp())
     place += pace * F64(meter) / F64(frames)
   }
 
-  expect F64(frame.props[0].along(axis)).is_near(place, 1.0 + 0.02 * F64(speed))
+  expect F64(frame.props[0].along(direction)).is_near(place, 1.0 + 0.02 * F64(speed))
 }
 
 test "a prop is carried against either axis too" {
-  is_along_x = each(true, false)
-  var street = if is_along_x { Street(20, 1) } else { Street(1, 20) }
+  var street = Street { ..Street(20, 1), props: [crate(meter, 50_000, 20_000)] }
   street.water = List.filled_by(20, cell => if cell >= 10 { 400_000 } else { 100_000 })
-  (x, y) = if is_along_x { (meter, 50_000) } else { (50_000, meter) }
-  street.props = [Prop { x, y, size_x: 50_000, size_y: 50_000, draft: 20_000 }]
-  var flood = street.flood()
+  direction = each(Direction.all)
+  var flood = street.flood_along(direction)
   pose = flood.run(25).props[0]
-  expect if is_along_x {
-    pose.x < x - 100_000 and pose.y == y
-  } else {
-    pose.y < y - 100_000 and pose.x == x
-  }
+  expect pose.along(direction) < 900_000 and pose.along(other_than(direction)) == 50_000
 }
 
 test "a prop of any size crosses a sunken barrier or curb only if its keel clears it" {
@@ -845,9 +844,9 @@ test "a prop of any size crosses a sunken barrier or curb only if its keel clear
     street.barriers = [barrier((20, 0), (20, 1), 150_000)]
   }
 
-  axis = each(Axis.all)
-  var flood = street.flood_along(axis)
-  front = flood.run(300).props[0].along(axis) + size / 2
+  direction = each(Direction.all)
+  var flood = street.flood_along(direction)
+  front = flood.run(300).props[0].along(direction) + size / 2
   expect if draft == 50_000 { front > 2_500_000 } else { 1_990_000 < front <= 2_000_000 }
 }
 
@@ -864,12 +863,12 @@ test "props queue up behind one that's aground" {
 }
 
 test "props that start out overlapping move as each would alone" {
-  axis = each(Axis.all)
+  direction = each(Direction.all)
   props = [crate(meter, 200_000, 50_000), crate(1_100_000, 200_000, 50_000)]
-  var together = Street { ..stream(), props }.flood_along(axis)
+  var together = Street { ..stream(), props }.flood_along(direction)
   for i, pose in together.run(150).props {
-    var alone = Street { ..stream(), props: [props[i]] }.flood_along(axis)
-    expect pose == alone.run(150).props[0] and pose.along(axis) > 1_500_000
+    var alone = Street { ..stream(), props: [props[i]] }.flood_along(direction)
+    expect pose == alone.run(150).props[0] and pose.along(direction) > 1_500_000
   }
 }
 
@@ -883,19 +882,19 @@ test "props that have parted no longer ignore each other" {
     set_rate(125, 2, meter),
     set_rate(125, 3, meter),
   ]
-  axis = each(Axis.all)
-  var flood = street.flood_along(axis)
-  expect flood.run(125).props[0].along(axis) > 1_300_000
+  direction = each(Direction.all)
+  var flood = street.flood_along(direction)
+  expect flood.run(125).props[0].along(direction) > 1_300_000
   for _ in 0..400 {
-    expect flood.run(1, turn_back).props[0].along(axis) >= 1_200_000
+    expect flood.run(1, turn_back).props[0].along(direction) >= 1_200_000
   }
 
-  expect flood.frame().props[0].along(axis) < 1_210_000
+  expect flood.frame().props[0].along(direction) < 1_210_000
 }
 
 // A steady stream that's two cells wide, with a prop that's stranded on a rail down its middle.
 // Moving the rail doesn't disturb the water.
-fn railed_stream(axis: Axis, cell_size: Int = meter / 10) -> Flood {
+fn railed_stream(direction: Direction, cell_size: Int = meter / 10) -> Flood {
   cells = 2 * meter / cell_size
   inlet = Opening { ..opening_at(:inlet, 0, meter * 100_000 / cell_size), rows: 2 }
   var flood = Street {
@@ -905,7 +904,7 @@ fn railed_stream(axis: Axis, cell_size: Int = meter / 10) -> Flood {
     openings: [inlet, Opening { ..inlet, kind: :drain, column: cells - 1 }],
     barriers: [barrier((0, 1), (cells, 1), meter)],
     props: [Prop { x: 600_000, y: cell_size, size_x: 50_000, size_y: 50_000, draft: 50_000 }],
-  }.flood_along(axis)
+  }.flood_along(direction)
 
   _ = flood.run(3000)
   flood
@@ -913,28 +912,28 @@ fn railed_stream(axis: Axis, cell_size: Int = meter / 10) -> Flood {
 
 // Returns the first prop's speed in the next frame, as a share of the stream's third of a meter a
 // second.
-fn Flood.pace_of_prop(edit self, axis: Axis, sheet: [Cue] = []) -> F64 {
-  start = @frame().props[0].along(axis)
-  F64((@run(1, sheet).props[0].along(axis) - start) * 50 * 3) / F64(meter)
+fn Flood.pace_of_prop(edit self, direction: Direction, sheet: [Cue] = []) -> F64 {
+  start = @frame().props[0].along(direction)
+  F64((@run(1, sheet).props[0].along(direction) - start) * 50 * 3) / F64(meter)
 }
 
 test "a prop takes about half a second to pick up the current" {
-  axis = each(Axis.all)
-  var flood = railed_stream(axis, each(100_000, 200_000))
+  direction = each(Direction.all)
+  var flood = railed_stream(direction, each(100_000, 200_000))
   for frame in 0..100 {
     expected = 1.0 - (-(F64(frame) + 0.5) / 25.0).exp()
-    expect flood.pace_of_prop(axis, [set_top(3000, 0, 0)]).is_near(expected, 0.03)
+    expect flood.pace_of_prop(direction, [set_top(3000, 0, 0)]).is_near(expected, 0.03)
   }
 }
 
 test "a prop that was stranded starts from rest when it floats again" {
-  axis = each(Axis.all)
-  var flood = railed_stream(axis)
+  direction = each(Direction.all)
+  var flood = railed_stream(direction)
   sheet = [set_top(3000, 0, 0), set_top(3101, 0, meter), set_top(3102, 0, 0)]
   _ = flood.run(100, sheet)
-  expect flood.pace_of_prop(axis, sheet) > 0.9
-  expect flood.pace_of_prop(axis, sheet) == 0.0
-  expect 0.0 < flood.pace_of_prop(axis, sheet) < 0.05
+  expect flood.pace_of_prop(direction, sheet) > 0.9
+  expect flood.pace_of_prop(direction, sheet) == 0.0
+  expect 0.0 < flood.pace_of_prop(direction, sheet) < 0.05
 }
 
 test "a prop feels only the current at its center" {
@@ -942,18 +941,18 @@ test "a prop feels only the current at its center" {
   dry_end = each(0, 3)
   var street = Street { ..Street(80, 1), props: [crate(4 * meter, 4 * meter, 1000)] }
   street.water = List.filled_by(80, cell => if cell / 20 == dry_end { 0 } else { 100_000 })
-  axis = each(Axis.all)
-  var flood = street.flood_along(axis)
-  expect flood.run(20).props[0].along(axis) == 4 * meter
+  direction = each(Direction.all)
+  var flood = street.flood_along(direction)
+  expect flood.run(20).props[0].along(direction) == 4 * meter
 }
 
 test "a prop that a gate has stopped starts from rest when it opens" {
   var street = Street { ..stream(), props: [crate(1_500_000, 100_000, 290_000)] }
   street.barriers = [barrier((20, 0), (20, 1), 100_000)]
-  axis = each(Axis.all)
-  var flood = street.flood_along(axis)
-  expect 1_949_000 < flood.run(500).props[0].along(axis) <= 1_950_000
-  expect 0.0 < flood.pace_of_prop(axis, [set_top(500, 0, -meter)]) < 0.1
+  direction = each(Direction.all)
+  var flood = street.flood_along(direction)
+  expect 1_949_000 < flood.run(500).props[0].along(direction) <= 1_950_000
+  expect 0.0 < flood.pace_of_prop(direction, [set_top(500, 0, -meter)]) < 0.1
 }
 
 test "a prop slides along a wall that it can't pass" {
@@ -965,17 +964,18 @@ test "a prop slides along a wall that it can't pass" {
   ]
   street.barriers = [barrier((0, 1), (20, 1), 200_000)]
   street.props = [Prop { x: 150_000, y: 75_000, size_x: 50_000, size_y: 50_000, draft: 280_000 }]
-  axis = each(Axis.all)
-  var flood = street.flood_along(axis)
+  direction = each(Direction.all)
+  var flood = street.flood_along(direction)
   pose = flood.run(30).props[0]
-  expect pose.along(axis) > 220_000
-  expect pose.along(if axis == :x { :y } else { :x }) == 75_000
+  expect pose.along(direction) > 220_000
+  expect pose.along(other_than(direction)) == 75_000
 }
 
 test "a prop stops at the grid's edge" {
-  axis = each(Axis.all)
-  var flood = Street { ..stream(), props: [crate(5_500_000, 300_000, 50_000)] }.flood_along(axis)
-  expect 5_840_000 < flood.run(300).props[0].along(axis) <= 5_850_000
+  direction = each(Direction.all)
+  var flood =
+    Street { ..stream(), props: [crate(5_500_000, 300_000, 50_000)] }.flood_along(direction)
+  expect 5_840_000 < flood.run(300).props[0].along(direction) <= 5_850_000
 }
 
 test "falling water strands a prop on the highest thing under it" {
@@ -1007,13 +1007,10 @@ test "a prop rests on what's under any part of its footprint, and on nothing bes
 }
 
 test "a barrier that's raised under a prop lifts it, and one along its side doesn't" {
-  (is_along_x, line) = (each(true, false), each(1, 2, 3))
-  var street = Street(4, 4)
-  street.barriers = [
-    if is_along_x { barrier((0, line), (4, line), 0) } else { barrier((line, 0), (line, 4), 0) },
-  ]
+  line = each(1, 2, 3)
+  var street = Street { ..Street(4, 4), barriers: [barrier((0, line), (4, line), 0)] }
   street.props = [Prop { x: 200_000, y: 200_000, size_x: 200_000, size_y: 200_000, draft: 1 }]
-  var flood = street.flood()
+  var flood = street.flood_along(each(Direction.all))
   expect flood.run(1, [set_top(0, 0, 7000)]).props[0].z == if line == 2 { 7000 } else { 0 }
 }
 
@@ -1071,7 +1068,7 @@ test "a tide fills a basin inside its rectangle, and leaves those outside it" {
   var street = Street { ..Street(7, 1), ground: [0, 900, -50, 900, 0, 900, 0] }
   street.water = [0, 0, 0, 0, 0, 0, 800]
   street.openings = [Opening { ..tide_over(4, 1, 500, meter), column: 1 }]
-  var flood = street.flood_along(each(Axis.all))
+  var flood = street.flood_along(each(Direction.all))
   expect flood.run(10).depth == [0, 0, 550, 0, 500, 0, 800]
 }
 
@@ -1329,8 +1326,14 @@ test "a spot can be in the grid's corner, and one with a speed of 0 can be anywh
 }
 
 // A tow to a place along an axis, for a prop that's `across` from the grid's side.
-fn tow_along(axis: Axis, frame: Int, place: Int, speed: Int, across: Int = 50_000) -> Cue {
-  set_tow(frame, 0, if axis == :x { (place, across) } else { (across, place) }, speed)
+fn tow_along(
+  direction: Direction,
+  frame: Int,
+  place: Int,
+  speed: Int,
+  across: Int = 50_000,
+) -> Cue {
+  set_tow(frame, 0, if direction == :x { (place, across) } else { (across, place) }, speed)
 }
 
 test "a cue tows the prop that it names, even against the stream, and no other" {
@@ -1344,18 +1347,18 @@ test "a cue tows the prop that it names, even against the stream, and no other" 
 }
 
 test "a prop that's let go picks up the current from rest, on its way or on its spot" {
-  (axis, speed) = (each(Axis.all), each(100_000, 5 * meter))
-  var flood = railed_stream(axis)
+  (direction, speed) = (each(Direction.all), each(100_000, 5 * meter))
+  var flood = railed_stream(direction)
   sheet = [
     set_top(3000, 0, 0),
-    tow_along(axis, 3050, 500_000, speed, across: 100_000),
-    tow_along(axis, 3060, -1, 0),
+    tow_along(direction, 3050, 500_000, speed, across: 100_000),
+    tow_along(direction, 3060, -1, 0),
   ]
 
   _ = flood.run(60, sheet)
   for frame in 0..50 {
     expected = 1.0 - (-(F64(frame) + 0.5) / 25.0).exp()
-    expect flood.pace_of_prop(axis, sheet).is_near(expected, 0.03)
+    expect flood.pace_of_prop(direction, sheet).is_near(expected, 0.03)
   }
 }
 
@@ -1368,16 +1371,16 @@ test "letting go of a free prop does nothing, even after a tow cue on the same f
 }
 
 test "a towed prop waits for the water to lift it, and again while it's stranded" {
-  axis = each(Axis.all)
+  direction = each(Direction.all)
   var flood = Street {
     ..Street(20, 1),
     water: List.filled(20, i32(49_999)),
     openings: [tide_over(20, 1, 49_999, 100 * meter)],
     props: [crate(200_000, 100_000, 50_000)],
-  }.flood_along(axis)
+  }.flood_along(direction)
 
   poses = flood.track(120, [
-    tow_along(axis, 0, 1_200_000, meter),
+    tow_along(direction, 0, 1_200_000, meter),
     set_level(20, 0, 50_000, 1),
     set_level(30, 0, 0, 1),
     set_level(60, 0, 100_000, 1),
@@ -1385,7 +1388,7 @@ test "a towed prop waits for the water to lift it, and again while it's stranded
 
   for number, pose in poses {
     frames_afloat = (number - 20).clamp(0, 10) + (number - 60).clamp(0, 40)
-    expect pose.along(axis) == 200_000 + 20_000 * frames_afloat
+    expect pose.along(direction) == 200_000 + 20_000 * frames_afloat
   }
 }
 
@@ -1399,13 +1402,13 @@ fn pond(columns: Int, rows: Int, x: Int, y: Int) -> Street {
 }
 
 test "a gate stops a towed prop, which goes on at its own speed when that opens" {
-  axis = each(Axis.all)
+  direction = each(Direction.all)
   street = Street { ..pond(20, 1, 150_000, 50_000), barriers: [barrier((10, 0), (10, 1), 250_001)] }
-  var flood = street.flood_along(axis)
-  poses = flood.track(150, [tow_along(axis, 0, 1_550_000, meter), set_top(100, 0, 250_000)])
+  var flood = street.flood_along(direction)
+  poses = flood.track(150, [tow_along(direction, 0, 1_550_000, meter), set_top(100, 0, 250_000)])
   for number, pose in poses {
     frames_free = min(number, 40) + (number - 100).clamp(0, 30)
-    expect pose.along(axis) == 150_000 + 20_000 * frames_free
+    expect pose.along(direction) == 150_000 + 20_000 * frames_free
   }
 }
 
@@ -1418,13 +1421,13 @@ test "a towed prop slides off the end of a wall, and then heads for its spot" {
 }
 
 test "a sliding tow gets into a lane that has less room to spare than a step" {
-  axis = each(Axis.all)
+  direction = each(Direction.all)
   var street = pond(30, 3, 150_000, 52_500)
   street.props[0].size_y = 98_000
   street.barriers = [barrier((2, 0), (2, 1), meter), barrier((0, 2), (5, 2), meter)]
-  var flood = street.flood_along(axis)
-  poses = flood.track(160, [tow_along(axis, 0, 2_900_000, meter, across: 250_000)])
-  expect poses[160].along(axis) == 2_900_000
+  var flood = street.flood_along(direction)
+  poses = flood.track(160, [tow_along(direction, 0, 2_900_000, meter, across: 250_000)])
+  expect poses[160].along(direction) == 2_900_000
 }
 
 // The pool, with two gates that meet at (5 m, 5 m) and shut the bin in.
@@ -1482,11 +1485,11 @@ test "a prop of an odd size can be towed right up to the grid's edges, and no fu
 }
 
 test "the slowest tow goes a micrometer a second" {
-  (axis, sign) = (each(Axis.all), each(1, -1))
-  var flood = pond(3, 1, 150_000, 50_000).flood_along(axis)
-  sheet = [tow_along(axis, 0, 150_000 + 3 * sign, 1)]
+  (direction, sign) = (each(Direction.all), each(1, -1))
+  var flood = pond(3, 1, 150_000, 50_000).flood_along(direction)
+  sheet = [tow_along(direction, 0, 150_000 + 3 * sign, 1)]
   for gone in [1, 2, 3, 3] {
-    expect flood.run(50, sheet).props[0].along(axis) == 150_000 + gone * sign
+    expect flood.run(50, sheet).props[0].along(direction) == 150_000 + gone * sign
   }
 }
 
@@ -1529,7 +1532,7 @@ type Obstacle = barrier | curb | prop
 
 test "a blocked tow slides at its whole speed until it's level with its spot" (
   obstacle: Obstacle,
-  axis: Axis,
+  direction: Direction,
   is_backward: Bool,
   places: (Thousandths, Thousandths),
   speed: Speed,
@@ -1555,11 +1558,11 @@ test "a blocked tow slides at its whole speed until it's level with its spot" (
     })
   }
 
-  var flood = street.flood_along(axis)
-  for number, pose in flood.track(30, [tow_along(axis, 0, spot_x, speed, across: end)]) {
+  var flood = street.flood_along(direction)
+  for number, pose in flood.track(30, [tow_along(direction, 0, spot_x, speed, across: end)]) {
     gone = F64(speed * number) / F64(frames)
-    slid = (pose.along(if axis == :x { :y } else { :x }) - start) * if end < start { -1 } else { 1 }
-    expect pose.along(axis) == x
+    slid = (pose.along(other_than(direction)) - start) * if end < start { -1 } else { 1 }
+    expect pose.along(direction) == x
     expect if gone >= F64((end - start).abs() + 2) {
       slid == (end - start).abs()
     } else {
@@ -1588,7 +1591,7 @@ fn busy_street() -> Street {
 type Setting = Int where 0 <= it <= meter
 type Frames = Int where 1 <= it <= 30
 
-type Direction =
+type DrawnCue =
   | wait
   | inlet(Setting)
   | drain(Setting)
@@ -1597,13 +1600,13 @@ type Direction =
   | level(Setting, Frames)
   | tow(Bool, Thousandths, Thousandths, Setting)
 
-type Script = List<Direction> where it.size <= 20
+type Script = List<DrawnCue> where it.size <= 20
 
 // Gives a cue on each frame from `start`.
-fn sheet_for(script: [Direction], start: Int) -> List<Cue> {
+fn sheet_for(script: [DrawnCue], start: Int) -> List<Cue> {
   var sheet = List<Cue>()
-  for offset, direction in script {
-    match direction {
+  for offset, drawn in script {
+    match drawn {
       :wait => {}
       :inlet(rate) => sheet.push(set_rate(start + offset, 0, rate))
       :drain(rate) => sheet.push(set_rate(start + offset, 1, rate))
@@ -1772,7 +1775,7 @@ test "in cells that are walled apart, any openings and cues agree with a plain v
       set_level(frame, if placed[opening].kind == :tide { opening } else { 1 }, level, frames)
   })
 
-  var flood = street.flood_along(each(Axis.all))
+  var flood = street.flood_along(each(Direction.all))
   var depths = street.water.map(it => Int(it))
   var rates = placed.map(it => Int(it.rate))
   var owed = [0; 3]
