@@ -436,9 +436,8 @@ fn Layout.cell(self, column: Int, row: Int) -> Int {
 }
 
 fn Weir.flood(self, layout: Layout, frames: Int) -> Flood {
-  var street = Street { ..Street(8, 16), cell_size: @cell_size }
+  var street = Street { ..pool(8, 16, @depth), cell_size: @cell_size }
   street.frame_rate.frames = frames
-  street.water = List.filled(128, i32(@depth))
   for cell in 0..128 {
     column = layout.column(cell % 8)
     if column >= 4 { street.ground[cell] = i32(-2 * @depth) }
@@ -705,8 +704,7 @@ fn crate(x: Int, size: Int, draft: Int) -> Prop {
 // A channel that's 6 m long and 30 cm deep, with a steady stream along it.
 fn stream() -> Street {
   Street {
-    ..Street(60, 1),
-    water: List.filled(60, i32(300_000)),
+    ..pool(60, 1, 300_000),
     openings: [opening_at(:inlet, 0, meter), opening_at(:drain, 59, meter)],
   }
 }
@@ -781,9 +779,8 @@ test "a stream carries a light prop at its own speed, and leaves a heavy one" {
 test "a slow stream carries a prop on a tabletop" {
   // The cells are 2 mm wide, and the water is 6 mm deep and moves at 5 mm a second.
   var flood = Street {
-    ..Street(100, 1),
+    ..pool(100, 1, 6000),
     cell_size: 2000,
-    water: List.filled(100, i32(6000)),
     openings: [opening_at(:inlet, 0, 15_000), opening_at(:drain, 99, 15_000)],
     props: [Prop { x: 50_000, y: 1000, size_x: 1000, size_y: 1000, draft: 1000 }],
   }.flood()
@@ -805,10 +802,9 @@ test "a free prop goes as far as the current does, at any cell size and frame ra
   rate = speed * 20_000 / cell_size
   (source, sink) = if is_backward { (19, 0) } else { (0, 19) }
   var flood = Street {
-    ..Street(20, 1),
+    ..pool(20, 1, 20_000),
     cell_size,
     frame_rate: FrameRate { frames, seconds: 1 },
-    water: List.filled(20, i32(20_000)),
     openings: [opening_at(:inlet, source, rate), opening_at(:drain, sink, rate)],
     props: [Prop { x: 10 * cell_size, y: cell_size / 2, size_x: 100, size_y: 100, draft: 1000 }],
   }.flood_along(direction)
@@ -898,9 +894,8 @@ fn railed_stream(direction: Direction, cell_size: Int = meter / 10) -> Flood {
   cells = 2 * meter / cell_size
   inlet = Opening { ..opening_at(:inlet, 0, meter * 100_000 / cell_size), rows: 2 }
   var flood = Street {
-    ..Street(cells, 2),
+    ..pool(cells, 2, 300_000),
     cell_size,
-    water: List.filled(2 * cells, i32(300_000)),
     openings: [inlet, Opening { ..inlet, kind: :drain, column: cells - 1 }],
     barriers: [barrier((0, 1), (cells, 1), meter)],
     props: [Prop { x: 600_000, y: cell_size, size_x: 50_000, size_y: 50_000, draft: 50_000 }],
@@ -957,7 +952,7 @@ test "a prop that a gate has stopped starts from rest when it opens" {
 
 test "a prop slides along a wall that it can't pass" {
   // The stream runs toward the far corner, over a rail that's higher than the prop's keel.
-  var street = Street { ..Street(20, 6), water: List.filled(120, i32(300_000)) }
+  var street = pool(20, 6, 300_000)
   street.openings = [
     opening_at(:inlet, 0, 2 * meter),
     Opening { ..opening_at(:drain, 19, 2 * meter), row: 5 },
@@ -1177,11 +1172,11 @@ test "a mark holds a move, which goes on without its cue" {
   sheet = [set_level(0, 0, meter, 100)]
   _ = flood.run(30, sheet)
   mark = flood.mark()
-  first_take = List.filled_by(90, _ => flood.run(1, sheet))
-  expect first_take[34].number == 65 and first_take[34].stands_at(650_000)
+  first_take = flood.record(90, sheet)
+  expect first_take[35].number == 65 and first_take[35].stands_at(650_000)
 
   flood.restore(mark)
-  for frame in first_take { expect flood.run(1) == frame }
+  expect flood.record(90) == first_take
 }
 
 test "a frame gives each tide's level at the position that its cues use" {
@@ -1230,14 +1225,13 @@ fn bin_at(x: Int, y: Int) -> Prop {
   Prop { x, y, size_x: 600_000, size_y: 600_000, draft: 80_000 }
 }
 
-// Ten meters by eight of still water that's a meter deep, with a bin in it.
-fn pool() -> Street {
-  Street {
-    ..Street(100, 80),
-    water: List.filled(8000, i32(meter)),
-    props: [bin_at(2 * meter, 2 * meter)],
-  }
+// A flat street under still water.
+fn pool(columns: Int, rows: Int, depth: Int, props: [Prop] = []) -> Street {
+  Street { ..Street(columns, rows), water: List.filled(columns * rows, i32(depth)), props }
 }
+
+// It's ten meters by eight.
+fn pool_with_bin() -> Street { pool(100, 80, meter, [bin_at(2 * meter, 2 * meter)]) }
 
 fn Pose.place(self) -> (Int, Int) { (@x, @y) }
 
@@ -1245,15 +1239,20 @@ fn Pose.distance_to(self, spot: (Int, Int)) -> F64 {
   (F64(@x - spot.0).powi(2) + F64(@y - spot.1).powi(2)).sqrt()
 }
 
-// Returns the first prop's pose in the present frame, and after each of some more.
+// Returns the present frame, and each of some more.
+fn Flood.record(edit self, frames: Int, sheet: [Cue] = []) -> List<Frame> {
+  var recording: List<Frame> = [@frame()]
+  for _ in 0..frames { recording.push(@run(1, sheet)) }
+  recording
+}
+
+// Returns the first prop's pose in each frame that `record` gives.
 fn Flood.track(edit self, frames: Int, sheet: [Cue] = []) -> List<Pose> {
-  var poses: List<Pose> = [@frame().props[0]]
-  for _ in 0..frames { poses.push(@run(1, sheet).props[0]) }
-  poses
+  @record(frames, sheet).map(frame => frame.props[0])
 }
 
 test "a tow takes a prop straight to its spot, and holds it there" {
-  var flood = pool().flood()
+  var flood = pool_with_bin().flood()
   poses = flood.track(500, [set_tow(10, 0, (5 * meter, 6 * meter), meter)])
   expect poses[10].place() == (2 * meter, 2 * meter)
   expect poses[11].place() == (2_012_000, 2_016_000)
@@ -1263,7 +1262,7 @@ test "a tow takes a prop straight to its spot, and holds it there" {
 }
 
 test "a tow cue replaces a tow, and the later of two wins" {
-  var flood = pool().flood()
+  var flood = pool_with_bin().flood()
   poses = flood.track(300, [
     set_tow(10, 0, (5 * meter, 6 * meter), meter),
     set_tow(135, 0, (9 * meter, 7 * meter), 5 * meter),
@@ -1275,7 +1274,8 @@ test "a tow cue replaces a tow, and the later of two wins" {
 }
 
 test "a towed prop rises with the tide" {
-  var flood = Street { ..pool(), openings: [tide_over(100, 80, meter, 10 * meter)] }.flood()
+  var flood =
+    Street { ..pool_with_bin(), openings: [tide_over(100, 80, meter, 10 * meter)] }.flood()
   sheet = [set_level(0, 0, 2 * meter, 100), set_tow(0, 0, (6 * meter, 2 * meter), 2 * meter)]
   poses = flood.track(150, sheet)
   expect poses[50].distance_to((4 * meter, 2 * meter)) <= 10_000.0 and poses[50].z == 1_420_000
@@ -1283,23 +1283,23 @@ test "a towed prop rises with the tide" {
 }
 
 test "a mark holds a tow, which goes on without its cue, but not one that's yet to begin" {
-  var flood = pool().flood()
+  var flood = pool_with_bin().flood()
   sheet = [set_tow(10, 0, (5 * meter, 6 * meter), meter)]
   _ = flood.run_to(5, sheet)
   early = flood.mark()
   _ = flood.run_to(100, sheet)
   middle = flood.mark()
-  first_take = List.filled_by(200, _ => flood.run(1, sheet))
+  first_take = flood.record(200, sheet)
 
   flood.restore(middle)
-  for frame in first_take { expect flood.run(1) == frame }
+  expect flood.record(200) == first_take
 
   flood.restore(early)
   expect flood.track(295).all(pose => pose.place() == (2 * meter, 2 * meter))
 }
 
 test "a bad tow cue is refused before it's due, and changes nothing" {
-  var flood = pool().flood()
+  var flood = pool_with_bin().flood()
   spot = (5 * meter, 6 * meter)
   bad = each(
     set_tow(9, 1, spot, meter),
@@ -1320,7 +1320,7 @@ test "a bad tow cue is refused before it's due, and changes nothing" {
 }
 
 test "a spot can be in the grid's corner, and one with a speed of 0 can be anywhere" {
-  var flood = pool().flood()
+  var flood = pool_with_bin().flood()
   sheet = [set_tow(0, 0, (300_000, 300_000), 5 * meter), set_tow(40, 0, (-1, -1), 0)]
   expect flood.track(50, sheet)[30..].all(pose => pose.place() == (300_000, 300_000))
 }
@@ -1373,8 +1373,7 @@ test "letting go of a free prop does nothing, even after a tow cue on the same f
 test "a towed prop waits for the water to lift it, and again while it's stranded" {
   direction = each(Direction.all)
   var flood = Street {
-    ..Street(20, 1),
-    water: List.filled(20, i32(49_999)),
+    ..pool(20, 1, 49_999),
     openings: [tide_over(20, 1, 49_999, 100 * meter)],
     props: [crate(200_000, 100_000, 50_000)],
   }.flood_along(direction)
@@ -1392,18 +1391,10 @@ test "a towed prop waits for the water to lift it, and again while it's stranded
   }
 }
 
-// Still water that's 30 cm deep, with a prop that's 10 cm square.
-fn pond(columns: Int, rows: Int, x: Int, y: Int) -> Street {
-  Street {
-    ..Street(columns, rows),
-    water: List.filled(columns * rows, i32(300_000)),
-    props: [Prop { x, y, size_x: 100_000, size_y: 100_000, draft: 50_000 }],
-  }
-}
-
 test "a gate stops a towed prop, which goes on at its own speed when that opens" {
   direction = each(Direction.all)
-  street = Street { ..pond(20, 1, 150_000, 50_000), barriers: [barrier((10, 0), (10, 1), 250_001)] }
+  var street = pool(20, 1, 300_000, [crate(150_000, 100_000, 50_000)])
+  street.barriers = [barrier((10, 0), (10, 1), 250_001)]
   var flood = street.flood_along(direction)
   poses = flood.track(150, [tow_along(direction, 0, 1_550_000, meter), set_top(100, 0, 250_000)])
   for number, pose in poses {
@@ -1413,7 +1404,8 @@ test "a gate stops a towed prop, which goes on at its own speed when that opens"
 }
 
 test "a towed prop slides off the end of a wall, and then heads for its spot" {
-  street = Street { ..pond(20, 20, 850_000, 150_000), barriers: [barrier((10, 0), (10, 8), meter)] }
+  var street = pool(20, 20, 300_000, [Prop { ..crate(850_000, 100_000, 50_000), y: 150_000 }])
+  street.barriers = [barrier((10, 0), (10, 8), meter)]
   var flood = street.flood()
   poses = flood.track(150, [set_tow(0, 0, (1_800_000, 1_800_000), meter)])
   expect poses.all(pose => pose.x <= 950_000 or pose.y >= 850_000)
@@ -1422,8 +1414,8 @@ test "a towed prop slides off the end of a wall, and then heads for its spot" {
 
 test "a sliding tow gets into a lane that has less room to spare than a step" {
   direction = each(Direction.all)
-  var street = pond(30, 3, 150_000, 52_500)
-  street.props[0].size_y = 98_000
+  var street = pool(30, 3, 300_000)
+  street.props = [Prop { x: 150_000, y: 52_500, size_x: 100_000, size_y: 98_000, draft: 50_000 }]
   street.barriers = [barrier((2, 0), (2, 1), meter), barrier((0, 2), (5, 2), meter)]
   var flood = street.flood_along(direction)
   poses = flood.track(160, [tow_along(direction, 0, 2_900_000, meter, across: 250_000)])
@@ -1433,7 +1425,7 @@ test "a sliding tow gets into a lane that has less room to spare than a step" {
 // The pool, with two gates that meet at (5 m, 5 m) and shut the bin in.
 fn corner() -> Flood {
   barriers = [barrier((50, 0), (50, 50), 2 * meter), barrier((0, 50), (50, 50), 2 * meter)]
-  Street { ..pool(), barriers }.flood()
+  Street { ..pool_with_bin(), barriers }.flood()
 }
 
 // Tows the bin toward a spot beyond the gates, which open at frame 500.
@@ -1465,18 +1457,16 @@ test "a mark holds a tow in the middle of a slide, but not the cues that would f
 }
 
 test "of two props that are towed to one spot, the second stops against the first" {
-  var street = pond(20, 1, 150_000, 50_000)
-  street.props.push(crate(1_500_000, 100_000, 50_000))
-  var flood = street.flood()
+  props = [crate(150_000, 100_000, 50_000), crate(1_500_000, 100_000, 50_000)]
+  var flood = pool(20, 1, 300_000, props).flood()
   spot = (1_200_000, 50_000)
   poses = flood.run(100, [set_tow(0, 0, spot, meter), set_tow(0, 1, spot, meter)]).props
   expect (poses[0].x, poses[1].x) == (1_100_000, 1_200_000)
 }
 
 test "a prop of an odd size can be towed right up to the grid's edges, and no further" {
-  var street = pond(5, 5, 250_000, 250_000)
-  (street.props[0].size_x, street.props[0].size_y) = (100_001, 3)
-  var flood = street.flood()
+  plank = Prop { x: 250_000, y: 250_000, size_x: 100_001, size_y: 3, draft: 50_000 }
+  var flood = pool(5, 5, 300_000, [plank]).flood()
   off_grid = each((49_999, 1), (50_000, 0), (450_000, 499_998), (449_999, 499_999))
   expect flood.advance([set_tow(0, 0, off_grid, meter)]) fails :bad_cue(0)
   for number, spot in [(50_000, 1), (449_999, 499_998)] {
@@ -1486,7 +1476,7 @@ test "a prop of an odd size can be towed right up to the grid's edges, and no fu
 
 test "the slowest tow goes a micrometer a second" {
   (direction, sign) = (each(Direction.all), each(1, -1))
-  var flood = pond(3, 1, 150_000, 50_000).flood_along(direction)
+  var flood = pool(3, 1, 300_000, [crate(150_000, 100_000, 50_000)]).flood_along(direction)
   sheet = [tow_along(direction, 0, 150_000 + 3 * sign, 1)]
   for gone in [1, 2, 3, 3] {
     expect flood.run(50, sheet).props[0].along(direction) == 150_000 + gone * sign
@@ -1508,7 +1498,7 @@ test "a tow keeps to a plain straight line, at any speed, cell size and frame ra
   start = (from.0 * scale, from.1 * scale)
   spot = (to.0 * scale, to.1 * scale)
   var flood = Street {
-    ..pond(3, 3, 0, 0),
+    ..pool(3, 3, 300_000),
     cell_size,
     frame_rate: FrameRate { frames, seconds },
     props: [Prop { x: start.0, y: start.1, size_x: 1, size_y: 1, draft: 1 }],
@@ -1543,7 +1533,7 @@ test "a blocked tow slides at its whole speed until it's level with its spot" (
   scale = max(1, cell_size / 500 / 10.pow(Sim.below(5)))
   (start, end) = (places.0 * scale, places.1 * scale)
   (x, spot_x) = if is_backward { (3 * cell_size, 0) } else { (2 * cell_size - 1, 4 * cell_size) }
-  var street = Street { ..pond(5, 3, 0, 0), cell_size }
+  var street = Street { ..pool(5, 3, 300_000), cell_size }
   street.frame_rate.frames = frames
   street.props = [Prop { x, y: start, size_x: 1, size_y: 1, draft: 1 }]
   match obstacle {
@@ -1591,43 +1581,46 @@ fn busy_street() -> Street {
 type Setting = Int where 0 <= it <= meter
 type Frames = Int where 1 <= it <= 30
 
+// Few enough values that cues often meet on one opening.
+type Few = Int where 0 <= it <= 2
+
+type Level = Int where -20_000 <= it <= meter
+
+// A cue as a test draws it, for a street with three openings. A tow's spot suits the busy street.
 type DrawnCue =
-  | wait
-  | inlet(Setting)
-  | drain(Setting)
+  | rate(Few, Setting)
+  | level(Few, Level, Frames)
   | gate(Setting)
-  | tide(Setting)
-  | level(Setting, Frames)
   | tow(Bool, Thousandths, Thousandths, Setting)
 
-type Script = List<DrawnCue> where it.size <= 20
-
-// Gives a cue on each frame from `start`.
-fn sheet_for(script: [DrawnCue], start: Int) -> List<Cue> {
-  var sheet = List<Cue>()
-  for offset, drawn in script {
-    match drawn {
-      :wait => {}
-      :inlet(rate) => sheet.push(set_rate(start + offset, 0, rate))
-      :drain(rate) => sheet.push(set_rate(start + offset, 1, rate))
-      :gate(top) => sheet.push(set_top(start + offset, 0, top))
-      :tide(rate) => sheet.push(set_rate(start + offset, 2, rate))
-      :level(level, frames) => sheet.push(set_level(start + offset, 2, level, frames))
-      :tow(is_first, x, y, speed) => {
-        spot = (40_000 + 520 * x, 40_000 + 220 * y)
-        sheet.push(set_tow(start + offset, if is_first { 0 } else { 1 }, spot, 5 * speed))
-      }
+fn DrawnCue.at(self, frame: Int, street: Street) -> Cue {
+  match self {
+    :rate(opening, rate) => set_rate(frame, opening, rate)
+    :level(opening, level, frames) => set_level(frame, street.tide_for(opening), level, frames)
+    :gate(top) => set_top(frame, 0, top)
+    :tow(is_first, x, y, speed) => {
+      spot = (40_000 + 520 * x, 40_000 + 220 * y)
+      set_tow(frame, if is_first { 0 } else { 1 }, spot, 5 * speed)
     }
+  }
+}
+
+// Returns the opening if it's a tide, and otherwise the first one that is.
+fn Street.tide_for(self, opening: Int) -> Int {
+  if @openings[opening].kind == :tide { return opening }
+  @openings.find_where(it => it.kind == :tide) else panic("the street has a tide")
+}
+
+// A cue for the busy street on each frame, or none.
+type Script = List<DrawnCue?> where it.size <= 20
+
+fn sheet_for(script: [DrawnCue?], start: Int) -> List<Cue> {
+  var sheet = List<Cue>()
+  for offset, entry in script {
+    if entry is some(drawn) { sheet.push(drawn.at(start + offset, busy_street())) }
   }
 
   sheet
-}
-
-// Returns the present frame and the next 25.
-fn Flood.record(edit self, sheet: [Cue]) -> List<Frame> {
-  var frames: List<Frame> = [@frame()]
-  for _ in 0..25 { frames.push(@run(1, sheet)) }
-  frames
 }
 
 test "the same cues from a mark give the same take" (
@@ -1638,13 +1631,13 @@ test "the same cues from a mark give the same take" (
   var flood = busy_street().flood()
   _ = flood.run(lead_in.size, sheet_for(lead_in, 0))
   mark = flood.mark()
-  first_take = flood.record(sheet_for(script, lead_in.size))
+  first_take = flood.record(25, sheet_for(script, lead_in.size))
 
   flood.restore(mark)
-  _ = flood.record(sheet_for(other, lead_in.size))
+  _ = flood.record(25, sheet_for(other, lead_in.size))
 
   flood.restore(mark)
-  expect flood.record(sheet_for(script, lead_in.size)) == first_take
+  expect flood.record(25, sheet_for(script, lead_in.size)) == first_take
 }
 
 test "marks can be restored in any order, and in another flood" {
@@ -1665,7 +1658,7 @@ test "marks can be restored in any order, and in another flood" {
 test "whatever the cues, the water adds up and no prop sinks into the ground" (script: Script) {
   street = busy_street()
   var flood = street.flood()
-  frames = flood.record(sheet_for(script, 0))
+  frames = flood.record(25, sheet_for(script, 0))
   for number in 1..frames.size {
     frame = frames[number]
     expect frame.total == frame.depth.sum(it => Int(it))
@@ -1681,7 +1674,7 @@ test "whatever the cues, no towed prop gets further from its spot or goes past i
 ) {
   var flood = busy_street().flood()
   sheet = sheet_for(script, 0)
-  frames = flood.record(sheet)
+  frames = flood.record(25, sheet)
   var tows = List.filled(2, TowChange { prop: 0, x: 0, y: 0, speed: 0 })
   for number in 0..frames.size - 1 {
     for cue in sheet {
@@ -1716,7 +1709,7 @@ test "no surge carries a prop through a slanting fence, or into another prop" (
   })
 
   var flood = street.flood()
-  for frame in flood.record([]) {
+  for frame in flood.record(25) {
     for i, pose in frame.props {
       // The center of the prop's cell is on the near side of the fence's line.
       (column, row) = (pose.x / 100_000, pose.y / 100_000)
@@ -1729,13 +1722,14 @@ test "no surge carries a prop through a slanting fence, or into another prop" (
   }
 }
 
-// Few enough values that cues often meet on one frame and one tide.
-type Few = Int where 0 <= it <= 2
+// Few enough values that cues often meet on one frame.
 type EarlyFrame = Int where 0 <= it <= 7
 type NearHeight = Int where -20_000 <= it <= 20_000
 data Placed { kind: OpeningKind, column: Few, columns: Few, rate: Setting, level: NearHeight }
-type Order = rate(Setting) | level(NearHeight, Frames)
-type Orders = List<(EarlyFrame, Few, Order)> where it.size <= 12
+
+// A rate, or a level that's near enough to the ground for the water to reach.
+type OpeningCue = DrawnCue where it is :rate(_, _) | :level(_, -20_000..=20_000, _)
+type OpeningCues = List<(EarlyFrame, OpeningCue)> where it.size <= 12
 
 // A tide's level at a frame, worked out afresh from the whole sheet.
 fn plain_level(sheet: [Cue], opening: Int, start: Int, frame: Int) -> Int {
@@ -1756,7 +1750,7 @@ fn plain_level(sheet: [Cue], opening: Int, start: Int, frame: Int) -> Int {
 test "in cells that are walled apart, any openings and cues agree with a plain version" (
   placed: [Placed; 3],
   heights: [NearHeight; 5],
-  orders: Orders,
+  cues: OpeningCues,
 ) {
   var street = Street(5, 1)
   street.ground = heights.map(it => i32(it))
@@ -1769,11 +1763,7 @@ test "in cells that are walled apart, any openings and cues agree with a plain v
   })
 
   street.openings[1].kind = :tide
-  sheet = orders.map(((frame, opening, order)) => match order {
-    :rate(rate) => set_rate(frame, opening, rate)
-    :level(level, frames) =>
-      set_level(frame, if placed[opening].kind == :tide { opening } else { 1 }, level, frames)
-  })
+  sheet = cues.map(((frame, drawn)) => drawn.at(frame, street))
 
   var flood = street.flood_along(each(Direction.all))
   var depths = street.water.map(it => Int(it))
