@@ -1,52 +1,16 @@
 import math { pi }
 import sim
-import ./src/barriers { Corner }
-import ./src/cues { LevelChange, RateChange, TopChange, TowChange }
-import ./src/openings { OpeningKind }
-import ./src/water { Direction }
-
-// Describes a scene in lists that a test can change. It starts flat and dry, with cells of 10 cm,
-// at 50 frames a second.
-type Street {
-  columns: Int,
-  rows: Int,
-  cell_size: Int = meter / 10,
-  frame_rate: FrameRate = FrameRate { frames: 50, seconds: 1 },
-  ground: List<i32>,
-  water: List<i32> = [],
-  openings: List<Opening> = [],
-  barriers: List<Barrier> = [],
-  props: List<Prop> = [],
+import /src/cues { TowChange }
+import /src/openings { OpeningKind }
+import /src/water { Direction }
+import ./tests/support/drawn { DrawnCue, Few, Script, Setting, Thousandths, sheet_for }
+import ./tests/support/scenes {
+  busy_street, corner, corner_sheet, pace_of_prop, pool_with_bin, railed_stream, stands_at, stream,
+  tank,
 }
-
-fn Street.new(columns: Int, rows: Int) -> Street {
-  Street { columns, rows, ground: List.filled(columns * rows, i32(0)) }
-}
-
-fn Street.flood(self) -> Flood {
-  Flood.new(Scene {
-    columns: @columns,
-    rows: @rows,
-    cell_size: @cell_size,
-    frame_rate: @frame_rate,
-    ground: @ground,
-    water: @water,
-    openings: @openings,
-    barriers: @barriers,
-    props: @props,
-  })
-}
-
-fn Flood.frame(self) -> Frame {
-  var frame = Frame {}
-  @read_frame(edit frame)
-  frame
-}
-
-// Advances by some frames, and returns the last.
-fn Flood.run(edit self, frames: Int, sheet: [Cue] = []) -> Frame {
-  for _ in 0..frames { @advance(sheet) }
-  @frame()
+import ./tests/support/streets {
+  Street, TestFlood, barrier, bin_at, crate, current_along, distance_from, opening_at, other_than,
+  place_along, place_of, pool, set_level, set_rate, set_top, set_tow, tide_over,
 }
 
 test "frame 0 shows the scene as it was given" {
@@ -70,7 +34,7 @@ test "the current at a burst dam is the same along either axis, at any frame rat
   street.water = List.filled_by(100, cell => if cell < 50 { i32(meter / 2) } else { 0 })
   var flood = street.flood_along(direction)
   frame = flood.run(frames)
-  (along, across) = (frame.current_along(direction), frame.current_along(other_than(direction)))
+  (along, across) = (current_along(frame, direction), current_along(frame, other_than(direction)))
 
   // With no drag it would be 1.51 meters a second, and a second of drag takes about 0.1 off that.
   expect along[50].is_near(1.42, 0.04)
@@ -194,14 +158,6 @@ test "a scene with many faults is refused for the first, in the order of its fie
   expect street.flood() succeeds
 }
 
-fn opening_at(kind: OpeningKind, column: Int, rate: Int) -> Opening {
-  Opening { kind, column, row: 0, columns: 1, rows: 1, rate }
-}
-
-fn set_rate(frame: Int, opening: Int, rate: Int) -> Cue {
-  Cue { frame, action: :set_rate(RateChange { opening, rate }) }
-}
-
 test "an inlet pours exactly its rate, however slow that is" {
   rate = each(1, 7, 123_457)
   var street = Street { ..Street(4, 3), cell_size: meter }
@@ -314,18 +270,6 @@ test "openings whose water couldn't be counted are refused" {
   }.flood() fails :too_many_openings
 }
 
-fn barrier(from: (Int, Int), to: (Int, Int), top: Int) -> Barrier {
-  Barrier {
-    from: Corner { column: from.0, row: from.1 },
-    to: Corner { column: to.0, row: to.1 },
-    top,
-  }
-}
-
-fn set_top(frame: Int, barrier: Int, top: Int) -> Cue {
-  Cue { frame, action: :set_top(TopChange { barrier, top }) }
-}
-
 test "the far side of a barrier is dry until the water tops it, and no longer" {
   var street = Street { ..Street(6, 1), barriers: [barrier((3, 0), (3, 1), 100_000)] }
   street.openings = [opening_at(:inlet, 0, 100_000)]
@@ -435,7 +379,7 @@ fn Layout.cell(self, column: Int, row: Int) -> Int {
   if @direction == :x { row * 8 + @column(column) } else { @column(column) * 16 + row }
 }
 
-fn Weir.flood(self, layout: Layout, frames: Int) -> Flood {
+fn Weir.flood(self, layout: Layout, frames: Int) -> TestFlood {
   var street = Street { ..pool(8, 16, @depth), cell_size: @cell_size }
   street.frame_rate.frames = frames
   for cell in 0..128 {
@@ -456,7 +400,7 @@ fn Weir.flood(self, layout: Layout, frames: Int) -> Flood {
 }
 
 // Turns the openings up over 30 beats, and stops on the 40th.
-fn Weir.running(self, layout: Layout, frames: Int) -> Flood {
+fn Weir.running(self, layout: Layout, frames: Int) -> TestFlood {
   var flood = @flood(layout, frames)
   beat = frames * @cell_size / meter
   for n in 1..=40 {
@@ -638,7 +582,7 @@ test "a barrier at any slant holds back exactly the cells on one side of its lin
 }
 
 // Three by three cells, with 60 cm of water in the last one of the first row.
-fn square(barriers: [Barrier]) -> Flood {
+fn square(barriers: [Barrier]) -> TestFlood {
   Street { ..Street(3, 3), water: [0, 0, 600_000, 0, 0, 0, 0, 0, 0], barriers }.flood()
 }
 
@@ -696,59 +640,9 @@ test "a barrier that's off the grid or out of range is refused" {
   expect flood.advance([set_top(0, 0, Int.min_value())]) fails :bad_cue(0)
 }
 
-// A prop in the first row of cells.
-fn crate(x: Int, size: Int, draft: Int) -> Prop {
-  Prop { x, y: 50_000, size_x: size, size_y: min(size, 100_000), draft }
-}
-
-// A channel that's 6 m long and 30 cm deep, with a steady stream along it.
-fn stream() -> Street {
-  Street {
-    ..pool(60, 1, 300_000),
-    openings: [opening_at(:inlet, 0, meter), opening_at(:drain, 59, meter)],
-  }
-}
-
-// Returns the flood for a street, or for its mirror image with x and y swapped.
-fn Street.flood_along(self, direction: Direction) -> Flood {
-  if direction == :x { return @flood() }
-
-  turned = List.filled_by(@ground.size, cell => cell % @rows * @columns + cell / @rows)
-  Street {
-    ..self,
-    columns: @rows,
-    rows: @columns,
-    ground: turned.map(cell => @ground[cell]),
-    water: if @water.is_empty() { [] } else { turned.map(cell => @water[cell]) },
-    openings: @openings.map(it => Opening {
-      ..it,
-      column: it.row,
-      row: it.column,
-      columns: it.rows,
-      rows: it.columns,
-    }),
-    barriers: @barriers.map(
-      it => barrier((it.from.row, it.from.column), (it.to.row, it.to.column), it.top)
-    ),
-    props: @props.map(it => Prop { ..it, x: it.y, y: it.x, size_x: it.size_y, size_y: it.size_x }),
-  }.flood()
-}
-
-fn other_than(direction: Direction) -> Direction {
-  if direction == :x { :y } else { :x }
-}
-
-fn Frame.current_along(self, direction: Direction) -> [F32] {
-  if direction == :x { @current_x } else { @current_y }
-}
-
 // Takes a column and a row of the street as it was before it was turned.
 fn Frame.cell_along(self, direction: Direction, column: Int, row: Int) -> Int {
   if direction == :x { row * @columns + column } else { column * @columns + row }
-}
-
-fn Pose.along(self, direction: Direction) -> Int {
-  if direction == :x { @x } else { @y }
 }
 
 test "a prop rests on the ground until the water is as deep as its draft, and then rises with it" {
@@ -812,14 +706,14 @@ test "a free prop goes as far as the current does, at any cell size and frame ra
   // Follows the currents that the frames show, half a second behind.
   var place = F64(10 * cell_size), pace = 0.0, frame = flood.frame()
   for _ in 0..frames {
-    cell = frame.props[0].along(direction) / cell_size
+    cell = place_along(frame.props[0], direction) / cell_size
     frame = flood.run(1)
-    current = F64(frame.current_along(direction)[cell])
+    current = F64(current_along(frame, direction)[cell])
     pace += (current - pace) * (1.0 - (-2.0 / F64(frames)).exp())
     place += pace * F64(meter) / F64(frames)
   }
 
-  expect F64(frame.props[0].along(direction)).is_near(place, 1.0 + 0.02 * F64(speed))
+  expect F64(place_along(frame.props[0], direction)).is_near(place, 1.0 + 0.02 * F64(speed))
 }
 
 test "a prop is carried against either axis too" {
@@ -828,7 +722,8 @@ test "a prop is carried against either axis too" {
   direction = each(Direction.all)
   var flood = street.flood_along(direction)
   pose = flood.run(25).props[0]
-  expect pose.along(direction) < 900_000 and pose.along(other_than(direction)) == 50_000
+  expect place_along(pose, direction) < 900_000
+    and place_along(pose, other_than(direction)) == 50_000
 }
 
 test "a prop of any size crosses a sunken barrier or curb only if its keel clears it" {
@@ -842,7 +737,7 @@ test "a prop of any size crosses a sunken barrier or curb only if its keel clear
 
   direction = each(Direction.all)
   var flood = street.flood_along(direction)
-  front = flood.run(300).props[0].along(direction) + size / 2
+  front = place_along(flood.run(300).props[0], direction) + size / 2
   expect if draft == 50_000 { front > 2_500_000 } else { 1_990_000 < front <= 2_000_000 }
 }
 
@@ -864,7 +759,7 @@ test "props that start out overlapping move as each would alone" {
   var together = Street { ..stream(), props }.flood_along(direction)
   for i, pose in together.run(150).props {
     var alone = Street { ..stream(), props: [props[i]] }.flood_along(direction)
-    expect pose == alone.run(150).props[0] and pose.along(direction) > 1_500_000
+    expect pose == alone.run(150).props[0] and place_along(pose, direction) > 1_500_000
   }
 }
 
@@ -880,36 +775,12 @@ test "props that have parted no longer ignore each other" {
   ]
   direction = each(Direction.all)
   var flood = street.flood_along(direction)
-  expect flood.run(125).props[0].along(direction) > 1_300_000
+  expect place_along(flood.run(125).props[0], direction) > 1_300_000
   for _ in 0..400 {
-    expect flood.run(1, turn_back).props[0].along(direction) >= 1_200_000
+    expect place_along(flood.run(1, turn_back).props[0], direction) >= 1_200_000
   }
 
-  expect flood.frame().props[0].along(direction) < 1_210_000
-}
-
-// A steady stream that's two cells wide, with a prop that's stranded on a rail down its middle.
-// Moving the rail doesn't disturb the water.
-fn railed_stream(direction: Direction, cell_size: Int = meter / 10) -> Flood {
-  cells = 2 * meter / cell_size
-  inlet = Opening { ..opening_at(:inlet, 0, meter * 100_000 / cell_size), rows: 2 }
-  var flood = Street {
-    ..pool(cells, 2, 300_000),
-    cell_size,
-    openings: [inlet, Opening { ..inlet, kind: :drain, column: cells - 1 }],
-    barriers: [barrier((0, 1), (cells, 1), meter)],
-    props: [Prop { x: 600_000, y: cell_size, size_x: 50_000, size_y: 50_000, draft: 50_000 }],
-  }.flood_along(direction)
-
-  _ = flood.run(3000)
-  flood
-}
-
-// Returns the first prop's speed in the next frame, as a share of the stream's third of a meter a
-// second.
-fn Flood.pace_of_prop(edit self, direction: Direction, sheet: [Cue] = []) -> F64 {
-  start = @frame().props[0].along(direction)
-  F64((@run(1, sheet).props[0].along(direction) - start) * 50 * 3) / F64(meter)
+  expect place_along(flood.frame().props[0], direction) < 1_210_000
 }
 
 test "a prop takes about half a second to pick up the current" {
@@ -917,7 +788,7 @@ test "a prop takes about half a second to pick up the current" {
   var flood = railed_stream(direction, each(100_000, 200_000))
   for frame in 0..100 {
     expected = 1.0 - (-(F64(frame) + 0.5) / 25.0).exp()
-    expect flood.pace_of_prop(direction, [set_top(3000, 0, 0)]).is_near(expected, 0.03)
+    expect pace_of_prop(edit flood, direction, [set_top(3000, 0, 0)]).is_near(expected, 0.03)
   }
 }
 
@@ -926,9 +797,9 @@ test "a prop that was stranded starts from rest when it floats again" {
   var flood = railed_stream(direction)
   sheet = [set_top(3000, 0, 0), set_top(3101, 0, meter), set_top(3102, 0, 0)]
   _ = flood.run(100, sheet)
-  expect flood.pace_of_prop(direction, sheet) > 0.9
-  expect flood.pace_of_prop(direction, sheet) == 0.0
-  expect 0.0 < flood.pace_of_prop(direction, sheet) < 0.05
+  expect pace_of_prop(edit flood, direction, sheet) > 0.9
+  expect pace_of_prop(edit flood, direction, sheet) == 0.0
+  expect 0.0 < pace_of_prop(edit flood, direction, sheet) < 0.05
 }
 
 test "a prop feels only the current at its center" {
@@ -938,7 +809,7 @@ test "a prop feels only the current at its center" {
   street.water = List.filled_by(80, cell => if cell / 20 == dry_end { 0 } else { 100_000 })
   direction = each(Direction.all)
   var flood = street.flood_along(direction)
-  expect flood.run(20).props[0].along(direction) == 4 * meter
+  expect place_along(flood.run(20).props[0], direction) == 4 * meter
 }
 
 test "a prop that a gate has stopped starts from rest when it opens" {
@@ -946,8 +817,8 @@ test "a prop that a gate has stopped starts from rest when it opens" {
   street.barriers = [barrier((20, 0), (20, 1), 100_000)]
   direction = each(Direction.all)
   var flood = street.flood_along(direction)
-  expect 1_949_000 < flood.run(500).props[0].along(direction) <= 1_950_000
-  expect 0.0 < flood.pace_of_prop(direction, [set_top(500, 0, -meter)]) < 0.1
+  expect 1_949_000 < place_along(flood.run(500).props[0], direction) <= 1_950_000
+  expect 0.0 < pace_of_prop(edit flood, direction, [set_top(500, 0, -meter)]) < 0.1
 }
 
 test "a prop slides along a wall that it can't pass" {
@@ -962,15 +833,15 @@ test "a prop slides along a wall that it can't pass" {
   direction = each(Direction.all)
   var flood = street.flood_along(direction)
   pose = flood.run(30).props[0]
-  expect pose.along(direction) > 220_000
-  expect pose.along(other_than(direction)) == 75_000
+  expect place_along(pose, direction) > 220_000
+  expect place_along(pose, other_than(direction)) == 75_000
 }
 
 test "a prop stops at the grid's edge" {
   direction = each(Direction.all)
   var flood =
     Street { ..stream(), props: [crate(5_500_000, 300_000, 50_000)] }.flood_along(direction)
-  expect 5_840_000 < flood.run(300).props[0].along(direction) <= 5_850_000
+  expect 5_840_000 < place_along(flood.run(300).props[0], direction) <= 5_850_000
 }
 
 test "falling water strands a prop on the highest thing under it" {
@@ -1022,15 +893,6 @@ test "a prop that's off the grid or out of range is refused" {
     ..Street(3, 1),
     props: [crate(250_000, 100_000, 1), bad],
   }.flood() fails :bad_prop(1)
-}
-
-fn tide_over(columns: Int, rows: Int, level: Int, rate: Int) -> Opening {
-  Opening { kind: :tide, column: 0, row: 0, columns, rows, rate, level }
-}
-
-// Ten by ten dry cells, all under one tide.
-fn tank(level: Int, rate: Int) -> Flood {
-  Street { ..Street(10, 10), openings: [tide_over(10, 10, level, rate)] }.flood()
 }
 
 test "a tide pours at its rate, and stops at its level" {
@@ -1104,28 +966,15 @@ test "a tide that starts out of range is refused, and other openings ignore thei
   expect flood.run(1).total == if opening.kind == :inlet { 70 } else { 30 }
 }
 
-fn set_level(frame: Int, opening: Int, level: Int, frames: Int) -> Cue {
-  Cue { frame, action: :set_level(LevelChange { opening, level, frames }) }
-}
-
-fn Flood.run_to(edit self, number: Int, sheet: [Cue]) -> Frame {
-  @run(number - @frame_number, sheet)
-}
-
-// Whether the tank's level and all its depths are at one height.
-fn Frame.stands_at(self, level: Int) -> Bool {
-  @levels.size == 1 and @levels[0] == level and @depth.all(depth => depth == level)
-}
-
 test "a level moves evenly, and is rounded toward the old one" {
   var flood = tank(0, 100 * meter)
   sheet = [set_level(10, 0, meter, 3), set_level(20, 0, 0, 3)]
   for k, level in [0, 333_333, 666_666, meter] {
-    expect flood.run_to(10 + k, sheet).stands_at(level)
+    expect stands_at(flood.run_to(10 + k, sheet), level)
   }
 
   for k, level in [meter, 666_667, 333_334, 0] {
-    expect flood.run_to(20 + k, sheet).stands_at(level)
+    expect stands_at(flood.run_to(20 + k, sheet), level)
   }
 }
 
@@ -1140,7 +989,7 @@ test "a level cue replaces a move, the later of two wins, and a shut tide's leve
   for (number, level) in [(40, 400_000), (45, 250_000), (50, 100_000), (100, 100_000)] {
     frame = flood.run_to(number, sheet)
     expect if rate > 0 {
-      frame.stands_at(level)
+      stands_at(frame, level)
     } else {
       frame.levels[0] == level and frame.total == 0
     }
@@ -1150,7 +999,7 @@ test "a level cue replaces a move, the later of two wins, and a shut tide's leve
 test "a rate cue and a level cue on one frame both act, and a length of 1 acts at once" {
   var flood = tank(0, 0)
   sheet = [set_rate(0, 0, 100 * meter), set_level(0, 0, meter, 1)]
-  expect flood.run(1, if each(true, false) { sheet.reversed() } else { sheet }).stands_at(meter)
+  expect stands_at(flood.run(1, if each(true, false) { sheet.reversed() } else { sheet }), meter)
 }
 
 type RiseFrames = Int where 1 <= it <= 60
@@ -1164,7 +1013,7 @@ test "a prop rises straight up under a tide whose rate keeps up in every step" (
   street.openings = [tide_over(20, 6, 0, 4 * 50 * 1_200_000.ceil_div(frames))]
   var flood = street.flood()
   poses = flood.track(100, [set_level(0, 0, 1_200_000, frames)])
-  expect poses.all(pose => pose.place() == (meter, 300_000)) and poses[100].z == 1_120_000
+  expect poses.all(pose => place_of(pose) == (meter, 300_000)) and poses[100].z == 1_120_000
 }
 
 test "a mark holds a move, which goes on without its cue" {
@@ -1173,7 +1022,7 @@ test "a mark holds a move, which goes on without its cue" {
   _ = flood.run(30, sheet)
   mark = flood.mark()
   first_take = flood.record(90, sheet)
-  expect first_take[35].number == 65 and first_take[35].stands_at(650_000)
+  expect first_take[35].number == 65 and stands_at(first_take[35], 650_000)
 
   flood.restore(mark)
   expect flood.record(90) == first_take
@@ -1217,47 +1066,13 @@ test "the longest move, from the lowest level to the highest, rises 2 mm a frame
   }
 }
 
-fn set_tow(frame: Int, prop: Int, spot: (Int, Int), speed: Int) -> Cue {
-  Cue { frame, action: :set_tow(TowChange { prop, x: spot.0, y: spot.1, speed }) }
-}
-
-fn bin_at(x: Int, y: Int) -> Prop {
-  Prop { x, y, size_x: 600_000, size_y: 600_000, draft: 80_000 }
-}
-
-// A flat street under still water.
-fn pool(columns: Int, rows: Int, depth: Int, props: [Prop] = []) -> Street {
-  Street { ..Street(columns, rows), water: List.filled(columns * rows, i32(depth)), props }
-}
-
-// It's ten meters by eight.
-fn pool_with_bin() -> Street { pool(100, 80, meter, [bin_at(2 * meter, 2 * meter)]) }
-
-fn Pose.place(self) -> (Int, Int) { (@x, @y) }
-
-fn Pose.distance_to(self, spot: (Int, Int)) -> F64 {
-  (F64(@x - spot.0).powi(2) + F64(@y - spot.1).powi(2)).sqrt()
-}
-
-// Returns the present frame, and each of some more.
-fn Flood.record(edit self, frames: Int, sheet: [Cue] = []) -> List<Frame> {
-  var recording: List<Frame> = [@frame()]
-  for _ in 0..frames { recording.push(@run(1, sheet)) }
-  recording
-}
-
-// Returns the first prop's pose in each frame that `record` gives.
-fn Flood.track(edit self, frames: Int, sheet: [Cue] = []) -> List<Pose> {
-  @record(frames, sheet).map(frame => frame.props[0])
-}
-
 test "a tow takes a prop straight to its spot, and holds it there" {
   var flood = pool_with_bin().flood()
   poses = flood.track(500, [set_tow(10, 0, (5 * meter, 6 * meter), meter)])
-  expect poses[10].place() == (2 * meter, 2 * meter)
-  expect poses[11].place() == (2_012_000, 2_016_000)
-  expect poses[135].distance_to((3_500_000, 4 * meter)) <= 10_000.0
-  expect poses[260..].all(pose => pose.place() == (5 * meter, 6 * meter))
+  expect place_of(poses[10]) == (2 * meter, 2 * meter)
+  expect place_of(poses[11]) == (2_012_000, 2_016_000)
+  expect distance_from(poses[135], (3_500_000, 4 * meter)) <= 10_000.0
+  expect poses[260..].all(pose => place_of(pose) == (5 * meter, 6 * meter))
   expect poses.all(pose => pose.z == 920_000)
 }
 
@@ -1269,8 +1084,8 @@ test "a tow cue replaces a tow, and the later of two wins" {
     set_tow(135, 0, (3_500_000, meter), 2 * meter),
   ])
 
-  expect poses[185].distance_to((3_500_000, 2 * meter)) <= 20_000.0
-  expect poses[215..].all(pose => pose.place() == (3_500_000, meter))
+  expect distance_from(poses[185], (3_500_000, 2 * meter)) <= 20_000.0
+  expect poses[215..].all(pose => place_of(pose) == (3_500_000, meter))
 }
 
 test "a towed prop rises with the tide" {
@@ -1278,7 +1093,7 @@ test "a towed prop rises with the tide" {
     Street { ..pool_with_bin(), openings: [tide_over(100, 80, meter, 10 * meter)] }.flood()
   sheet = [set_level(0, 0, 2 * meter, 100), set_tow(0, 0, (6 * meter, 2 * meter), 2 * meter)]
   poses = flood.track(150, sheet)
-  expect poses[50].distance_to((4 * meter, 2 * meter)) <= 10_000.0 and poses[50].z == 1_420_000
+  expect distance_from(poses[50], (4 * meter, 2 * meter)) <= 10_000.0 and poses[50].z == 1_420_000
   expect poses[105..].all(pose => (pose.x, pose.y, pose.z) == (6 * meter, 2 * meter, 1_920_000))
 }
 
@@ -1295,7 +1110,7 @@ test "a mark holds a tow, which goes on without its cue, but not one that's yet 
   expect flood.record(200) == first_take
 
   flood.restore(early)
-  expect flood.track(295).all(pose => pose.place() == (2 * meter, 2 * meter))
+  expect flood.track(295).all(pose => place_of(pose) == (2 * meter, 2 * meter))
 }
 
 test "a bad tow cue is refused before it's due, and changes nothing" {
@@ -1322,7 +1137,7 @@ test "a bad tow cue is refused before it's due, and changes nothing" {
 test "a spot can be in the grid's corner, and one with a speed of 0 can be anywhere" {
   var flood = pool_with_bin().flood()
   sheet = [set_tow(0, 0, (300_000, 300_000), 5 * meter), set_tow(40, 0, (-1, -1), 0)]
-  expect flood.track(50, sheet)[30..].all(pose => pose.place() == (300_000, 300_000))
+  expect flood.track(50, sheet)[30..].all(pose => place_of(pose) == (300_000, 300_000))
 }
 
 // A tow to a place along an axis, for a prop that's `across` from the grid's side.
@@ -1342,7 +1157,7 @@ test "a cue tows the prop that it names, even against the stream, and no other" 
   var flood = Street { ..stream(), props }.flood(), uncued = Street { ..stream(), props }.flood()
   spot = (props[named].x - 500_000, 50_000)
   poses = flood.run(100, [set_tow(0, named, spot, meter)]).props
-  expect poses[named].place() == spot
+  expect place_of(poses[named]) == spot
   expect poses[1 - named] == uncued.run(100).props[1 - named]
 }
 
@@ -1358,7 +1173,7 @@ test "a prop that's let go picks up the current from rest, on its way or on its 
   _ = flood.run(60, sheet)
   for frame in 0..50 {
     expected = 1.0 - (-(F64(frame) + 0.5) / 25.0).exp()
-    expect flood.pace_of_prop(direction, sheet).is_near(expected, 0.03)
+    expect pace_of_prop(edit flood, direction, sheet).is_near(expected, 0.03)
   }
 }
 
@@ -1387,7 +1202,7 @@ test "a towed prop waits for the water to lift it, and again while it's stranded
 
   for number, pose in poses {
     frames_afloat = (number - 20).clamp(0, 10) + (number - 60).clamp(0, 40)
-    expect pose.along(direction) == 200_000 + 20_000 * frames_afloat
+    expect place_along(pose, direction) == 200_000 + 20_000 * frames_afloat
   }
 }
 
@@ -1399,7 +1214,7 @@ test "a gate stops a towed prop, which goes on at its own speed when that opens"
   poses = flood.track(150, [tow_along(direction, 0, 1_550_000, meter), set_top(100, 0, 250_000)])
   for number, pose in poses {
     frames_free = min(number, 40) + (number - 100).clamp(0, 30)
-    expect pose.along(direction) == 150_000 + 20_000 * frames_free
+    expect place_along(pose, direction) == 150_000 + 20_000 * frames_free
   }
 }
 
@@ -1409,7 +1224,7 @@ test "a towed prop slides off the end of a wall, and then heads for its spot" {
   var flood = street.flood()
   poses = flood.track(150, [set_tow(0, 0, (1_800_000, 1_800_000), meter)])
   expect poses.all(pose => pose.x <= 950_000 or pose.y >= 850_000)
-  expect poses[150].place() == (1_800_000, 1_800_000)
+  expect place_of(poses[150]) == (1_800_000, 1_800_000)
 }
 
 test "a sliding tow gets into a lane that has less room to spare than a step" {
@@ -1419,21 +1234,8 @@ test "a sliding tow gets into a lane that has less room to spare than a step" {
   street.barriers = [barrier((2, 0), (2, 1), meter), barrier((0, 2), (5, 2), meter)]
   var flood = street.flood_along(direction)
   poses = flood.track(160, [tow_along(direction, 0, 2_900_000, meter, across: 250_000)])
-  expect poses[160].along(direction) == 2_900_000
+  expect place_along(poses[160], direction) == 2_900_000
 }
-
-// The pool, with two gates that meet at (5 m, 5 m) and shut the bin in.
-fn corner() -> Flood {
-  barriers = [barrier((50, 0), (50, 50), 2 * meter), barrier((0, 50), (50, 50), 2 * meter)]
-  Street { ..pool_with_bin(), barriers }.flood()
-}
-
-// Tows the bin toward a spot beyond the gates, which open at frame 500.
-const corner_sheet: List<Cue> = [
-  set_tow(0, 0, (8 * meter, 6 * meter), meter),
-  set_top(500, 0, 0),
-  set_top(500, 1, 0),
-]
 
 test "a tow that slides into a corner waits there, and goes on when the gates open" {
   var flood = corner()
@@ -1441,7 +1243,7 @@ test "a tow that slides into a corner waits there, and goes on when the gates op
   stuck = poses[215]
   expect 4_690_000 <= stuck.x <= 4_700_000 and 4_690_000 <= stuck.y <= 4_700_000
   expect poses[215..=500].all(pose => pose == stuck)
-  expect poses[680..].all(pose => pose.place() == (8 * meter, 6 * meter))
+  expect poses[680..].all(pose => place_of(pose) == (8 * meter, 6 * meter))
 }
 
 test "a mark holds a tow in the middle of a slide, but not the cues that would free it" {
@@ -1449,11 +1251,11 @@ test "a mark holds a tow in the middle of a slide, but not the cues that would f
   _ = flood.run_to(185, corner_sheet)
   mark = flood.mark()
   first_take = flood.track(500 - 185, corner_sheet)
-  expect first_take[1].place() == (first_take[0].x, first_take[0].y + 20_000)
+  expect place_of(first_take[1]) == (first_take[0].x, first_take[0].y + 20_000)
 
   flood.restore(mark)
   expect flood.track(500 - 185) == first_take
-  expect flood.run_to(750, []).props[0] == first_take[500 - 185]
+  expect flood.run_to(750).props[0] == first_take[500 - 185]
 }
 
 test "of two props that are towed to one spot, the second stops against the first" {
@@ -1470,7 +1272,7 @@ test "a prop of an odd size can be towed right up to the grid's edges, and no fu
   off_grid = each((49_999, 1), (50_000, 0), (450_000, 499_998), (449_999, 499_999))
   expect flood.advance([set_tow(0, 0, off_grid, meter)]) fails :bad_cue(0)
   for number, spot in [(50_000, 1), (449_999, 499_998)] {
-    expect flood.run(10, [set_tow(10 * number, 0, spot, 5 * meter)]).props[0].place() == spot
+    expect place_of(flood.run(10, [set_tow(10 * number, 0, spot, 5 * meter)]).props[0]) == spot
   }
 }
 
@@ -1479,11 +1281,9 @@ test "the slowest tow goes a micrometer a second" {
   var flood = pool(3, 1, 300_000, [crate(150_000, 100_000, 50_000)]).flood_along(direction)
   sheet = [tow_along(direction, 0, 150_000 + 3 * sign, 1)]
   for gone in [1, 2, 3, 3] {
-    expect flood.run(50, sheet).props[0].along(direction) == 150_000 + gone * sign
+    expect place_along(flood.run(50, sheet).props[0], direction) == 150_000 + gone * sign
   }
 }
-
-type Thousandths = Int where 0 <= it <= 1000
 
 test "a tow keeps to a plain straight line, at any speed, cell size and frame rate" (
   from: (Thousandths, Thousandths),
@@ -1505,11 +1305,11 @@ test "a tow keeps to a plain straight line, at any speed, cell size and frame ra
   }.flood()
 
   poses = flood.track(30, [set_tow(0, 0, spot, speed)])
-  length = poses[0].distance_to(spot)
+  length = distance_from(poses[0], spot)
   for number, pose in poses {
     gone = F64(speed * number * seconds) / F64(frames)
     if gone >= length + 1.0 or length == 0.0 {
-      expect pose.place() == spot
+      expect place_of(pose) == spot
     } else {
       share = min(gone / length, 1.0)
       expect F64(pose.x).is_near(F64(start.0) + F64(spot.0 - start.0) * share, 2.0)
@@ -1551,76 +1351,14 @@ test "a blocked tow slides at its whole speed until it's level with its spot" (
   var flood = street.flood_along(direction)
   for number, pose in flood.track(30, [tow_along(direction, 0, spot_x, speed, across: end)]) {
     gone = F64(speed * number) / F64(frames)
-    slid = (pose.along(other_than(direction)) - start) * if end < start { -1 } else { 1 }
-    expect pose.along(direction) == x
+    slid = (place_along(pose, other_than(direction)) - start) * if end < start { -1 } else { 1 }
+    expect place_along(pose, direction) == x
     expect if gone >= F64((end - start).abs() + 2) {
       slid == (end - start).abs()
     } else {
       F64(slid).is_near(min(gone, F64((end - start).abs())), 2.0)
     }
   }
-}
-
-// A small street that has one of everything, with rates that leave remainders.
-fn busy_street() -> Street {
-  Street {
-    ..Street(6, 3),
-    frame_rate: FrameRate { frames: 60_000, seconds: 1001 },
-    ground: List.filled_by(18, cell => i32(cell * 7919 % 5 * 10_000)),
-    water: List.filled_by(18, cell => if cell % 6 < 2 { 300_000 } else { 0 }),
-    openings: [
-      opening_at(:inlet, 0, 333_337),
-      opening_at(:drain, 5, 77_777),
-      Opening { ..tide_over(3, 2, 100_000, 55_555), column: 1, row: 1 },
-    ],
-    barriers: [barrier((3, 0), (4, 3), 120_000)],
-    props: [crate(150_000, 80_000, 20_000), crate(450_000, 30_000, 5000)],
-  }
-}
-
-type Setting = Int where 0 <= it <= meter
-type Frames = Int where 1 <= it <= 30
-
-// Few enough values that cues often meet on one opening.
-type Few = Int where 0 <= it <= 2
-
-type Level = Int where -20_000 <= it <= meter
-
-// A cue as a test draws it, for a street with three openings. A tow's spot suits the busy street.
-type DrawnCue =
-  | rate(Few, Setting)
-  | level(Few, Level, Frames)
-  | gate(Setting)
-  | tow(Bool, Thousandths, Thousandths, Setting)
-
-fn DrawnCue.at(self, frame: Int, street: Street) -> Cue {
-  match self {
-    :rate(opening, rate) => set_rate(frame, opening, rate)
-    :level(opening, level, frames) => set_level(frame, street.tide_for(opening), level, frames)
-    :gate(top) => set_top(frame, 0, top)
-    :tow(is_first, x, y, speed) => {
-      spot = (40_000 + 520 * x, 40_000 + 220 * y)
-      set_tow(frame, if is_first { 0 } else { 1 }, spot, 5 * speed)
-    }
-  }
-}
-
-// Returns the opening if it's a tide, and otherwise the first one that is.
-fn Street.tide_for(self, opening: Int) -> Int {
-  if @openings[opening].kind == :tide { return opening }
-  @openings.find_where(it => it.kind == :tide) else panic("the street has a tide")
-}
-
-// A cue for the busy street on each frame, or none.
-type Script = List<DrawnCue?> where it.size <= 20
-
-fn sheet_for(script: [DrawnCue?], start: Int) -> List<Cue> {
-  var sheet = List<Cue>()
-  for offset, entry in script {
-    if entry is some(drawn) { sheet.push(drawn.at(start + offset, busy_street())) }
-  }
-
-  sheet
 }
 
 test "the same cues from a mark give the same take" (
@@ -1684,9 +1422,9 @@ test "whatever the cues, no towed prop gets further from its spot or goes past i
     for prop, tow in tows {
       if tow.speed == 0 { continue }
       (was, now) = (frames[number].props[prop], frames[number + 1].props[prop])
-      expect now.distance_to((tow.x, tow.y)) <= was.distance_to((tow.x, tow.y))
+      expect distance_from(now, (tow.x, tow.y)) <= distance_from(was, (tow.x, tow.y))
       expect (tow.x - was.x) * (tow.x - now.x) >= 0 and (tow.y - was.y) * (tow.y - now.y) >= 0
-      expect now.distance_to(was.place()) <= F64(tow.speed) * 1001.0 / 60_000.0 + 2.0
+      expect distance_from(now, place_of(was)) <= F64(tow.speed) * 1001.0 / 60_000.0 + 2.0
     }
   }
 }
