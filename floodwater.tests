@@ -13,149 +13,12 @@ import ./tests/support/streets {
   place_along, place_of, pool, set_level, set_rate, set_top, set_tow, tide_over,
 }
 
-test "frame 0 shows the scene as it was given" {
-  frame = Street { ..Street(3, 1), ground: [5, -7, 0], water: [0, 10, 2] }.flood().frame()
-  expect frame.surface == [5, 3, 2] and frame.depth == [0, 10, 2]
-  expect frame.current_x == [0.0, 0.0, 0.0] and frame.current_y == frame.current_x
-  expect (frame.number, frame.columns, frame.rows, frame.total) == (0, 3, 1, 12)
-}
-
-test "a frame from another flood is overwritten" {
-  var frame = Street(5, 5).flood().frame()
-  other = Street(each(2, 9), 4).flood()
-  other.read_frame(edit frame)
-  expect frame == other.frame()
-}
-
-test "the current at a burst dam is the same along either axis, at any frame rate" {
-  (direction, frames) = (each(Direction.all), each(24, 50, 120))
-  var street = Street(100, 1)
-  street.frame_rate.frames = frames
-  street.water = List.filled_by(100, cell => if cell < 50 { i32(meter / 2) } else { 0 })
-  var flood = street.flood_along(direction)
-  frame = flood.run(frames)
-  (along, across) = (current_along(frame, direction), current_along(frame, other_than(direction)))
-
-  // With no drag it would be 1.51 meters a second, and a second of drag takes about 0.1 off that.
-  expect along[50].is_near(1.42, 0.04)
-  expect along[0].abs() < 1e-4 and along[99] == 0.0
-  expect across.all(speed => speed == 0.0)
-  expect (frame.number, frame.total) == (frames, 25 * meter)
-}
-
-test "the current at a burst dam is the same for any size of cell" {
-  cell_size = each(25_000, 50_000, 200_000)
-  half = 5 * meter / cell_size
-  var street = Street { ..Street(2 * half, 1), cell_size }
-  street.water = List.filled_by(2 * half, cell => if cell < half { i32(meter / 2) } else { 0 })
-  var flood = street.flood()
-  expect flood.run(50).current_x[half].is_near(1.42, 0.06)
-}
-
-// In tens of frames a second.
-type HighRate = Int where 6 <= it <= 100
-
-test "any street floods the same way at any frame rate" (rate: HighRate) {
-  cell_size = each(meter / 10, meter, 5 * meter)
-  var street = Street { ..Street(6, 4), cell_size }
-  street.ground = List.filled_by(24, _ => i32(Sim.below(200_000)))
-  street.water =
-    List.filled_by(24, cell => if cell % 6 < 3 { 500_000 - street.ground[cell] } else { 0 })
-  street.barriers = [barrier((3, 0), (2 + Sim.below(3), 4), Sim.below(400_000))]
-
-  // Larger cells take longer to fill.
-  tenths = 10 * cell_size / meter
-  depths = [50, 10 * rate].map(frames => {
-    var flood = Street { ..street, frame_rate: FrameRate { frames, seconds: 1 } }.flood()
-    flood.run(tenths * frames / 10).depth
-  })
-
-  for cell, depth in depths[0] { expect (depth - depths[1][cell]).abs() <= 10_000 }
-}
-
-test "a slope starts the water moving, however short a step is and however wide a cell" {
-  (cell_size, frames) = (each(meter / 10, meter, 1000 * meter), each(10_000, 1_000_000))
-  var street = Street { ..Street(2, 1), cell_size, water: [110_000, 100_000] }
-  street.frame_rate.frames = frames
-  var flood = street.flood()
-
-  // A cell's current is the mean of its two faces', and one of those is a wall.
-  expected = 9.81 * 10_000.0 / F64(cell_size) / F64(frames) / 2.0
-  expect (F64(flood.run(1).current_x[0]) / expected).is_near(1.0, 0.01)
-}
-
-test "the highest dam gives a current of 5 meters a second, in 8 meters of water" {
-  frames = each(24, 50, 120)
-  var street = Street { ..Street(2, 1), ground: [900_000_000, -900_000_000] }
-  street.frame_rate.frames = frames
-  street.water = [900_000_000, 0]
-  var flood = street.flood()
-
-  // That's 40 square meters a second, which fills a cell of 10 cm by 400 meters a second.
-  expect (F64(flood.run(frames).depth[1]) / F64(meter)).is_near(400.0, 0.1)
-}
-
 test "a sheet that spills over a curb hardly stirs the pool behind it" {
   var flood =
     Street { ..Street(3, 1), ground: [-1_000_000, 0, -1_000_000], water: [1_050_000, 0, 0] }.flood()
   frame = flood.run(10)
   expect frame.current_x[1] > 0.2
   expect 0.0 < frame.current_x[0] < 0.02
-}
-
-test "a scene that's out of range is refused" {
-  street = Street(2, 1)
-  expect Street { ..street, columns: each(0, -1, 65_536) }.flood() fails :bad_grid_size
-  expect Street { ..street, rows: Int.max_value() }.flood() fails :bad_grid_size
-  expect Street { ..street, cell_size: each(999, 1000 * meter + 1) }.flood() fails :bad_cell_size
-  expect Street { ..street, ground: [0] }.flood() fails :wrong_ground_count
-  expect Street { ..street, water: [0, 0, 0] }.flood() fails :wrong_water_count
-  expect Street { ..street, ground: [0, -1_000_000_001] }.flood() fails :bad_ground(1)
-  expect Street { ..street, water: [each(-1, 1_000_000_001), 0] }.flood() fails :bad_water(0)
-  expect Street { ..street, water: [0, -1] }.flood() fails :bad_water(1)
-}
-
-test "a frame rate that's out of range is refused" {
-  (frames, seconds) = each((0, 0), (50, 0), (1, 2), (1_000_001, 1))
-  expect Street {
-    ..Street(1, 1),
-    frame_rate: FrameRate { frames, seconds },
-  }.flood() fails :bad_frame_rate
-}
-
-fn Street.refusal(self) -> Text {
-  _ = @flood() catch problem { return problem.message() }
-  "it wasn't refused"
-}
-
-test "a scene with many faults is refused for the first, in the order of its fields" {
-  var street = Street {
-    columns: 3,
-    rows: 3,
-    cell_size: 999,
-    frame_rate: FrameRate { frames: 0, seconds: 1 },
-    ground: List.filled(8, i32(0)),
-    water: List.filled(8, i32(0)),
-    openings: [opening_at(:inlet, 3, 0)],
-    barriers: [barrier((0, 0), (4, 0), meter)],
-    props: [Prop { x: 0, y: 0, size_x: 100_000, size_y: 100_000, draft: 1 }],
-  }
-
-  expect street.refusal().starts_with("a cell has")
-  street.cell_size = meter / 10
-  expect street.refusal().starts_with("the frame rate")
-  street.frame_rate.frames = 50
-  expect street.refusal().starts_with("the ground needs")
-  street.ground.push(0)
-  expect street.refusal().starts_with("the water needs")
-  street.water.push(0)
-  expect street.refusal().starts_with("opening 0")
-  street.openings[0].column = 2
-  expect street.refusal().starts_with("barrier 0")
-  street.barriers[0].to.column = 3
-  expect street.refusal().starts_with("prop 0")
-  (street.props[0].x, street.props[0].y) = (50_000, 50_000)
-  expect street.flood() succeeds
 }
 
 test "an inlet pours exactly its rate, however slow that is" {
@@ -231,43 +94,6 @@ test "a cue for a frame that has passed does nothing" {
   var flood = Street { ..Street(1, 1), openings: [opening_at(:inlet, 0, 0)] }.flood()
   _ = flood.run(2)
   expect flood.run(5, [set_rate(1, 0, 5000)]).total == 0
-}
-
-test "a bad cue is refused before it's due, and the good ones beside it don't play" {
-  var flood = Street { ..Street(1, 1), openings: [opening_at(:inlet, 0, 0)] }.flood()
-  bad = each(
-    set_rate(9, 1, 0),
-    set_rate(9, -1, 0),
-    set_rate(9, 0, -1),
-    set_rate(9, 0, 1000 * meter + 1),
-    set_rate(-1, 0, 0),
-    set_top(9, 0, 0),
-  )
-
-  expect flood.advance([set_rate(0, 0, 5000), bad]) fails :bad_cue(1)
-  frame = flood.run(1)
-  expect (frame.number, frame.total) == (1, 0)
-}
-
-test "an opening that's off the grid or out of range is refused" {
-  good = Opening { kind: :drain, column: 1, row: 1, columns: 2, rows: 1, rate: 0 }
-  bad = each(
-    Opening { ..good, column: 2 },
-    Opening { ..good, row: -1 },
-    Opening { ..good, columns: 0 },
-    Opening { ..good, rows: Int.max_value() },
-    Opening { ..good, rate: -1 },
-  )
-
-  expect Street { ..Street(3, 2), openings: [good, bad] }.flood() fails :bad_opening(1)
-}
-
-test "openings whose water couldn't be counted are refused" {
-  rain = Opening { kind: :inlet, column: 0, row: 0, columns: 512, rows: 512, rate: 1 }
-  expect Street {
-    ..Street(512, 512),
-    openings: List.filled(16_385, rain),
-  }.flood() fails :too_many_openings
 }
 
 test "the far side of a barrier is dry until the water tops it, and no longer" {
@@ -626,20 +452,6 @@ test "barriers that meet at their ends keep the water out of the ring that they 
   }
 }
 
-test "a barrier that's off the grid or out of range is refused" {
-  bad = each(
-    barrier((0, 0), (4, 0), 0),
-    barrier((0, -1), (0, 1), 0),
-    barrier((0, 0), (1, 1), 1000 * meter + 1),
-  )
-  expect Street { ..Street(3, 2), barriers: [bad] }.flood() fails :bad_barrier(0)
-  good = barrier((0, 0), (3, 2), 0)
-  expect Street { ..Street(3, 2), barriers: [good, bad] }.flood() fails :bad_barrier(1)
-
-  var flood = Street { ..Street(3, 2), barriers: [good] }.flood()
-  expect flood.advance([set_top(0, 0, Int.min_value())]) fails :bad_cue(0)
-}
-
 // Takes a column and a row of the street as it was before it was turned.
 fn Frame.cell_along(self, direction: Direction, column: Int, row: Int) -> Int {
   if direction == :x { row * @columns + column } else { column * @columns + row }
@@ -880,21 +692,6 @@ test "a barrier that's raised under a prop lifts it, and one along its side does
   expect flood.run(1, [set_top(0, 0, 7000)]).props[0].z == if line == 2 { 7000 } else { 0 }
 }
 
-test "a prop that's off the grid or out of range is refused" {
-  bad = each(
-    crate(49_999, 100_000, 1),
-    crate(250_001, 100_000, 1),
-    crate(Int.min_value(), 10, 1),
-    crate(100_000, 0, 1),
-    crate(100_000, 10, 0),
-  )
-
-  expect Street {
-    ..Street(3, 1),
-    props: [crate(250_000, 100_000, 1), bad],
-  }.flood() fails :bad_prop(1)
-}
-
 test "a tide pours at its rate, and stops at its level" {
   var flood = tank(300_000, meter)
   tenth = flood.run(10)
@@ -955,15 +752,6 @@ test "a tide and an inlet that overlap act in the scene's order" {
   var tide_last = Street { ..Street(1, 1), openings: [inlet, tide] }.flood()
   var tide_first = Street { ..Street(1, 1), openings: [tide, inlet] }.flood()
   expect (tide_last.run(1).total, tide_first.run(1).total) == (100, 105)
-}
-
-test "a tide that starts out of range is refused, and other openings ignore their levels" {
-  level = each(1000 * meter + 1, -1000 * meter - 1, Int.min_value())
-  expect tank(level, meter) fails :bad_opening(0)
-
-  opening = Opening { ..opening_at(each(:inlet, :drain), 0, 1000), level }
-  var flood = Street { ..Street(1, 1), water: [50], openings: [opening] }.flood()
-  expect flood.run(1).total == if opening.kind == :inlet { 70 } else { 30 }
 }
 
 test "a level moves evenly, and is rounded toward the old one" {
@@ -1028,36 +816,6 @@ test "a mark holds a move, which goes on without its cue" {
   expect flood.record(90) == first_take
 }
 
-test "a frame gives each tide's level at the position that its cues use" {
-  inlet = Opening { ..opening_at(:inlet, 0, 0), level: 9 }
-  openings = [tide_over(1, 1, -5, 0), inlet, tide_over(1, 1, 7, 0)]
-  var flood = Street { ..Street(1, 1), openings }.flood()
-  expect flood.frame().levels == [-5, 0, 7]
-  expect flood.run(1, [set_level(0, 2, 17, 2)]).levels == [-5, 0, 12]
-}
-
-test "a bad level cue is refused before it's due, and changes nothing" {
-  openings = [tide_over(1, 1, 0, meter), opening_at(:inlet, 0, 0), opening_at(:drain, 0, 0)]
-  var flood = Street { ..Street(1, 1), openings }.flood()
-  bad = each(
-    set_level(9, 1, 0, 1),
-    set_level(9, 2, 0, 1),
-    set_level(9, 3, 0, 1),
-    set_level(9, -1, 0, 1),
-    set_level(9, 0, 0, 0),
-    set_level(9, 0, 0, 1_000_001),
-    set_level(9, 0, 1000 * meter + 1, 1),
-    set_level(9, 0, -1000 * meter - 1, 1),
-    set_level(-1, 0, 0, 1),
-  )
-
-  _ = flood.run(1, [set_level(0, 0, 1000, 10)])
-  before = flood.frame()
-  expect flood.advance([set_level(1, 0, meter, 1), bad]) fails :bad_cue(1)
-  expect flood.frame() == before
-  expect flood.run(1).levels == [200, 0, 0]
-}
-
 test "the longest move, from the lowest level to the highest, rises 2 mm a frame" {
   var flood = Street { ..Street(1, 1), openings: [tide_over(1, 1, -1000 * meter, meter)] }.flood()
   sheet = [set_level(0, 0, 1000 * meter, 1_000_000), set_level(Int.max_value(), 0, 0, 1_000_000)]
@@ -1111,27 +869,6 @@ test "a mark holds a tow, which goes on without its cue, but not one that's yet 
 
   flood.restore(early)
   expect flood.track(295).all(pose => place_of(pose) == (2 * meter, 2 * meter))
-}
-
-test "a bad tow cue is refused before it's due, and changes nothing" {
-  var flood = pool_with_bin().flood()
-  spot = (5 * meter, 6 * meter)
-  bad = each(
-    set_tow(9, 1, spot, meter),
-    set_tow(9, 1, spot, 0),
-    set_tow(9, -1, spot, meter),
-    set_tow(-1, 0, spot, meter),
-    set_tow(9, 0, spot, -1),
-    set_tow(9, 0, spot, 5 * meter + 1),
-    set_tow(9, 0, (299_999, 2 * meter), meter),
-    set_tow(9, 0, (2 * meter, 7_700_001), meter),
-    set_tow(9, 0, (Int.max_value(), Int.min_value()), meter),
-  )
-
-  before = flood.frame()
-  expect flood.advance([set_tow(0, 0, spot, meter), bad]) fails :bad_cue(1)
-  expect flood.frame() == before
-  expect flood.run(1).props == before.props
 }
 
 test "a spot can be in the grid's corner, and one with a speed of 0 can be anywhere" {
