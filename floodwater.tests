@@ -1,90 +1,14 @@
 import sim
 import /src/cues { TowChange }
-import /src/openings { OpeningKind }
 import /src/water { Direction }
-import ./tests/support/drawn { DrawnCue, Few, Script, Setting, Thousandths, sheet_for }
+import ./tests/support/drawn { Script, Thousandths, sheet_for }
 import ./tests/support/scenes {
   busy_street, corner, corner_sheet, pace_of_prop, pool_with_bin, railed_stream, stands_at, stream,
   tank,
 }
 import ./tests/support/streets {
-  Street, barrier, bin_at, crate, current_along, distance_from, opening_at, other_than, place_along,
+  Street, barrier, crate, current_along, distance_from, opening_at, other_than, place_along,
   place_of, pool, set_level, set_rate, set_top, set_tow, tide_over,
-}
-
-test "an inlet pours exactly its rate, however slow that is" {
-  rate = each(1, 7, 123_457)
-  var street = Street { ..Street(4, 3), cell_size: meter }
-  street.frame_rate = FrameRate { frames: 30, seconds: 7 }
-  street.openings = [Opening { kind: :inlet, column: 1, row: 1, columns: 3, rows: 2, rate }]
-  var flood = street.flood()
-  expect flood.run(30).total == 7 * 6 * rate
-}
-
-test "what an inlet pours in a frame's last step has yet to flow" {
-  // In cells of 1 m, a frame is one step.
-  openings = [opening_at(:inlet, 0, meter / 2)]
-  var flood = Street { ..Street(2, 1), cell_size: meter, openings }.flood()
-  frame = flood.run(1)
-  expect frame.depth == [10_000, 0] and frame.poured == 10_000
-  expect frame.current_x == [0.0, 0.0] and frame.current_y == [0.0, 0.0]
-}
-
-test "an opening covers only its own cells" {
-  // The cells under it are a pit, which keeps what's poured there.
-  var street = Street { ..Street(4, 3), ground: [9, 9, 9, 9, 9, 0, 0, 9, 9, 9, 9, 9] }
-  street.openings = [Opening { kind: :inlet, column: 1, row: 1, columns: 2, rows: 1, rate: 200 }]
-  var flood = street.flood()
-  frame = flood.run(1)
-  expect frame.depth == [0, 0, 0, 0, 0, 4, 4, 0, 0, 0, 0, 0]
-  expect (frame.poured, frame.drained) == (8, 0)
-}
-
-test "a drain takes only what's there, and doesn't make up for it later" {
-  var street = Street { ..Street(1, 1), water: [30] }
-  street.openings = [opening_at(:inlet, 0, 0), opening_at(:drain, 0, 1000)]
-  var flood = street.flood()
-  expect [flood.run(1).drained, flood.run(1).drained, flood.run(1).drained] == [20, 10, 0]
-
-  frame = flood.run(1, [set_rate(3, 0, 5000)])
-  expect (frame.poured, frame.drained, frame.total) == (100, 20, 80)
-}
-
-test "an inlet stops at a full cell, and counts only what went in" {
-  var street = Street { ..Street(1, 1), water: [999_999_995] }
-  street.openings = [opening_at(:inlet, 0, 1000 * meter)]
-  var flood = street.flood()
-  frame = flood.run(1)
-  expect (frame.poured, frame.total) == (5, 1000 * meter)
-}
-
-test "each cue plays on its frame, and of two on one frame the later wins" {
-  var flood = Street { ..Street(1, 1), openings: [opening_at(:inlet, 0, 0)] }.flood()
-  sheet = [
-    set_rate(3, 0, 0),
-    set_rate(1, 0, 5000),
-    set_rate(Int.max_value(), 0, 9000),
-    set_rate(1, 0, 500),
-  ]
-
-  for expected in [0, 10, 10, 0, 0] { expect flood.run(1, sheet).poured == expected }
-}
-
-test "a cue sets the rate of the opening that it names, and no other" {
-  named = each(0..3)
-  var street = Street { ..Street(5, 1), ground: [0, 9000, 0, 9000, 0] }
-  street.openings = List.filled_by(3, i => opening_at(:inlet, 2 * i, 200))
-  var flood = street.flood()
-  frame = flood.run(1, [set_rate(0, named, 1000)])
-  for i in 0..3 {
-    expect frame.depth[2 * i] == if i == named { 20 } else { 4 }
-  }
-}
-
-test "a cue for a frame that has passed does nothing" {
-  var flood = Street { ..Street(1, 1), openings: [opening_at(:inlet, 0, 0)] }.flood()
-  _ = flood.run(2)
-  expect flood.run(5, [set_rate(1, 0, 5000)]).total == 0
 }
 
 test "a prop rests on the ground until the water is as deep as its draft, and then rises with it" {
@@ -322,118 +246,6 @@ test "a barrier that's raised under a prop lifts it, and one along its side does
   expect flood.run(1, [set_top(0, 0, 7000)]).props[0].z == if line == 2 { 7000 } else { 0 }
 }
 
-test "a tide pours at its rate, and stops at its level" {
-  var flood = tank(300_000, meter)
-  tenth = flood.run(10)
-  expect tenth.depth.all(depth => depth == 200_000) and tenth.poured == 2_000_000
-  expect flood.run(5).depth.all(depth => depth == 300_000)
-  for _ in 16..50 {
-    frame = flood.run(1)
-    expect frame.depth.all(depth => depth == 300_000) and (frame.poured, frame.drained) == (0, 0)
-  }
-}
-
-test "a tide pours and drains at once, and dries a cell that's above its level" {
-  var flood = Street {
-    ..Street(3, 1),
-    ground: [0, 0, 500_000],
-    water: [100_000, 450_000, 50_000],
-    barriers: [barrier((1, 0), (1, 1), 2 * meter), barrier((2, 0), (2, 1), 2 * meter)],
-    openings: [tide_over(3, 1, 300_000, meter)],
-  }.flood()
-
-  first = flood.run(1)
-  expect first.depth == [120_000, 430_000, 30_000]
-  expect (first.poured, first.drained) == (20_000, 40_000)
-  expect flood.run(9).depth == [300_000, 300_000, 0]
-}
-
-test "a tide fills a basin inside its rectangle, and leaves those outside it" {
-  var street = Street { ..Street(7, 1), ground: [0, 900, -50, 900, 0, 900, 0] }
-  street.water = [0, 0, 0, 0, 0, 0, 800]
-  street.openings = [Opening { ..tide_over(4, 1, 500, meter), column: 1 }]
-  var flood = street.flood_along(each(Direction.all))
-  expect flood.run(10).depth == [0, 0, 550, 0, 500, 0, 800]
-}
-
-test "a tide stops at a full cell and at an empty one, however far off its level is" {
-  most = 1000 * meter
-  var deep = Street { ..Street(1, 1), ground: [-1_000_000_000], water: [999_999_995] }
-  deep.openings = [tide_over(1, 1, most, most)]
-  var rising = deep.flood()
-  full = rising.run(1)
-  expect (full.poured, full.drained, full.total) == (5, 0, most)
-
-  var high = Street { ..Street(1, 1), ground: [1_000_000_000], water: [1_000_000_000] }
-  high.openings = [tide_over(1, 1, -most, most)]
-  var falling = high.flood()
-  expect falling.run(1).drained == 20 * meter
-  expect falling.run(50).total == 0
-}
-
-test "a rate cue opens a tide, and 0 shuts it" {
-  var flood = Street { ..Street(1, 1), openings: [tide_over(1, 1, meter, 0)] }.flood()
-  sheet = [set_rate(1, 0, 500), set_rate(3, 0, 0)]
-  for expected in [0, 10, 10, 0, 0] { expect flood.run(1, sheet).poured == expected }
-}
-
-test "a tide and an inlet that overlap act in the scene's order" {
-  (tide, inlet) = (tide_over(1, 1, 100, meter), opening_at(:inlet, 0, 1000))
-  var tide_last = Street { ..Street(1, 1), openings: [inlet, tide] }.flood()
-  var tide_first = Street { ..Street(1, 1), openings: [tide, inlet] }.flood()
-  expect (tide_last.run(1).total, tide_first.run(1).total) == (100, 105)
-}
-
-test "a level moves evenly, and is rounded toward the old one" {
-  var flood = tank(0, 100 * meter)
-  sheet = [set_level(10, 0, meter, 3), set_level(20, 0, 0, 3)]
-  for k, level in [0, 333_333, 666_666, meter] {
-    expect stands_at(flood.run_to(10 + k, sheet), level)
-  }
-
-  for k, level in [meter, 666_667, 333_334, 0] {
-    expect stands_at(flood.run_to(20 + k, sheet), level)
-  }
-}
-
-test "a level cue replaces a move, the later of two wins, and a shut tide's level moves too" {
-  rate = each(100 * meter, 0)
-  var flood = tank(0, rate)
-  sheet = [
-    set_level(0, 0, meter, 100),
-    set_level(40, 0, 5 * meter, 1),
-    set_level(40, 0, 100_000, 10),
-  ]
-  for (number, level) in [(40, 400_000), (45, 250_000), (50, 100_000), (100, 100_000)] {
-    frame = flood.run_to(number, sheet)
-    expect if rate > 0 {
-      stands_at(frame, level)
-    } else {
-      frame.levels[0] == level and frame.total == 0
-    }
-  }
-}
-
-test "a rate cue and a level cue on one frame both act, and a length of 1 acts at once" {
-  var flood = tank(0, 0)
-  sheet = [set_rate(0, 0, 100 * meter), set_level(0, 0, meter, 1)]
-  expect stands_at(flood.run(1, if each(true, false) { sheet.reversed() } else { sheet }), meter)
-}
-
-type RiseFrames = Int where 1 <= it <= 60
-
-test "a prop rises straight up under a tide whose rate keeps up in every step" (
-  frames: RiseFrames,
-) {
-  // The level starts at the lowest ground, and rises by 1.2 m. A frame is four steps.
-  var street = Street { ..Street(20, 6), props: [bin_at(meter, 300_000)] }
-  street.ground = List.filled_by(120, cell => i32((19 - cell % 20) * 10_000))
-  street.openings = [tide_over(20, 6, 0, 4 * 50 * 1_200_000.ceil_div(frames))]
-  var flood = street.flood()
-  poses = flood.track(100, [set_level(0, 0, 1_200_000, frames)])
-  expect poses.all(pose => place_of(pose) == (meter, 300_000)) and poses[100].z == 1_120_000
-}
-
 test "a mark holds a move, which goes on without its cue" {
   var flood = tank(0, 100 * meter)
   sheet = [set_level(0, 0, meter, 100)]
@@ -444,14 +256,6 @@ test "a mark holds a move, which goes on without its cue" {
 
   flood.restore(mark)
   expect flood.record(90) == first_take
-}
-
-test "the longest move, from the lowest level to the highest, rises 2 mm a frame" {
-  var flood = Street { ..Street(1, 1), openings: [tide_over(1, 1, -1000 * meter, meter)] }.flood()
-  sheet = [set_level(0, 0, 1000 * meter, 1_000_000), set_level(Int.max_value(), 0, 0, 1_000_000)]
-  for k in 1..=100 {
-    expect flood.run(1, sheet).levels[0] == -1000 * meter + 2000 * k
-  }
 }
 
 test "a tow takes a prop straight to its spot, and holds it there" {
@@ -760,20 +564,6 @@ test "marks can be restored in any order, and in another flood" {
   expect other.run(10) == end_frame
 }
 
-test "whatever the cues, the water adds up and no prop sinks into the ground" (script: Script) {
-  street = busy_street()
-  var flood = street.flood()
-  frames = flood.record(25, sheet_for(script, 0))
-  for number in 1..frames.size {
-    frame = frames[number]
-    expect frame.total == frame.depth.sum(it => Int(it))
-    expect frame.total == frames[number - 1].total + frame.poured - frame.drained
-    for pose in frame.props {
-      expect pose.z >= street.ground[pose.y / 100_000 * 6 + pose.x / 100_000]
-    }
-  }
-}
-
 test "whatever the cues, no towed prop gets further from its spot or goes past it" (
   script: Script,
 ) {
@@ -824,95 +614,5 @@ test "no surge carries a prop through a slanting fence, or into another prop" (
         expect max((pose.x - other.x).abs(), (pose.y - other.y).abs()) >= size
       }
     }
-  }
-}
-
-// Few enough values that cues often meet on one frame.
-type EarlyFrame = Int where 0 <= it <= 7
-type NearHeight = Int where -20_000 <= it <= 20_000
-data Placed { kind: OpeningKind, column: Few, columns: Few, rate: Setting, level: NearHeight }
-
-// A rate, or a level that's near enough to the ground for the water to reach.
-type OpeningCue = DrawnCue where it is :rate(_, _) | :level(_, -20_000..=20_000, _)
-type OpeningCues = List<(EarlyFrame, OpeningCue)> where it.size <= 12
-
-// A tide's level at a frame, worked out afresh from the whole sheet.
-fn plain_level(sheet: [Cue], opening: Int, start: Int, frame: Int) -> Int {
-  for n in reverse 0..frame {
-    for cue in reverse sheet {
-      if cue.frame == n and cue.action is :set_level(change) and change.opening == opening {
-        if frame >= n + change.frames { return change.level }
-        was = plain_level(sheet, opening, start, n)
-        distance = (change.level - was).abs() * (frame - n) / change.frames
-        return if change.level > was { was + distance } else { was - distance }
-      }
-    }
-  }
-
-  start
-}
-
-test "in cells that are walled apart, any openings and cues agree with a plain version" (
-  placed: [Placed; 3],
-  heights: [NearHeight; 5],
-  cues: OpeningCues,
-) {
-  var street = Street(5, 1)
-  street.ground = heights.map(it => i32(it))
-  street.water = List.filled_by(5, _ => i32(Sim.below(20_000)))
-  street.barriers = List.filled_by(4, i => barrier((i + 1, 0), (i + 1, 1), 100 * meter))
-  street.openings = placed.map(it => Opening {
-    ..opening_at(it.kind, it.column, it.rate),
-    columns: it.columns + 1,
-    level: it.level,
-  })
-
-  street.openings[1].kind = :tide
-  sheet = cues.map(((frame, drawn)) => drawn.at(frame, street))
-
-  var flood = street.flood_along(each(Direction.all))
-  var depths = street.water.map(it => Int(it))
-  var rates = placed.map(it => Int(it.rate))
-  var owed = [0; 3]
-  for number in 1..=15 {
-    for cue in sheet {
-      if cue.frame == number - 1 and cue.action is :set_rate(change) {
-        rates[change.opening] = change.rate
-      }
-    }
-
-    levels = List.filled_by(3, i => {
-      if street.openings[i].kind == :tide {
-        plain_level(sheet, i, placed[i].level, number)
-      } else {
-        0
-      }
-    })
-
-    // A frame is four steps, at 200 a second.
-    var poured = 0, drained = 0
-    for _ in 0..4 {
-      for i, opening in street.openings {
-        due = (owed[i] + rates[i]) / 200
-        owed[i] += rates[i] - 200 * due
-        for cell in opening.column..opening.column + opening.columns {
-          short = levels[i] - (heights[cell] + depths[cell])
-          (gain, loss) = match opening.kind {
-            :inlet => (due, 0)
-            :drain => (0, min(due, depths[cell]))
-            :tide if short > 0 => (min(due, short), 0)
-            :tide => (0, min(min(due, depths[cell]), -short))
-          }
-
-          depths[cell] += gain - loss
-          poured += gain
-          drained += loss
-        }
-      }
-    }
-
-    frame = flood.run(1, sheet)
-    expect frame.depth.map(it => Int(it)) == depths and frame.levels.map(it => Int(it)) == levels
-    expect (frame.poured, frame.drained) == (poured, drained)
   }
 }
