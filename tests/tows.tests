@@ -1,26 +1,30 @@
+// How a tow moves a prop, what holds it up, and how it ends.
+
 import sim
-import /src/cues { TowChange }
+import /floodwater { meter }
+import /src/cues { Cue, TowChange }
+import /src/pace { FrameRate }
+import /src/props { Prop }
+import /src/tows { Speed }
 import /src/water { Direction }
-import ./tests/support/drawn { Script, Thousandths, sheet_for }
-import ./tests/support/scenes {
-  busy_street, corner, corner_sheet, pace_of_prop, pool_with_bin, railed_stream, stands_at, stream,
-  tank,
+import ./support/drawn { Script, Thousandths, sheet_for }
+import ./support/scenes {
+  busy_street, corner, corner_sheet, pace_of_prop, pool_with_bin, railed_stream, stream,
 }
-import ./tests/support/streets {
+import ./support/streets {
   Street, barrier, crate, distance_from, other_than, place_along, place_of, pool, set_level,
   set_top, set_tow, tide_over,
 }
 
-test "a mark holds a move, which goes on without its cue" {
-  var flood = tank(0, 100 * meter)
-  sheet = [set_level(0, 0, meter, 100)]
-  _ = flood.run(30, sheet)
-  mark = flood.mark()
-  first_take = flood.record(90, sheet)
-  expect first_take[35].number == 65 and stands_at(first_take[35], 650_000)
-
-  flood.restore(mark)
-  expect flood.record(90) == first_take
+// A tow to a place along an axis, for a prop that's `across` from the grid's side.
+fn tow_along(
+  direction: Direction,
+  frame: Int,
+  place: Int,
+  speed: Int,
+  across: Int = 50_000,
+) -> Cue {
+  set_tow(frame, 0, if direction == :x { (place, across) } else { (across, place) }, speed)
 }
 
 test "a tow takes a prop straight to its spot, and holds it there" {
@@ -45,48 +49,6 @@ test "a tow cue replaces a tow, and the later of two wins" {
   expect poses[215..].all(pose => place_of(pose) == (3_500_000, meter))
 }
 
-test "a towed prop rises with the tide" {
-  var flood =
-    Street { ..pool_with_bin(), openings: [tide_over(100, 80, meter, 10 * meter)] }.flood()
-  sheet = [set_level(0, 0, 2 * meter, 100), set_tow(0, 0, (6 * meter, 2 * meter), 2 * meter)]
-  poses = flood.track(150, sheet)
-  expect distance_from(poses[50], (4 * meter, 2 * meter)) <= 10_000.0 and poses[50].z == 1_420_000
-  expect poses[105..].all(pose => (pose.x, pose.y, pose.z) == (6 * meter, 2 * meter, 1_920_000))
-}
-
-test "a mark holds a tow, which goes on without its cue, but not one that's yet to begin" {
-  var flood = pool_with_bin().flood()
-  sheet = [set_tow(10, 0, (5 * meter, 6 * meter), meter)]
-  _ = flood.run_to(5, sheet)
-  early = flood.mark()
-  _ = flood.run_to(100, sheet)
-  middle = flood.mark()
-  first_take = flood.record(200, sheet)
-
-  flood.restore(middle)
-  expect flood.record(200) == first_take
-
-  flood.restore(early)
-  expect flood.track(295).all(pose => place_of(pose) == (2 * meter, 2 * meter))
-}
-
-test "a spot can be in the grid's corner, and one with a speed of 0 can be anywhere" {
-  var flood = pool_with_bin().flood()
-  sheet = [set_tow(0, 0, (300_000, 300_000), 5 * meter), set_tow(40, 0, (-1, -1), 0)]
-  expect flood.track(50, sheet)[30..].all(pose => place_of(pose) == (300_000, 300_000))
-}
-
-// A tow to a place along an axis, for a prop that's `across` from the grid's side.
-fn tow_along(
-  direction: Direction,
-  frame: Int,
-  place: Int,
-  speed: Int,
-  across: Int = 50_000,
-) -> Cue {
-  set_tow(frame, 0, if direction == :x { (place, across) } else { (across, place) }, speed)
-}
-
 test "a cue tows the prop that it names, even against the stream, and no other" {
   named = each(0, 1)
   props = [crate(meter, 200_000, 50_000), crate(3 * meter, 200_000, 50_000)]
@@ -97,109 +59,19 @@ test "a cue tows the prop that it names, even against the stream, and no other" 
   expect poses[1 - named] == uncued.run(100).props[1 - named]
 }
 
-test "a prop that's let go picks up the current from rest, on its way or on its spot" {
-  (direction, speed) = (each(Direction.all), each(100_000, 5 * meter))
-  var flood = railed_stream(direction)
-  sheet = [
-    set_top(3000, 0, 0),
-    tow_along(direction, 3050, 500_000, speed, across: 100_000),
-    tow_along(direction, 3060, -1, 0),
-  ]
-
-  _ = flood.run(60, sheet)
-  for frame in 0..50 {
-    expected = 1.0 - (-(F64(frame) + 0.5) / 25.0).exp()
-    expect pace_of_prop(edit flood, direction, sheet).is_near(expected, 0.03)
-  }
+test "a towed prop rises with the tide" {
+  var flood =
+    Street { ..pool_with_bin(), openings: [tide_over(100, 80, meter, 10 * meter)] }.flood()
+  sheet = [set_level(0, 0, 2 * meter, 100), set_tow(0, 0, (6 * meter, 2 * meter), 2 * meter)]
+  poses = flood.track(150, sheet)
+  expect distance_from(poses[50], (4 * meter, 2 * meter)) <= 10_000.0 and poses[50].z == 1_420_000
+  expect poses[105..].all(pose => (pose.x, pose.y, pose.z) == (6 * meter, 2 * meter, 1_920_000))
 }
 
-test "letting go of a free prop does nothing, even after a tow cue on the same frame" {
-  street = Street { ..stream(), props: [crate(meter, 200_000, 50_000)] }
-  var flood = street.flood(), uncued = street.flood()
-  (tow, let_go) = (tow_along(:x, 100, 500_000, meter), tow_along(:x, 100, 500_000, 0))
-  sheet: List<Cue> = if each(true, false) { [tow, let_go] } else { [let_go] }
-  expect flood.track(150, sheet) == uncued.track(150)
-}
-
-test "a towed prop waits for the water to lift it, and again while it's stranded" {
-  direction = each(Direction.all)
-  var flood = Street {
-    ..pool(20, 1, 49_999),
-    openings: [tide_over(20, 1, 49_999, 100 * meter)],
-    props: [crate(200_000, 100_000, 50_000)],
-  }.flood_along(direction)
-
-  poses = flood.track(120, [
-    tow_along(direction, 0, 1_200_000, meter),
-    set_level(20, 0, 50_000, 1),
-    set_level(30, 0, 0, 1),
-    set_level(60, 0, 100_000, 1),
-  ])
-
-  for number, pose in poses {
-    frames_afloat = (number - 20).clamp(0, 10) + (number - 60).clamp(0, 40)
-    expect place_along(pose, direction) == 200_000 + 20_000 * frames_afloat
-  }
-}
-
-test "a gate stops a towed prop, which goes on at its own speed when that opens" {
-  direction = each(Direction.all)
-  var street = pool(20, 1, 300_000, [crate(150_000, 100_000, 50_000)])
-  street.barriers = [barrier((10, 0), (10, 1), 250_001)]
-  var flood = street.flood_along(direction)
-  poses = flood.track(150, [tow_along(direction, 0, 1_550_000, meter), set_top(100, 0, 250_000)])
-  for number, pose in poses {
-    frames_free = min(number, 40) + (number - 100).clamp(0, 30)
-    expect place_along(pose, direction) == 150_000 + 20_000 * frames_free
-  }
-}
-
-test "a towed prop slides off the end of a wall, and then heads for its spot" {
-  var street = pool(20, 20, 300_000, [Prop { ..crate(850_000, 100_000, 50_000), y: 150_000 }])
-  street.barriers = [barrier((10, 0), (10, 8), meter)]
-  var flood = street.flood()
-  poses = flood.track(150, [set_tow(0, 0, (1_800_000, 1_800_000), meter)])
-  expect poses.all(pose => pose.x <= 950_000 or pose.y >= 850_000)
-  expect place_of(poses[150]) == (1_800_000, 1_800_000)
-}
-
-test "a sliding tow gets into a lane that has less room to spare than a step" {
-  direction = each(Direction.all)
-  var street = pool(30, 3, 300_000)
-  street.props = [Prop { x: 150_000, y: 52_500, size_x: 100_000, size_y: 98_000, draft: 50_000 }]
-  street.barriers = [barrier((2, 0), (2, 1), meter), barrier((0, 2), (5, 2), meter)]
-  var flood = street.flood_along(direction)
-  poses = flood.track(160, [tow_along(direction, 0, 2_900_000, meter, across: 250_000)])
-  expect place_along(poses[160], direction) == 2_900_000
-}
-
-test "a tow that slides into a corner waits there, and goes on when the gates open" {
-  var flood = corner()
-  poses = flood.track(750, corner_sheet)
-  stuck = poses[215]
-  expect 4_690_000 <= stuck.x <= 4_700_000 and 4_690_000 <= stuck.y <= 4_700_000
-  expect poses[215..=500].all(pose => pose == stuck)
-  expect poses[680..].all(pose => place_of(pose) == (8 * meter, 6 * meter))
-}
-
-test "a mark holds a tow in the middle of a slide, but not the cues that would free it" {
-  var flood = corner()
-  _ = flood.run_to(185, corner_sheet)
-  mark = flood.mark()
-  first_take = flood.track(500 - 185, corner_sheet)
-  expect place_of(first_take[1]) == (first_take[0].x, first_take[0].y + 20_000)
-
-  flood.restore(mark)
-  expect flood.track(500 - 185) == first_take
-  expect flood.run_to(750).props[0] == first_take[500 - 185]
-}
-
-test "of two props that are towed to one spot, the second stops against the first" {
-  props = [crate(150_000, 100_000, 50_000), crate(1_500_000, 100_000, 50_000)]
-  var flood = pool(20, 1, 300_000, props).flood()
-  spot = (1_200_000, 50_000)
-  poses = flood.run(100, [set_tow(0, 0, spot, meter), set_tow(0, 1, spot, meter)]).props
-  expect (poses[0].x, poses[1].x) == (1_100_000, 1_200_000)
+test "a spot can be in the grid's corner, and one with a speed of 0 can be anywhere" {
+  var flood = pool_with_bin().flood()
+  sheet = [set_tow(0, 0, (300_000, 300_000), 5 * meter), set_tow(40, 0, (-1, -1), 0)]
+  expect flood.track(50, sheet)[30..].all(pose => place_of(pose) == (300_000, 300_000))
 }
 
 test "a prop of an odd size can be towed right up to the grid's edges, and no further" {
@@ -254,6 +126,75 @@ test "a tow keeps to a plain straight line, at any speed, cell size and frame ra
   }
 }
 
+test "a towed prop waits for the water to lift it, and again while it's stranded" {
+  direction = each(Direction.all)
+  var flood = Street {
+    ..pool(20, 1, 49_999),
+    openings: [tide_over(20, 1, 49_999, 100 * meter)],
+    props: [crate(200_000, 100_000, 50_000)],
+  }.flood_along(direction)
+
+  poses = flood.track(120, [
+    tow_along(direction, 0, 1_200_000, meter),
+    set_level(20, 0, 50_000, 1),
+    set_level(30, 0, 0, 1),
+    set_level(60, 0, 100_000, 1),
+  ])
+
+  for number, pose in poses {
+    frames_afloat = (number - 20).clamp(0, 10) + (number - 60).clamp(0, 40)
+    expect place_along(pose, direction) == 200_000 + 20_000 * frames_afloat
+  }
+}
+
+test "a gate stops a towed prop, which goes on at its own speed when that opens" {
+  direction = each(Direction.all)
+  var street = pool(20, 1, 300_000, [crate(150_000, 100_000, 50_000)])
+  street.barriers = [barrier((10, 0), (10, 1), 250_001)]
+  var flood = street.flood_along(direction)
+  poses = flood.track(150, [tow_along(direction, 0, 1_550_000, meter), set_top(100, 0, 250_000)])
+  for number, pose in poses {
+    frames_free = min(number, 40) + (number - 100).clamp(0, 30)
+    expect place_along(pose, direction) == 150_000 + 20_000 * frames_free
+  }
+}
+
+test "of two props that are towed to one spot, the second stops against the first" {
+  props = [crate(150_000, 100_000, 50_000), crate(1_500_000, 100_000, 50_000)]
+  var flood = pool(20, 1, 300_000, props).flood()
+  spot = (1_200_000, 50_000)
+  poses = flood.run(100, [set_tow(0, 0, spot, meter), set_tow(0, 1, spot, meter)]).props
+  expect (poses[0].x, poses[1].x) == (1_100_000, 1_200_000)
+}
+
+test "a towed prop slides off the end of a wall, and then heads for its spot" {
+  var street = pool(20, 20, 300_000, [Prop { ..crate(850_000, 100_000, 50_000), y: 150_000 }])
+  street.barriers = [barrier((10, 0), (10, 8), meter)]
+  var flood = street.flood()
+  poses = flood.track(150, [set_tow(0, 0, (1_800_000, 1_800_000), meter)])
+  expect poses.all(pose => pose.x <= 950_000 or pose.y >= 850_000)
+  expect place_of(poses[150]) == (1_800_000, 1_800_000)
+}
+
+test "a sliding tow gets into a lane that has less room to spare than a step" {
+  direction = each(Direction.all)
+  var street = pool(30, 3, 300_000)
+  street.props = [Prop { x: 150_000, y: 52_500, size_x: 100_000, size_y: 98_000, draft: 50_000 }]
+  street.barriers = [barrier((2, 0), (2, 1), meter), barrier((0, 2), (5, 2), meter)]
+  var flood = street.flood_along(direction)
+  poses = flood.track(160, [tow_along(direction, 0, 2_900_000, meter, across: 250_000)])
+  expect place_along(poses[160], direction) == 2_900_000
+}
+
+test "a tow that slides into a corner waits there, and goes on when the gates open" {
+  var flood = corner()
+  poses = flood.track(750, corner_sheet)
+  stuck = poses[215]
+  expect 4_690_000 <= stuck.x <= 4_700_000 and 4_690_000 <= stuck.y <= 4_700_000
+  expect poses[215..=500].all(pose => pose == stuck)
+  expect poses[680..].all(pose => place_of(pose) == (8 * meter, 6 * meter))
+}
+
 type Obstacle = barrier | curb | prop
 
 test "a blocked tow slides at its whole speed until it's level with its spot" (
@@ -297,38 +238,6 @@ test "a blocked tow slides at its whole speed until it's level with its spot" (
   }
 }
 
-test "the same cues from a mark give the same take" (
-  lead_in: Script,
-  script: Script,
-  other: Script,
-) {
-  var flood = busy_street().flood()
-  _ = flood.run(lead_in.size, sheet_for(lead_in, 0))
-  mark = flood.mark()
-  first_take = flood.record(25, sheet_for(script, lead_in.size))
-
-  flood.restore(mark)
-  _ = flood.record(25, sheet_for(other, lead_in.size))
-
-  flood.restore(mark)
-  expect flood.record(25, sheet_for(script, lead_in.size)) == first_take
-}
-
-test "marks can be restored in any order, and in another flood" {
-  var flood = busy_street().flood(), other = Street(1, 1).flood()
-  start = flood.mark()
-  middle_frame = flood.run(10)
-  middle = flood.mark()
-  end_frame = flood.run(10)
-
-  flood.restore(start)
-  expect flood.frame() == busy_street().flood().frame()
-  flood.restore(middle)
-  expect flood.frame() == middle_frame
-  other.restore(middle)
-  expect other.run(10) == end_frame
-}
-
 test "whatever the cues, no towed prop gets further from its spot or goes past it" (
   script: Script,
 ) {
@@ -349,4 +258,28 @@ test "whatever the cues, no towed prop gets further from its spot or goes past i
       expect distance_from(now, place_of(was)) <= F64(tow.speed) * 1001.0 / 60_000.0 + 2.0
     }
   }
+}
+
+test "a prop that's let go picks up the current from rest, on its way or on its spot" {
+  (direction, speed) = (each(Direction.all), each(100_000, 5 * meter))
+  var flood = railed_stream(direction)
+  sheet = [
+    set_top(3000, 0, 0),
+    tow_along(direction, 3050, 500_000, speed, across: 100_000),
+    tow_along(direction, 3060, -1, 0),
+  ]
+
+  _ = flood.run(60, sheet)
+  for frame in 0..50 {
+    expected = 1.0 - (-(F64(frame) + 0.5) / 25.0).exp()
+    expect pace_of_prop(edit flood, direction, sheet).is_near(expected, 0.03)
+  }
+}
+
+test "letting go of a free prop does nothing, even after a tow cue on the same frame" {
+  street = Street { ..stream(), props: [crate(meter, 200_000, 50_000)] }
+  var flood = street.flood(), uncued = street.flood()
+  (tow, let_go) = (tow_along(:x, 100, 500_000, meter), tow_along(:x, 100, 500_000, 0))
+  sheet: List<Cue> = if each(true, false) { [tow, let_go] } else { [let_go] }
+  expect flood.track(150, sheet) == uncued.track(150)
 }
