@@ -4,6 +4,7 @@
 #include <cmath>
 #include <cstdio>
 #include <cstdlib>
+#include <functional>
 #include <future>
 #include <numeric>
 #include <optional>
@@ -32,6 +33,24 @@ int64_t sum(std::span<const int32_t> depths) {
   return std::accumulate(depths.begin(), depths.end(), int64_t{0});
 }
 
+// Advances until `frame` shows the frame with that number, and calls `on_frame` after each one.
+void run_to(int64_t number, Flood &flood, std::span<const Cue> sheet, Frame &frame,
+            const std::function<void()> &on_frame = [] {}) {
+  while (frame.number() < number) {
+    flood.advance(sheet, frame);
+    on_frame();
+  }
+}
+
+// The units of water in the cells that the scene left dry.
+int64_t units_spilled(const Scene &scene, const Frame &frame) {
+  int64_t units = 0;
+  for (size_t cell = 0; cell < frame.depth().size(); cell++) {
+    if (scene.water.at(cell) == 0) units += frame.depth()[cell];
+  }
+  return units;
+}
+
 // Returns the reason that `call` was refused.
 std::string refusal(auto call) {
   try {
@@ -50,7 +69,7 @@ void a_heap_of_water_spreads_evenly() {
 
   Flood flood(scene);
   Frame frame;
-  for (int i = 0; i < 25; i++) flood.advance({}, frame);
+  run_to(25, flood, {}, frame);
 
   EXPECT(frame.number() == 25 && frame.columns() == 41 && frame.rows() == 41);
   EXPECT(frame.total() == 5 * meter && sum(frame.depth()) == 5 * meter);
@@ -78,7 +97,7 @@ void a_bad_scene_is_refused() {
          "the ground in cell 4 is more than 1,000 m from height 0");
 }
 
-void only_inlets_and_drains_change_the_total() {
+void the_total_changes_by_what_is_poured_and_drained() {
   Scene scene = flat_street(20, 10);
   scene.frame_rate = {.frames = 60000, .seconds = 1001};
   scene.openings = {
@@ -90,12 +109,11 @@ void only_inlets_and_drains_change_the_total() {
   Flood flood(scene);
   Frame frame;
   int64_t poured = 0, drained = 0;
-  while (frame.number() < 300) {
-    flood.advance(sheet, frame);
+  run_to(300, flood, sheet, frame, [&] {
     poured += frame.poured();
     drained += frame.drained();
     EXPECT(sum(frame.depth()) == poured - drained && frame.total() == poured - drained);
-  }
+  });
   EXPECT(poured == 20 * 500'500 && drained > 0);  // 60 frames last 1.001 seconds.
 }
 
@@ -106,7 +124,7 @@ void a_tide_starts_at_its_level() {
 
   Flood flood(scene);
   Frame frame;
-  while (frame.number() < 5) flood.advance({}, frame);
+  run_to(5, flood, {}, frame);
   EXPECT(std::ranges::count(frame.depth(), 3 * cm) == 12);
 
   scene.openings[0].level = 1000 * meter + 1;
@@ -120,12 +138,11 @@ void the_longest_move_arrives_on_its_frame() {
 
   Flood flood(scene);
   Frame frame;
-  while (frame.number() < 1'000'002) {
-    flood.advance(sheet, frame);
+  run_to(1'000'002, flood, sheet, frame, [&] {
     const int64_t level = -1000 * meter + 2 * mm * std::min<int64_t>(frame.number(), 1'000'000);
     EXPECT(frame.levels().size() == 2 && frame.levels()[1] == level);
     EXPECT(frame.depth()[0] == std::max<int64_t>(level, 0));
-  }
+  });
 
   const std::vector<Cue> for_the_inlet = {set_level(0, 0, meter, 1)};
   EXPECT(refusal([&] { flood.advance(for_the_inlet, frame); }).starts_with("cue 0 "));
@@ -148,13 +165,12 @@ void a_tide_tops_sandbags_and_leaves_a_pond_behind_them() {
     return true;
   };
 
-  while (frame.number() < 500) {
-    flood.advance(sheet, frame);
+  run_to(500, flood, sheet, frame, [&] {
     EXPECT(half_is_between(50, 0, 0));
-  }
-  while (frame.number() < 2000) flood.advance(sheet, frame);
+  });
+  run_to(2000, flood, sheet, frame);
   EXPECT(half_is_between(50, 99 * cm, 101 * cm));
-  while (frame.number() < 5000) flood.advance(sheet, frame);
+  run_to(5000, flood, sheet, frame);
   EXPECT(half_is_between(50, 80 * cm, 81 * cm) && half_is_between(0, 0, mm - 1));
 }
 
@@ -171,13 +187,12 @@ std::pair<std::optional<int64_t>, std::optional<int64_t>> sandbags_under_a_tide(
   Flood flood(scene);
   Frame frame;
   std::optional<int64_t> above, wet;
-  while (frame.number() < 1500) {
-    flood.advance(sheet, frame);
+  run_to(1500, flood, sheet, frame, [&] {
     for (int row = 0; row < 40; row++) {
       if (!above && frame.surface()[row * 200 + 149] > 801 * mm) above = frame.number();
       if (!wet && frame.depth()[row * 200 + 150] > 0) wet = frame.number();
     }
-  }
+  });
   return {above, wet};
 }
 
@@ -205,14 +220,13 @@ void a_tide_over_the_road_holds_a_meter_and_floats_a_car() {
 
   Flood flood(scene);
   Frame frame;
-  while (frame.number() < 750) {
-    flood.advance(sheet, frame);
+  run_to(750, flood, sheet, frame, [&] {
     const Pose car = frame.props()[0];
     if (frame.number() == 50) EXPECT(!car.is_afloat);
-    if (frame.number() < 250) continue;
+    if (frame.number() < 250) return;
     EXPECT(std::abs(frame.surface()[50 * 200 + 100] - meter) <= mm);
     EXPECT(car.is_afloat && std::abs(car.z - 78 * cm) <= mm);
-  }
+  });
 }
 
 void a_tide_that_starts_below_a_slope_lifts_a_bin_straight_up() {
@@ -224,7 +238,7 @@ void a_tide_that_starts_below_a_slope_lifts_a_bin_straight_up() {
 
   Flood flood(scene);
   Frame frame;
-  while (frame.number() < 3000) flood.advance(sheet, frame);
+  run_to(3000, flood, sheet, frame);
   const Pose bin = frame.props()[0];
   EXPECT(std::hypot(bin.x - 10 * meter, bin.y - 3 * meter) <= mm && bin.z == 92 * cm);
 }
@@ -239,15 +253,14 @@ void a_tow_holds_a_bin_in_a_stream_and_leaves_the_water_alone() {
 
   Flood flood(scene), uncued(scene);
   Frame frame, uncued_frame;
-  while (frame.number() < 1000) {
-    flood.advance(sheet, frame);
+  run_to(1000, flood, sheet, frame, [&] {
     uncued.advance({}, uncued_frame);
     const Pose bin = frame.props()[0];
     if (frame.number() <= 500) EXPECT(bin.x == 5 * meter && bin.y == 2 * meter);
     EXPECT(std::ranges::equal(frame.depth(), uncued_frame.depth()));
     EXPECT(std::ranges::equal(frame.current_x(), uncued_frame.current_x()));
     EXPECT(std::ranges::equal(frame.current_y(), uncued_frame.current_y()));
-  }
+  });
   EXPECT(frame.props()[0].x > 6 * meter);
 }
 
@@ -261,10 +274,9 @@ std::vector<Pose> track_past_a_wall(int spot_y) {
 
   Flood flood(scene);
   Frame frame;
-  std::vector<Pose> poses;
-  for (flood.read(frame); frame.number() <= 1300; flood.advance(sheet, frame)) {
-    poses.push_back(frame.props()[0]);
-  }
+  flood.read(frame);
+  std::vector<Pose> poses = {frame.props()[0]};
+  run_to(1300, flood, sheet, frame, [&] { poses.push_back(frame.props()[0]); });
   return poses;
 }
 
@@ -322,10 +334,9 @@ void a_gate_holds_until_its_cue() {
 
   Flood flood(scene);
   Frame frame;
-  while (frame.number() < 22) {
-    flood.advance(sheet, frame);
+  run_to(22, flood, sheet, frame, [&] {
     EXPECT((frame.depth()[1] > 0) == (frame.number() > 20));
-  }
+  });
 }
 
 // A river with a wall along one side. The middle barrier is a gap of 1 m.
@@ -361,13 +372,8 @@ std::shared_future<double> liters_spilled(Scene scene, int fps, int top) {
     const std::vector<Cue> sheet = {set_top(120 * fps, 1, top)};
     Flood flood(scene);
     Frame frame;
-    while (frame.number() < 150 * fps) flood.advance(sheet, frame);
-
-    int64_t units = 0;
-    for (int cell = 0; cell < 200 * 60; cell++) {
-      if ((scene.columns == 200 ? cell / 200 : cell % 60) >= 30) units += frame.depth()[cell];
-    }
-    return units * 1e-5;
+    run_to(150 * fps, flood, sheet, frame);
+    return units_spilled(scene, frame) * 1e-5;
   });
 }
 
@@ -409,15 +415,10 @@ void water_spills_over_a_barrier_beside_an_inlet() {
 
   Flood flood(scene);
   Frame frame;
-  const auto units_beyond_at = [&](int number) {
-    while (frame.number() < number) flood.advance(sheet, frame);
-    int64_t units = 0;
-    for (int row = 0; row < 40; row++) units += sum(frame.depth().subspan(row * 100 + 80, 20));
-    return units;
-  };
-
-  EXPECT(units_beyond_at(10'000) == 0);
-  EXPECT(units_beyond_at(10'500) >= 1000);  // A liter.
+  run_to(10'000, flood, sheet, frame);
+  EXPECT(units_spilled(scene, frame) == 0);
+  run_to(10'500, flood, sheet, frame);
+  EXPECT(units_spilled(scene, frame) >= 1000);  // A liter.
 }
 
 void a_wave_lifts_a_bin_and_carries_it() {
@@ -429,7 +430,7 @@ void a_wave_lifts_a_bin_and_carries_it() {
   Frame frame;
   flood.advance({}, frame);
   EXPECT(frame.props().size() == 1 && !frame.props()[0].is_afloat && frame.props()[0].x == meter);
-  while (frame.number() < 150) flood.advance({}, frame);
+  run_to(150, flood, {}, frame);
   const Pose bin = frame.props()[0];
   EXPECT(bin.is_afloat && bin.z > 0 && bin.x > 2 * meter && bin.y == 25 * cm);
 }
@@ -457,7 +458,7 @@ std::string take(Flood &flood) {
   const std::vector<Cue> sheet = {set_top(50, 0, 0), set_rate(70, 0, 333'333)};
   std::string bytes;
   Frame frame;
-  for (flood.read(frame); frame.number() < 90; flood.advance(sheet, frame)) {
+  const auto append_frame = [&] {
     append_bits(bytes, frame.surface());
     append_bits(bytes, frame.current_x());
     append_bits(bytes, frame.current_y());
@@ -465,7 +466,11 @@ std::string take(Flood &flood) {
     for (const Pose &pose : frame.props()) {
       append_bits<int64_t>(bytes, std::vector<int64_t>{pose.x, pose.y, pose.z, pose.is_afloat});
     }
-  }
+  };
+
+  flood.read(frame);
+  append_frame();
+  run_to(90, flood, sheet, frame, append_frame);
   return bytes;
 }
 
@@ -474,7 +479,7 @@ Mark mark_at_frame_30(Flood &flood) {
   const std::vector<Cue> sheet = {set_level(10, 1, 10 * cm, 70),
                                   set_tow(20, 1, 6 * meter, 8 * meter, 777'777)};
   Frame frame;
-  while (frame.number() < 30) flood.advance(sheet, frame);
+  run_to(30, flood, sheet, frame);
   return flood.mark();
 }
 
@@ -535,13 +540,12 @@ void run_at_the_limits(int columns, int rows, int64_t cell_size, bool has_tide) 
   Flood flood(scene);
   Frame frame;
   int64_t total = sum(scene.water);
-  while (frame.number() < 3) {
-    flood.advance(sheet, frame);
+  run_to(3, flood, sheet, frame, [&] {
     total += frame.poured() - frame.drained();
     EXPECT(sum(frame.depth()) == total && std::ranges::min(frame.depth()) >= 0);
     for (float speed : frame.current_x()) EXPECT(std::abs(speed) < 5.001f);
     for (float speed : frame.current_y()) EXPECT(std::abs(speed) < 5.001f);
-  }
+  });
 }
 
 void the_longest_and_fastest_tow_keeps_its_speed() {
@@ -555,10 +559,9 @@ void the_longest_and_fastest_tow_keeps_its_speed() {
 
   Flood flood(scene);
   Frame frame;
-  while (frame.number() < 100) {
-    flood.advance(sheet, frame);
+  run_to(100, flood, sheet, frame, [&] {
     EXPECT(frame.props()[0].x == length - 1 - frame.number() * 5 * meter);
-  }
+  });
 }
 
 void the_limits_can_be_reached() {
@@ -575,7 +578,7 @@ int main() {
   a_heap_of_water_spreads_evenly();
   a_frame_reuses_its_memory();
   a_bad_scene_is_refused();
-  only_inlets_and_drains_change_the_total();
+  the_total_changes_by_what_is_poured_and_drained();
   a_tide_starts_at_its_level();
   the_longest_move_arrives_on_its_frame();
   a_tide_tops_sandbags_and_leaves_a_pond_behind_them();
