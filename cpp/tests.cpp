@@ -63,20 +63,23 @@ std::string refusal(auto call) {
 
 void a_heap_of_water_spreads_evenly() {
   Scene scene = flat_street(41, 41);
-  const int center = 20 * 41 + 20;
+  const int center = 20 * 41 + 20, east = center + 5, north = center - 5 * 41;
   scene.water.resize(41 * 41);
   scene.water[center] = 5 * meter;
 
   Flood flood(scene);
   Frame frame;
-  run_to(25, flood, {}, frame);
 
+  // The wave is passing both cells at about 2 m a second. Later, it leaves only a film there.
+  run_to(5, flood, {}, frame);
+  EXPECT(frame.depth()[east] > mm / 2 && std::abs(frame.depth()[east] - frame.depth()[north]) < 10);
+  EXPECT(frame.current_x()[east] > 1 && frame.current_y()[north] < -1);
+
+  run_to(25, flood, {}, frame);
   EXPECT(frame.number() == 25 && frame.columns() == 41 && frame.rows() == 41);
   EXPECT(frame.total() == 5 * meter && sum(frame.depth()) == 5 * meter);
   EXPECT(std::ranges::equal(frame.surface(), frame.depth()));
-  EXPECT(frame.depth()[center + 5] > 0 && frame.depth()[0] == 0);
-  EXPECT(std::abs(frame.depth()[center + 5] - frame.depth()[center - 5 * 41]) < 10);
-  EXPECT(frame.current_x()[center + 5] > 0 && frame.current_y()[center - 5 * 41] < 0);
+  EXPECT(frame.depth()[0] == 0 && std::abs(frame.depth()[east] - frame.depth()[north]) < 10);
 }
 
 void a_frame_reuses_its_memory() {
@@ -153,7 +156,7 @@ void a_tide_tops_sandbags_and_leaves_a_pond_behind_them() {
   scene.barriers = {{.from = {50, 0}, .to = {50, 40}, .top = 80 * cm}};
   scene.openings = {{tide, 0, 0, 50, 40, meter, 0}};
   const std::vector<Cue> sheet = {set_level(0, 0, 75 * cm, 100), set_level(500, 0, meter, 50),
-                                  set_level(2000, 0, 0, 100)};
+                                  set_level(3000, 0, 0, 100)};
 
   Flood flood(scene);
   Frame frame;
@@ -168,9 +171,16 @@ void a_tide_tops_sandbags_and_leaves_a_pond_behind_them() {
   run_to(500, flood, sheet, frame, [&] {
     EXPECT(half_is_between(50, 0, 0));
   });
+
+  // The pond has only just filled, so its mean depth is right but its cells are still sloshing.
   run_to(2000, flood, sheet, frame);
+  int64_t units = 0;
+  for (int row = 0; row < 40; row++) units += sum(frame.depth().subspan(row * 100 + 50, 50));
+  EXPECT(std::abs(units / (50 * 40) - meter) <= cm);
+
+  run_to(3000, flood, sheet, frame);
   EXPECT(half_is_between(50, 99 * cm, 101 * cm));
-  run_to(5000, flood, sheet, frame);
+  run_to(6000, flood, sheet, frame);
   EXPECT(half_is_between(50, 80 * cm, 81 * cm) && half_is_between(0, 0, mm - 1));
 }
 
