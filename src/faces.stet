@@ -3,6 +3,9 @@
 // This is the shallow water equations on a staggered grid, with momentum carried upwind as Stelling
 // and Duinmeijer (2003) do. Speeds are floats, but they only propose a flow. What crosses is a
 // whole number of units, which `most_allowed` limits, so no rule rests on how floats round.
+//
+// Every face has a rim, which is the height that water has to top to cross it. A face whose rim
+// holds back much of the water is a weir, and any other is in open water.
 
 import parallel
 import ./units { CellSize, Depth, Height, max_depth, max_height, meter }
@@ -105,6 +108,11 @@ pub fn Motion.fits(self, cells: Size, columns: Size) -> Bool {
   @speeds.size == cells + 2 * columns + 2 and @flows.size == cells + columns + 1
 }
 
+// How far the rounding moves on in a step, in 256ths. It's odd, so 256 steps use every value once.
+// It's the nearest such number to 256 over the golden ratio, which spreads a shorter run evenly
+// too.
+const rounding_stride = 159
+
 // Returns a step's rounding. It's spread evenly from 0 to 1 over the steps, so a trickle of a tenth
 // of a unit moves one unit in every tenth step. If flows were always rounded down, the last
 // millimeters of a flood would never run off. Each round of 256 steps is shifted a little from the
@@ -112,7 +120,7 @@ pub fn Motion.fits(self, cells: Size, columns: Size) -> Bool {
 // those.
 pub fn rounding_at(step: u16) -> F32 {
   (in_round, round) = (u8.wrap(step), u8(step >> 8))
-  (F32(in_round *% 159) + F32(round *% 159) / 256.0) / 256.0
+  (F32(in_round *% rounding_stride) + F32(round *% rounding_stride) / 256.0) / 256.0
 }
 
 // These skip the care for NaN that makes `max` and `min` slow.
@@ -122,17 +130,6 @@ inline fn at_least(value: F32, low: F32) -> F32 {
 
 inline fn at_most(value: F32, high: F32) -> F32 {
   if value < high { value } else { high }
-}
-
-// Returns how far a cell's water stands above a sill.
-inline fn head(ground: Height, depth: Depth, sill: Crest) -> i32 {
-  max(ground + depth, sill) - sill
-}
-
-// Returns the most that one face may pass in a step: a quarter of what the giver has above the
-// sill, or a quarter of the taker's room.
-inline fn most_allowed(giver_head: i32, taker_depth: Depth) -> i32 {
-  min(min(giver_head, max_flowing_depth), max_depth - taker_depth) >> 2
 }
 
 // How far the water in `cell`, which is on one side of `face`, stands above all that's in its way.
@@ -219,64 +216,142 @@ simd fn accelerate_band(
   require axis.along <= first, first + flows.size <= depths.size, speeds.size == flows.size
   claim every k, flow in flows { is_allowed(ground, depths, axis, first + k, flow) }
 
-  Axis { along, across, crests } = axis
-  for i in first..first + flows.size {
-    behind = i - along
-    sill = max(max(ground[behind], ground[i]), crests[i])
-    head_behind = head(ground[behind], depths[behind], sill)
-    head_ahead = head(ground[i], depths[i], sill)
-    heads = head_behind + head_ahead
+  for face in first..first + flows.size {
+    sides = sides_of(ground, depths, axis, face)
+    speed = now.speeds[face + axis.across]
+    in_open_water = neighbors_of(now, cross_flows, axis, face)
+    neighbors = if sides.is_weir { in_open_water.at_weir(now.flows[face]) } else { in_open_water }
 
-    // A face is a rim if most of the water beside it is below its sill, or if its barrier stands
-    // out of the water on one side. The currents below a rim don't cross it, so they mustn't hold
-    // back the sheet that does.
-    lower_surface = min(ground[behind] + depths[behind], ground[i] + depths[i])
-    is_rim = (depths[behind] + depths[i] - heads > heads) | (crests[i] > lower_surface)
-
-    // Water that runs in from each side brings its speed with it. At a rim, only as much counts as
-    // crosses: that much in line with the face, and up to that from the left and the right. These
-    // are all doubled.
-    crossing = 2 * now.flows[i]
-    more_behind = if is_rim { 0 } else { now.flows[behind] - now.flows[i] }
-    more_ahead = if is_rim { 0 } else { now.flows[i + along] - now.flows[i] }
-    most = max(i32(crossing.abs()), if is_rim { 0 } else { max_flowing_depth })
-    from_behind = F32(max(crossing + more_behind, 0))
-    from_ahead = F32(max(-crossing - more_ahead, 0))
-    from_left = F32((cross_flows[behind] + cross_flows[i]).clamp(0, most))
-    from_right = F32((-cross_flows[behind + across] - cross_flows[i + across]).clamp(0, most))
-    inflow = (from_behind + from_ahead) + (from_left + from_right)
-    held = F32(max(heads, 1))
-    per_held = 1.0 / if inflow > held { inflow } else { held }
-
-    at = i + across
-    speed = now.speeds[at]
-
-    // Water that's running away from a rim, as it does from an inlet, can't pull a spill back.
-    most_away: F32 = if is_rim { 0.0 } else { 1.0 }
-    carried = (at_least(now.speeds[at - along], -most_away) - speed) * (from_behind * per_held)
-      + (at_most(now.speeds[at + along], most_away) - speed) * (from_ahead * per_held)
-      + (now.speeds[at - across] - speed) * (from_left * per_held)
-      + (now.speeds[at + across] - speed) * (from_right * per_held)
-
-    // A rim gets no smoothing. What flows out of an inlet's cell counts as a loss here, and the
-    // pull toward it would hold up a ridge of several centimeters.
-    gain_behind = more_behind + (cross_flows[behind] - cross_flows[behind + across])
-    gain_ahead = (cross_flows[i] - cross_flows[i + across]) - more_ahead
-    excess = if is_rim { 0 } else { gain_behind - gain_ahead }
-    smoothed = physics.smoothed(excess, max(depths[behind], depths[i]))
-    pushed = speed + carried + smoothed + physics.gravity * F32(head_behind - head_ahead)
-
+    held = sides.held()
+    pushed = speed
+      + neighbors.carried(speed, held)
+      + physics.smoothed(neighbors.excess, max(sides.depth_behind, sides.depth_ahead))
+      + physics.gravity * F32(sides.head_behind - sides.head_ahead)
     free = (pushed * physics.kept(speed, 0.5 * held)).clamp(-physics.top_speed, physics.top_speed)
-
-    is_forward = pushed > 0.0
-    upstream_head = min(if is_forward { head_behind } else { head_ahead }, max_flowing_depth)
-    taker_depth = if is_forward { depths[i] } else { depths[behind] }
-    wanted = i32((free.abs() * F32(upstream_head) + rounding).to_int_clamped(0, max_flowing_depth))
-    units = min(wanted, most_allowed(upstream_head, taker_depth))
-    is_moving = (upstream_head > 0) & (free.abs() > physics.least_speed)
-    speeds[i - first] = if is_moving { free } else { 0.0 }
-    flows[i - first] = if is_forward { units } else { -units }
+    (speeds[face - first], flows[face - first]) =
+      crossing(physics, rounding, sides, free, is_forward: pushed > 0.0)
   }
+}
+
+// The water in a face's two cells. A head is how far that stands above the rim.
+type Sides {
+  depth_behind: Depth,
+  depth_ahead: Depth,
+  head_behind: Depth,
+  head_ahead: Depth,
+  is_weir: Bool,
+}
+
+inline fn sides_of(ground: [Height], depths: [Depth], axis: Axis, face: Size) -> Sides {
+  require ground.size == depths.size, axis.crests.size == depths.size
+  require axis.along <= face < depths.size
+
+  behind = face - axis.along
+  (depth_behind, depth_ahead) = (depths[behind], depths[face])
+  (surface_behind, surface_ahead) = (ground[behind] + depth_behind, ground[face] + depth_ahead)
+  rim = max(max(ground[behind], ground[face]), axis.crests[face])
+  (head_behind, head_ahead) = (max(surface_behind, rim) - rim, max(surface_ahead, rim) - rim)
+
+  heads = head_behind + head_ahead
+  is_mostly_below_rim = depth_behind + depth_ahead - heads > heads
+  is_barrier_exposed = axis.crests[face] > min(surface_behind, surface_ahead)
+  is_weir = is_mostly_below_rim | is_barrier_exposed
+  Sides { depth_behind, depth_ahead, head_behind, head_ahead, is_weir }
+}
+
+// The units above the rim in both cells. It's at least 1, so that it can be divided by.
+inline fn Sides.held(self) -> F32 { F32(max(@head_behind + @head_ahead, 1)) }
+
+// Water that runs in toward a face from the next one, and that one's speed along the axis. `units`
+// is the sum of two flows, and is negative if the water runs out.
+type Inflow { units: i32, speed: F32 }
+
+// What a face feels of the water around it.
+type Neighbors {
+  behind: Inflow,
+  ahead: Inflow,
+  left: Inflow,
+  right: Inflow,
+
+  // How many more units the cell behind has just gained than the cell ahead.
+  excess: i32,
+}
+
+inline fn neighbors_of(now: Motion, cross_flows: [Flow], axis: Axis, face: Size) -> Neighbors {
+  require axis.along <= face, face + axis.along + axis.across < now.flows.size
+  require cross_flows.size == now.flows.size, now.speeds.size >= now.flows.size + axis.across
+
+  Axis { along, across, .. } = axis
+  Motion { speeds, flows } = now
+  (behind, at) = (face - along, face + across)
+  gain_behind = (flows[behind] - flows[face]) + (cross_flows[behind] - cross_flows[behind + across])
+  gain_ahead =
+    (flows[face] - flows[face + along]) + (cross_flows[face] - cross_flows[face + across])
+  Neighbors {
+    behind: Inflow { units: flows[behind] + flows[face], speed: speeds[at - along] },
+    ahead: Inflow { units: -flows[face] - flows[face + along], speed: speeds[at + along] },
+    left: Inflow { units: cross_flows[behind] + cross_flows[face], speed: speeds[at - across] },
+    right: Inflow {
+      units: -cross_flows[behind + across] - cross_flows[face + across],
+      speed: speeds[at + across],
+    },
+    excess: gain_behind - gain_ahead,
+  }
+}
+
+// Returns what's felt at a weir that `flow` has just crossed. This is all that sets a weir apart
+// from open water: the currents below its rim don't cross it, so they mustn't hold back the sheet
+// that does.
+inline fn Neighbors.at_weir(self, flow: Flow) -> Neighbors {
+  sheet = 2 * flow  // It stands in for both of an inflow's flows.
+  Neighbors {
+    // In line with the face, only the sheet counts. Water that's running away from it, as it does
+    // from an inlet, can't pull a spill back.
+    behind: Inflow { units: sheet, speed: if @behind.speed < 0.0 { 0.0 } else { @behind.speed } },
+    ahead: Inflow { units: -sheet, speed: if @ahead.speed > 0.0 { 0.0 } else { @ahead.speed } },
+
+    // A current along the rim counts for no more than the sheet.
+    left: Inflow { units: min(@left.units, i32(sheet.abs())), speed: @left.speed },
+    right: Inflow { units: min(@right.units, i32(sheet.abs())), speed: @right.speed },
+
+    // There's no smoothing. What flows out of an inlet's cell counts as a loss, and the pull toward
+    // it would hold up a ridge of several centimeters.
+    excess: 0,
+  }
+}
+
+// Returns the change in a face's speed as the water that runs in mixes with the `held` units there.
+inline fn Neighbors.carried(self, speed: F32, held: F32) -> F32 {
+  (from_behind, from_ahead) = (F32(max(@behind.units, 0)), F32(max(@ahead.units, 0)))
+  (from_left, from_right) = (F32(max(@left.units, 0)), F32(max(@right.units, 0)))
+  per_unit = 1.0 / at_least((from_behind + from_ahead) + (from_left + from_right), held)
+  (@behind.speed - speed) * (from_behind * per_unit)
+    + (@ahead.speed - speed) * (from_ahead * per_unit)
+    + (@left.speed - speed) * (from_left * per_unit)
+    + (@right.speed - speed) * (from_right * per_unit)
+}
+
+// Returns a face's next speed, and the whole units that cross it. `free` is the speed that it would
+// have if there were always water to give.
+inline fn crossing(
+  physics: Physics,
+  rounding: F32,
+  sides: Sides,
+  free: F32,
+  is_forward: Bool,
+) -> (F32, Flow) {
+  giver_head = min(if is_forward { sides.head_behind } else { sides.head_ahead }, max_flowing_depth)
+  taker_depth = if is_forward { sides.depth_ahead } else { sides.depth_behind }
+  wanted = i32((free.abs() * F32(giver_head) + rounding).to_int_clamped(0, max_flowing_depth))
+  units = min(wanted, most_allowed(giver_head, taker_depth))
+  is_moving = (giver_head > 0) & (free.abs() > physics.least_speed)
+  (if is_moving { free } else { 0.0 }, if is_forward { units } else { -units })
+}
+
+// Returns the most that one face may pass in a step: a quarter of what the giver has above the
+// rim, or a quarter of the taker's room.
+inline fn most_allowed(giver_head: i32, taker_depth: Depth) -> i32 {
+  min(min(giver_head, max_flowing_depth), max_depth - taker_depth) >> 2
 }
 
 // Returns the current at a cell's center along `axis`, in cells a step.

@@ -37,13 +37,13 @@ fn Plain.crossing(self, physics: Physics, rounding: F32, ahead: Place, along: Pl
   across = (along.1, along.0)
   behind = moved(ahead, along, -1)
   top = @barriers.get((ahead, along)) else open
-  sill = max(max(@ground[behind], @ground[ahead]), top)
-  head_behind = max(@ground[behind] + @depths[behind] - sill, 0)
-  head_ahead = max(@ground[ahead] + @depths[ahead] - sill, 0)
+  rim = max(max(@ground[behind], @ground[ahead]), top)
+  head_behind = max(@ground[behind] + @depths[behind] - rim, 0)
+  head_ahead = max(@ground[ahead] + @depths[ahead] - rim, 0)
 
   (beyond, left, right) =
     (moved(ahead, along, 1), moved(ahead, across, -1), moved(ahead, across, 1))
-  is_rim = 2 * (head_behind + head_ahead) < @depths[behind] + @depths[ahead]
+  is_weir = 2 * (head_behind + head_ahead) < @depths[behind] + @depths[ahead]
     or [behind, ahead].any(place => @ground[place] + @depths[place] < top)
 
   flow = @flow(ahead, along)
@@ -52,7 +52,7 @@ fn Plain.crossing(self, physics: Physics, rounding: F32, ahead: Place, along: Pl
     -@flow(moved(behind, across, 1), across) - @flow(right, across),
   ]
 
-  counted = if is_rim {
+  counted = if is_weir {
     [2 * flow, -2 * flow, min(sideways[0], 2 * flow.abs()), min(sideways[1], 2 * flow.abs())]
   } else {
     [@flow(behind, along) + flow, -@flow(beyond, along) - flow, sideways[0], sideways[1]]
@@ -66,11 +66,11 @@ fn Plain.crossing(self, physics: Physics, rounding: F32, ahead: Place, along: Pl
   for side, neighbor in [behind, beyond, left, right] {
     theirs = @speed(neighbor, along)
     is_leaving = (neighbor == behind and theirs < 0.0) or (neighbor == beyond and theirs > 0.0)
-    brought = if is_rim and is_leaving { 0.0 } else { theirs }
+    brought = if is_weir and is_leaving { 0.0 } else { theirs }
     carried += (brought - speed) * (inflows[side] * per_held)
   }
 
-  excess = if is_rim { 0 } else { (@gains.get(behind) else 0) - (@gains.get(ahead) else 0) }
+  excess = if is_weir { 0 } else { (@gains.get(behind) else 0) - (@gains.get(ahead) else 0) }
   deeper = min(max(@depths[behind], @depths[ahead]), max_flowing_depth)
   smoothed = physics.smoothing * F32(excess) / F32(max(max(deeper, excess.abs()), 1))
   pushed = speed + carried + smoothed + physics.gravity * F32(head_behind - head_ahead)
