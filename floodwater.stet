@@ -288,9 +288,9 @@ fn Flood.step(edit self, physics: Physics) {
 
   prove every body in @bodies {
     every pen: Set<Int> {
-      if body.is_in(pen, @water, @pace.cell_size)
+      if body.is_in_pen(pen, @water, @pace.cell_size)
           and rims.keeps_in(pen, body.draft, @walls, @water, @peaks) {
-        body.is_held_in(pen, @water, @pace.cell_size)
+        body.is_held_in_pen(pen, @water, @pace.cell_size)
       }
     }
   } by {
@@ -321,9 +321,9 @@ spec fn Flood.has_kept_penned(self, earlier: [Body]) -> Bool {
 
   @bodies.size == earlier.size and every index, was in earlier {
     every pen: Set<Int> {
-      if was.is_in(pen, @water, @pace.cell_size)
+      if was.is_in_pen(pen, @water, @pace.cell_size)
           and rims.keeps_in(pen, was.draft, @walls, @water, @peaks) {
-        @bodies[index].is_in(pen, @water, @pace.cell_size)
+        @bodies[index].is_in_pen(pen, @water, @pace.cell_size)
       }
     }
   }

@@ -103,7 +103,7 @@ pub spec fn are_as_given(valves: [Valve], openings: [Opening]) -> Bool {
 pub spec fn pour_into(valves: [Valve], cells: Set<Int>, water: Water) -> Bool {
   any valve in valves {
     any cell, ground in water.ground {
-      cells.has(cell) and water.is_in(valve.area, cell) and valve.pours_to(ground + 1)
+      cells.has(cell) and water.area_has_cell(valve.area, cell) and valve.pours_to(ground + 1)
     }
   }
 }
@@ -166,10 +166,12 @@ pub fn run(edit valves: [Valve], pace: Pace, edit water: Water, edit exchange: E
   // open tide whose level it hasn't passed.
   claim every cell, was in old water.depths {
     surface = water.ground[cell] + water.depths[cell]
-    (water.depths[cell] <= was
-        or any valve in old valves { valve.pours_to(surface) and water.is_in(valve.area, cell) })
-      and (water.depths[cell] >= was
-        or any valve in old valves { valve.drains_to(surface) and water.is_in(valve.area, cell) })
+    (water.depths[cell] <= was or any valve in old valves {
+      valve.pours_to(surface) and water.area_has_cell(valve.area, cell)
+    })
+      and (water.depths[cell] >= was or any valve in old valves {
+        valve.drains_to(surface) and water.area_has_cell(valve.area, cell)
+      })
   }
 
   for edit valve in valves { valve.run(pace, edit water, edit exchange) }
@@ -199,7 +201,7 @@ pub fn Valve.run(edit self, pace: Pace, edit water: Water, edit exchange: Exchan
       :tide => nearer(was, water.ground[cell], level, owed / steps)
     }
 
-    water.depths[cell] == if water.is_in(@area, cell) { changed } else { was }
+    water.depths[cell] == if water.area_has_cell(@area, cell) { changed } else { was }
   }
 
   // A tide never takes a cell past its level.

@@ -4,7 +4,7 @@ import ./pace { Pace }
 import ./problem { Problem }
 import ./tows { Tow }
 import ./units { Area, CellSize, Distance, max_depth, meter }
-import ./water { Direction, Water, has_each_cell, part_is_clear, stays_within }
+import ./water { Direction, Water, has_each_cell, part_is_clear, stays_in_pen }
 
 // Something that floats, such as a bin or a car. Its footprint is a rectangle that doesn't turn.
 pub data Prop {
@@ -302,29 +302,29 @@ pub fn Body.pose(self, water: Water, cell_size: CellSize) -> Pose {
   }
 }
 
-spec fn Footprint.is_in(self, pen: Set<Int>, water: Water, cell_size: CellSize) -> Bool {
+spec fn Footprint.is_in_pen(self, pen: Set<Int>, water: Water, cell_size: CellSize) -> Bool {
   require @is_on(water, cell_size)
 
-  water.is_within(@area(cell_size), pen)
+  water.is_in_pen(@area(cell_size), pen)
 }
 
 // Whether all of a body is in a pen.
-pub spec fn Body.is_in(self, pen: Set<Int>, water: Water, cell_size: CellSize) -> Bool {
+pub spec fn Body.is_in_pen(self, pen: Set<Int>, water: Water, cell_size: CellSize) -> Bool {
   require @footprint.is_on(water, cell_size)
 
-  @footprint.is_in(pen, water, cell_size)
+  @footprint.is_in_pen(pen, water, cell_size)
 }
 
 // Whether a body is in a pen, and the water doesn't lift it over any of the pen's rim.
-pub spec fn Body.is_held_in(self, pen: Set<Int>, water: Water, cell_size: CellSize) -> Bool {
+pub spec fn Body.is_held_in_pen(self, pen: Set<Int>, water: Water, cell_size: CellSize) -> Bool {
   require @footprint.is_on(water, cell_size)
 
   is_aground = @depth_at_center(water, cell_size) < @draft
-  @is_in(pen, water, cell_size) and (is_aground or water.encloses(pen, @keel(water, cell_size)))
+  @is_in_pen(pen, water, cell_size) and (is_aground or water.encloses(pen, @keel(water, cell_size)))
 }
 
-pub proof fn center_is_in(body: Body, pen: Set<Int>, water: Water, cell_size: CellSize) {
-  require body.is_on(water, cell_size), body.is_in(pen, water, cell_size)
+pub proof fn center_is_in_pen(body: Body, pen: Set<Int>, water: Water, cell_size: CellSize) {
+  require body.is_on(water, cell_size), body.is_in_pen(pen, water, cell_size)
   claim pen.has(body.cell(water, cell_size))
 
   spec column = body.footprint.x.center() / cell_size
@@ -351,8 +351,8 @@ pub fn drift(edit bodies: [Body], edit towing: [Tow?], water: Water, pace: Pace)
   // No prop passes through a wall.
   claim every index, before in old bodies {
     every pen: Set<Int> {
-      if before.is_held_in(pen, water, pace.cell_size) {
-        bodies[index].is_in(pen, water, pace.cell_size)
+      if before.is_held_in_pen(pen, water, pace.cell_size) {
+        bodies[index].is_in_pen(pen, water, pace.cell_size)
       }
     }
   }
@@ -367,7 +367,7 @@ fn Body.drifted(self, edit tow: Tow?, all: [Body], water: Water, pace: Pace) -> 
   claim result.footprint.is_on(water, pace.cell_size) and result.is_like(self)
   claim if @depth_at_center(water, pace.cell_size) < @draft { result.footprint == @footprint }
   claim every pen: Set<Int> {
-    if @is_held_in(pen, water, pace.cell_size) { result.is_in(pen, water, pace.cell_size) }
+    if @is_held_in_pen(pen, water, pace.cell_size) { result.is_in_pen(pen, water, pace.cell_size) }
   }
 
   claim every other in all {
@@ -440,8 +440,8 @@ fn towed(
   }
 
   claim every pen: Set<Int> {
-    if from.is_in(pen, water, pace.cell_size) and water.encloses(pen, keel) {
-      result.is_in(pen, water, pace.cell_size)
+    if from.is_in_pen(pen, water, pace.cell_size) and water.encloses(pen, keel) {
+      result.is_in_pen(pen, water, pace.cell_size)
     }
   }
 
@@ -565,8 +565,8 @@ fn slid(
   claim if result is some(to) { is_clear_way(from, to, keel, water, cell_size) }
   claim if result is some(to) {
     every pen: Set<Int> {
-      if from.is_in(pen, water, cell_size) and water.encloses(pen, keel) {
-        to.is_in(pen, water, cell_size)
+      if from.is_in_pen(pen, water, cell_size) and water.encloses(pen, keel) {
+        to.is_in_pen(pen, water, cell_size)
       }
     }
   }
@@ -588,11 +588,11 @@ fn slid(
 
   prove path.area(cell_size).widens(from.area(cell_size))
   prove every pen: Set<Int> {
-    if from.is_in(pen, water, cell_size) and water.encloses(pen, keel) {
-      path.is_in(pen, water, cell_size)
+    if from.is_in_pen(pen, water, cell_size) and water.encloses(pen, keel) {
+      path.is_in_pen(pen, water, cell_size)
     }
   } by {
-    stays_within(water, from.area(cell_size), path.area(cell_size), pen, keel)
+    stays_in_pen(water, from.area(cell_size), path.area(cell_size), pen, keel)
   }
 
   proof part_is_clear(water, path.area(cell_size), from.area(cell_size), keel)

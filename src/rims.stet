@@ -2,7 +2,7 @@
 // row, and not of what the solver keeps. A basin or a pen is any set of cells.
 
 import ./barriers { Wall, stand_in, top_on }
-import ./props { Body, center_is_in }
+import ./props { Body, center_is_in_pen }
 import ./units { CellSize, Depth }
 import ./water { Face, Water }
 
@@ -124,8 +124,8 @@ pub proof fn pen_holds(
 ) {
   require body.is_on(water, cell_size), peaks.size == water.depths.size, stand_in(walls, water)
   require every cell, depth in water.depths { depth <= peaks[cell] }
-  require body.is_in(pen, water, cell_size), keeps_in(pen, body.draft, walls, water, peaks)
-  claim body.is_held_in(pen, water, cell_size)
+  require body.is_in_pen(pen, water, cell_size), keeps_in(pen, body.draft, walls, water, peaks)
+  claim body.is_held_in_pen(pen, water, cell_size)
 
-  center_is_in(body, pen, water, cell_size)
+  center_is_in_pen(body, pen, water, cell_size)
 }

@@ -3,7 +3,7 @@
 part of water
 
 pub proof fn has_each_cell(water: Water, area: Area, pen: Set<Int>, column: Int, row: Int) {
-  require water.is_within(area, pen), area.has(column, row)
+  require water.is_in_pen(area, pen), area.has(column, row)
   claim pen.has(row * water.columns + column)
 }
 
@@ -15,10 +15,10 @@ pub proof fn part_is_clear(water: Water, area: Area, inner: Area, level: Int) {
 }
 
 // Widening an area by a cell can't take it out of a pen without taking in some of the pen's rim.
-pub proof fn stays_within(water: Water, area: Area, wider: Area, pen: Set<Int>, level: Int) {
+pub proof fn stays_in_pen(water: Water, area: Area, wider: Area, pen: Set<Int>, level: Int) {
   require wider.right <= water.columns, wider.bottom <= water.rows, wider.widens(area)
-  require water.is_within(area, pen), water.encloses(pen, level), water.is_clear(wider, level)
-  claim water.is_within(wider, pen)
+  require water.is_in_pen(area, pen), water.encloses(pen, level), water.is_clear(wider, level)
+  claim water.is_in_pen(wider, pen)
 
   prove every row in wider.top..wider.bottom {
     every column in wider.left..wider.right { pen.has(row * water.columns + column) }

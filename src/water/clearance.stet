@@ -27,7 +27,7 @@ spec fn Water.is_row_clear(self, area: Area, row: Int, level: Int) -> Bool {
 }
 
 // Whether an area has no cell that's outside a pen, which is any set of cells.
-pub spec fn Water.is_within(self, area: Area, pen: Set<Int>) -> Bool {
+pub spec fn Water.is_in_pen(self, area: Area, pen: Set<Int>) -> Bool {
   every row in area.top..area.bottom {
     every column in area.left..area.right { pen.has(row * @columns + column) }
   }

@@ -2,7 +2,8 @@
 
 part of water
 
-pub spec fn Water.is_in(self, area: Area, cell: Int) -> Bool {
+// Whether an area includes the cell at an index.
+pub spec fn Water.area_has_cell(self, area: Area, cell: Int) -> Bool {
   area.has(cell % @columns, cell / @columns)
 }
 
@@ -13,14 +14,14 @@ pub fn Water.adjust(edit self, area: Area, change: i32) -> Int {
   claim @total() == (old self).total() + result
   claim if change >= 0 { result >= 0 } else { result <= 0 }
   claim every cell, was in old @depths {
-    @depths[cell] == if @is_in(area, cell) { adjusted(was, change) } else { was }
+    @depths[cell] == if @area_has_cell(area, cell) { adjusted(was, change) } else { was }
   }
 
   var total = 0
   for row in area.top..area.bottom {
     invariant @total() == (old self).total() + total
     invariant every cell, was in old @depths {
-      is_done = @is_in(area, cell) and cell / @columns < row
+      is_done = @area_has_cell(area, cell) and cell / @columns < row
       @depths[cell] == if is_done { adjusted(was, change) } else { was }
     }
 
@@ -56,7 +57,8 @@ pub fn Water.approach(edit self, area: Area, level: Height, most: Depth) -> (Int
   claim @total() == (old self).total() + result.0 - result.1
   claim result.0 >= 0 and result.1 >= 0
   claim every cell, was in old @depths {
-    @depths[cell] == if @is_in(area, cell) { nearer(was, @ground[cell], level, most) } else { was }
+    @depths[cell]
+      == if @area_has_cell(area, cell) { nearer(was, @ground[cell], level, most) } else { was }
   }
 
   var added = 0, taken = 0
