@@ -270,34 +270,14 @@ fn Flood.step(edit self, physics: Physics) {
 
   @peaks = proof_only(rims.deeper_of(@peaks, @water.depths))
   spec before = @water
+
   @water.step(physics)
-  spec flowed = @water
   openings.run(edit @valves, @pace, edit @water, edit @exchange)
-  @peaks = proof_only(rims.deeper_of(@peaks, @water.depths))
-  prove every basin: Set<Int> {
-    if rims.is_dry(basin, before) and rims.keeps_out(basin, @walls, before, @peaks) {
-      rims.is_dry(basin, flowed)
-    }
-  } by {
-    prove every cell in 0..before.depths.size {
-      if basin.has(cell) { not before.spills_into(cell) }
-    } by {
-      rims.nothing_spills(basin, @walls, before, @peaks, cell)
-    }
-  }
-
-  prove every body in @bodies {
-    every pen: Set<Int> {
-      if body.is_in_pen(pen, @water, @pace.cell_size)
-          and rims.keeps_in(pen, body.draft, @walls, @water, @peaks) {
-        body.is_held_in_pen(pen, @water, @pace.cell_size)
-      }
-    }
-  } by {
-    rims.pen_holds(pen, body, @walls, @water, @peaks, @pace.cell_size)
-  }
-
   props.drift(edit @bodies, edit @towing, @water, @pace)
+
+  @peaks = proof_only(rims.deeper_of(@peaks, @water.depths))
+  proof rims.basins_hold(@walls, before, @peaks)
+  proof rims.pens_hold(old @bodies, @walls, @water, @peaks, @pace.cell_size)
 }
 
 // Whether a basin has had nothing to pour into it in the last frame, and no water above its rim.

@@ -1,6 +1,8 @@
 // The terms of the rules about rims. They speak of the scene's ground and barriers, by column and
 // row, and not of what the solver keeps. A basin or a pen is any set of cells.
 
+part proofs/rims
+
 import ./barriers { Wall, stand_in, top_on }
 import ./props { Body, center_is_in_pen }
 import ./units { CellSize, Depth }
@@ -69,63 +71,4 @@ spec fn is_rim_above(pen: Set<Int>, level: Int, walls: [Wall], water: Water) -> 
       rim_at(walls, water, face) > level
     }
   }
-}
-
-// The solver finds nothing that spills into a dry basin whose rim isn't topped.
-pub proof fn nothing_spills(
-  basin: Set<Int>,
-  walls: [Wall],
-  water: Water,
-  peaks: [Depth],
-  cell: Int,
-) {
-  require 0 <= cell < water.depths.size, peaks.size == water.depths.size, stand_in(walls, water)
-  require every other, depth in water.depths { depth <= peaks[other] }
-  require basin.has(cell), is_dry(basin, water), keeps_out(basin, walls, water, peaks)
-  claim not water.spills_into(cell)
-
-  spec column = cell % water.columns
-  spec row = cell / water.columns
-  prove row < water.rows
-  spec left = Face { crossed_by: :x, column, row }
-  spec right = Face { crossed_by: :x, column: column + 1, row }
-  spec top = Face { crossed_by: :y, column, row }
-  spec bottom = Face { crossed_by: :y, column, row: row + 1 }
-  prove if water.is_inner(left) {
-    water.cell_ahead(left) == cell and water.crest_at(left) == top_on(walls, left)
-  }
-
-  prove if water.is_inner(right) {
-    water.cell_behind(right) == cell and water.crest_at(right) == top_on(walls, right)
-  }
-
-  prove if water.is_inner(top) {
-    water.cell_ahead(top) == cell and water.crest_at(top) == top_on(walls, top)
-  }
-
-  prove if water.is_inner(bottom) {
-    water.cell_behind(bottom) == cell and water.crest_at(bottom) == top_on(walls, bottom)
-  }
-
-  prove not water.tops_rim(water.x_axis, cell - 1, cell)
-  prove not water.tops_rim(water.x_axis, cell + 1, cell)
-  prove not water.tops_rim(water.y_axis, cell - water.columns, cell)
-  prove not water.tops_rim(water.y_axis, cell + water.columns, cell)
-}
-
-// A pen that keeps a prop in at the peaks does so at the present depths.
-pub proof fn pen_holds(
-  pen: Set<Int>,
-  body: Body,
-  walls: [Wall],
-  water: Water,
-  peaks: [Depth],
-  cell_size: CellSize,
-) {
-  require body.is_on(water, cell_size), peaks.size == water.depths.size, stand_in(walls, water)
-  require every cell, depth in water.depths { depth <= peaks[cell] }
-  require body.is_in_pen(pen, water, cell_size), keeps_in(pen, body.draft, walls, water, peaks)
-  claim body.is_held_in_pen(pen, water, cell_size)
-
-  center_is_in_pen(body, pen, water, cell_size)
 }
