@@ -319,26 +319,27 @@ spec fn Flood.has_played(self, sheet: [Cue], earlier: Flood) -> Bool {
 
 spec fn are_valves_cued(valves: [Valve], earlier: [Valve], sheet: [Cue], frame: Int) -> Bool {
   valves.size == earlier.size and every index, was in earlier {
-    valves[index].rate == cues.rate_after(sheet, frame, index, was.rate)
-      and valves[index].kind == was.kind
-      and valves[index].area == was.area
+    action = cues.last_action(sheet, frame, :rate_of(index))
+    rate = if action is some(:set_rate(change)) { change.rate } else { was.rate }
+    valves[index].rate == rate and valves[index].kind == was.kind and valves[index].area == was.area
   }
 }
 
 spec fn are_walls_cued(walls: [Wall], earlier: [Wall], sheet: [Cue], frame: Int) -> Bool {
   walls.size == earlier.size and every index, was in earlier {
-    walls[index].top == cues.top_after(sheet, frame, index, was.top)
-      and walls[index].faces == was.faces
+    action = cues.last_action(sheet, frame, :top_of(index))
+    top = if action is some(:set_top(change)) { change.top } else { was.top }
+    walls[index].top == top and walls[index].faces == was.faces
   }
 }
 
 spec fn are_tows_cued(towing: [Tow?], earlier: [Tow?], sheet: [Cue], frame: Int) -> Bool {
   towing.size == earlier.size and every index, was in earlier {
     setting = tows.setting_of(towing[index])
-    match cues.tow_change(sheet, frame, index) {
-      none => setting == tows.setting_of(was)
-      some(change) if change.speed == 0 => setting is none
-      some(change) => setting == (change.x, change.y, change.speed)
+    match cues.last_action(sheet, frame, :tow_of(index)) {
+      some(:set_tow(change)) if change.speed == 0 => setting is none
+      some(:set_tow(change)) => setting == (change.x, change.y, change.speed)
+      else => setting == tows.setting_of(was)
     }
   }
 }
@@ -348,7 +349,8 @@ spec fn are_tows_cued(towing: [Tow?], earlier: [Tow?], sheet: [Cue], frame: Int)
 spec fn Flood.has_moved_tides(self, sheet: [Cue], earlier: Flood, frames: Int) -> Bool {
   @valves.size == earlier.valves.size and every index, was in earlier.valves {
     Move { from, to, length, elapsed } = @valves[index].move
-    if cues.level_change(sheet, earlier.frame_number, index) is some(change) {
+    action = cues.last_action(sheet, earlier.frame_number, :level_of(index))
+    if action is some(:set_level(change)) {
       (from, to, length, elapsed) == (was.move.level(), change.level, change.frames, frames)
     } else {
       (from, to, length) == (was.move.from, was.move.to, was.move.length)

@@ -84,40 +84,22 @@ pub fn Cue.is_valid(
   }
 }
 
-// An opening's rate once a frame's cues have played. The last one that names it sets that.
-pub spec fn rate_after(sheet: [Cue], frame: Int, opening: Int, rate_before: Int) -> Int {
-  cue = sheet.last() else return rate_before
-  if cue.frame == frame and cue.action is :set_rate(change) and change.opening == opening {
-    return change.rate
-  }
+// What a cue sets. Each number is a position in one of the scene's lists.
+pub spec type Control = rate_of(Int) | top_of(Int) | level_of(Int) | tow_of(Int)
 
-  rate_after(sheet[..sheet.size - 1], frame, opening, rate_before)
+spec fn Action.control(self) -> Control {
+  match self {
+    :set_rate(change) => :rate_of(change.opening)
+    :set_top(change) => :top_of(change.barrier)
+    :set_level(change) => :level_of(change.opening)
+    :set_tow(change) => :tow_of(change.prop)
+  }
 }
 
-// The same, for a barrier's top.
-pub spec fn top_after(sheet: [Cue], frame: Int, barrier: Int, top_before: Int) -> Int {
-  cue = sheet.last() else return top_before
-  if cue.frame == frame and cue.action is :set_top(change) and change.barrier == barrier {
-    return change.top
-  }
-
-  top_after(sheet[..sheet.size - 1], frame, barrier, top_before)
-}
-
-// The last of a frame's level cues that names an opening.
-pub spec fn level_change(sheet: [Cue], frame: Int, opening: Int) -> LevelChange? {
+// The action of the last of a frame's cues that sets a control, which is the one that counts.
+pub spec fn last_action(sheet: [Cue], frame: Int, control: Control) -> Action? {
   cue = try sheet.last()
-  if cue.frame == frame and cue.action is :set_level(change) and change.opening == opening {
-    return change
-  }
+  if cue.frame == frame and cue.action.control() == control { return cue.action }
 
-  level_change(sheet[..sheet.size - 1], frame, opening)
-}
-
-// The last of a frame's tow cues that names a prop.
-pub spec fn tow_change(sheet: [Cue], frame: Int, prop: Int) -> TowChange? {
-  cue = try sheet.last()
-  if cue.frame == frame and cue.action is :set_tow(change) and change.prop == prop { return change }
-
-  tow_change(sheet[..sheet.size - 1], frame, prop)
+  last_action(sheet[..sheet.size - 1], frame, control)
 }
