@@ -7,7 +7,7 @@
 must only panic explicitly
 
 import ./src/barriers { Barrier, Wall }
-import ./src/cues { Cue }
+import ./src/cues { Cue, Targets }
 import ./src/faces { Physics }
 import ./src/moves { Length, Move }
 import ./src/openings { Exchange, Opening, Valve }
@@ -184,9 +184,7 @@ fn checked_depths(water: [i32], cells: Size) -> List<Depth> fails Problem {
 // frame. Pass the whole cue sheet each time, since the flood doesn't keep it. It needn't be sorted.
 export fn Flood.advance(edit self, sheet: [Cue]) fails Problem uses nothing {
   // Only a bad cue is refused, and then nothing changes.
-  claim fails == old sheet.any(
-    cue => not cue.is_valid(@valves, @walls.size, @bodies, @water, @pace.cell_size)
-  )
+  claim fails == old sheet.any(cue => not cue.is_valid(@targets()))
   claim if fails { identical(self, old self) } else { @frame_number == old @frame_number + 1 }
 
   // The cues do what they say, and the rest of the street stays as it was.
@@ -226,7 +224,7 @@ export fn Flood.advance(edit self, sheet: [Cue]) fails Problem uses nothing {
       and props.are_still_if_towed(@bodies, @towing)
   }
 
-  cues.check(sheet, @valves, @walls.size, @bodies, @water, @pace.cell_size)
+  cues.check(sheet, @targets())
   @play(sheet)
 
   // Between two frames, a tide works toward the later one's level.
@@ -359,11 +357,18 @@ spec fn Flood.has_moved_tides(self, sheet: [Cue], earlier: Flood, frames: Int) -
   }
 }
 
-fn Flood.play(edit self, sheet: [Cue]) {
-  proved require every cue in sheet {
-    cue.is_valid(@valves, @walls.size, @bodies, @water, @pace.cell_size)
+fn Flood.targets(self) -> Targets {
+  Targets {
+    valves: @valves,
+    walls: @walls,
+    bodies: @bodies,
+    water: @water,
+    cell_size: @pace.cell_size,
   }
+}
 
+fn Flood.play(edit self, sheet: [Cue]) {
+  proved require every cue in sheet { cue.is_valid(@targets()) }
   claim @has_played(sheet, old self) and @has_moved_tides(sheet, old self, 0)
   claim identical(@bodies, old @bodies)
 

@@ -1,3 +1,4 @@
+import ./barriers { Wall }
 import ./moves { Length }
 import ./openings { Rate, Valve }
 import ./problem { Problem }
@@ -29,57 +30,56 @@ pub data LevelChange { opening: Int, level: Int, frames: Int }
 // scene's list, and `speed` is in micrometers a second. A speed of 0 lets the prop go.
 pub data TowChange { prop: Int, x: Int, y: Int, speed: Int }
 
-// Refuses a cue sheet if any cue on it is bad, so that a mistake shows up before it's due.
-pub fn check(
-  cues: [Cue],
+// All that a cue can name, and the grid that a tow's spot has to be on.
+pub data Targets {
   valves: [Valve],
-  barriers: Size,
+  walls: [Wall],
   bodies: [Body],
-  water: Water,
+  water: read Water,
   cell_size: CellSize,
-) fails Problem {
-  if cues.find_where(cue => not cue.is_valid(valves, barriers, bodies, water, cell_size))
-      is some(index) {
-    fail :bad_cue(index)
-  }
 }
 
-pub fn Cue.is_valid(
-  self,
-  valves: [Valve],
-  barriers: Size,
-  bodies: [Body],
-  water: Water,
-  cell_size: CellSize,
-) -> Bool {
+// Refuses a cue sheet if any cue on it is bad, so that a mistake shows up before it's due.
+pub fn check(sheet: [Cue], targets: Targets) fails Problem {
+  if sheet.find_where(cue => not cue.is_valid(targets)) is some(index) { fail :bad_cue(index) }
+}
+
+pub fn Cue.is_valid(self, targets: Targets) -> Bool {
   // `advance` refuses just what this does, so here are the limits in NOTES.md.
   claim result
     == (@frame >= 0 and match @action {
-      :set_rate(change) => 0 <= change.opening < valves.size and 0 <= change.rate <= 1000 * meter
+      :set_rate(change) =>
+        0 <= change.opening < targets.valves.size and 0 <= change.rate <= 1000 * meter
       :set_top(change) =>
-        0 <= change.barrier < barriers and -1000 * meter <= change.top <= 1000 * meter
-      :set_level(change) => 0 <= change.opening < valves.size
-        and valves[change.opening].kind == :tide
+        0 <= change.barrier < targets.walls.size and -1000 * meter <= change.top <= 1000 * meter
+      :set_level(change) => 0 <= change.opening < targets.valves.size
+        and targets.valves[change.opening].kind == :tide
         and -1000 * meter <= change.level <= 1000 * meter
         and 1 <= change.frames <= 1_000_000
-      :set_tow(change) => 0 <= change.prop < bodies.size
+      :set_tow(change) => 0 <= change.prop < targets.bodies.size
         and 0 <= change.speed <= 5 * meter
-        and (change.speed == 0 or bodies[change.prop].fits_at(change.x, change.y, water, cell_size))
+        and (change.speed == 0
+          or targets.bodies[change.prop].fits_at(
+            change.x, change.y, targets.water, targets.cell_size,
+          ))
     })
 
   if @frame < 0 { return false }
 
   match @action {
-    :set_rate(change) => 0 <= change.opening < valves.size and Rate.of(change.rate) is not none
-    :set_top(change) => 0 <= change.barrier < barriers and Height.of(change.top) is not none
-    :set_level(change) => valves.get(change.opening) is some(valve)
+    :set_rate(change) =>
+      0 <= change.opening < targets.valves.size and Rate.of(change.rate) is not none
+    :set_top(change) =>
+      0 <= change.barrier < targets.walls.size and Height.of(change.top) is not none
+    :set_level(change) => targets.valves.get(change.opening) is some(valve)
       and valve.kind == :tide
       and Height.of(change.level) is not none
       and Length.of(change.frames) is not none
     :set_tow(change) => {
-      body = bodies.get(change.prop) else return false
+      body = targets.bodies.get(change.prop) else return false
       if change.speed == 0 { return true }
-      Speed.of(change.speed) is not none and body.fits_at(change.x, change.y, water, cell_size)
+      Speed.of(change.speed) is not none
+        and body.fits_at(change.x, change.y, targets.water, targets.cell_size)
     }
   }
 }
