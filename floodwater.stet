@@ -9,7 +9,7 @@ must only panic explicitly
 import ./src/barriers { Barrier, Wall }
 import ./src/cues { Cue, Targets }
 import ./src/faces { Physics }
-import ./src/moves { Length, Move }
+import ./src/moves { FrameCount, Move }
 import ./src/openings { Exchange, Opening, Valve }
 import ./src/pace { FrameRate, Pace }
 import ./src/problem { Problem }
@@ -94,6 +94,8 @@ pub data Frame {
 pub type Flood {
   pace: Pace,
   water: Water,
+
+  // The running forms of the scene's openings, barriers and props, in the same order.
   valves: List<Valve>,
   walls: List<Wall>,
   bodies: List<Body>,
@@ -346,13 +348,13 @@ spec fn are_tows_cued(towing: [Tow?], earlier: [Tow?], sheet: [Cue], frame: Int)
 // from the earlier flood's level, or else in the move that it was already making.
 spec fn Flood.has_moved_tides(self, sheet: [Cue], earlier: Flood, frames: Int) -> Bool {
   @valves.size == earlier.valves.size and every index, was in earlier.valves {
-    Move { from, to, length, elapsed } = @valves[index].move
+    Move { from, to, duration, elapsed } = @valves[index].move
     action = cues.last_action(sheet, earlier.frame_number, :level_of(index))
     if action is some(:set_level(change)) {
-      (from, to, length, elapsed) == (was.move.level(), change.level, change.frames, frames)
+      (from, to, duration, elapsed) == (was.move.level(), change.level, change.frames, frames)
     } else {
-      (from, to, length) == (was.move.from, was.move.to, was.move.length)
-        and elapsed == min(was.move.elapsed + frames, length)
+      (from, to, duration) == (was.move.from, was.move.to, was.move.duration)
+        and elapsed == min(was.move.elapsed + frames, duration)
     }
   }
 }
@@ -385,7 +387,7 @@ fn Flood.play(edit self, sheet: [Cue]) {
         has_moved_wall = true
       }
       :set_level(change) =>
-        @valves[change.opening].move.redirect(Height(change.level), Length(change.frames))
+        @valves[change.opening].move.redirect(Height(change.level), FrameCount(change.frames))
       // It's a step under tow that takes away a prop's glide, so a tow that's overruled on its own
       // frame leaves no trace.
       :set_tow(change) if change.speed == 0 => @towing[change.prop] = none

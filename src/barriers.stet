@@ -43,6 +43,7 @@ spec fn is_beyond(x0: Int, y0: Int, x1: Int, y1: Int, column: Int, row: Int) -> 
   if y0 < y1 { cross >= 0 } else { cross <= 0 }
 }
 
+// A Barrier as a running flood keeps it: the faces that it stands on, and its present top.
 pub type Wall { pub readonly faces: List<Face>, pub top: Height }
 
 // Whether each wall has the top of its barrier, and just the faces that it stands on.

@@ -1,5 +1,5 @@
 import ./barriers { Wall }
-import ./moves { Length }
+import ./moves { FrameCount }
 import ./openings { Rate, Valve }
 import ./problem { Problem }
 import ./props { Body }
@@ -74,7 +74,7 @@ pub fn Cue.is_valid(self, targets: Targets) -> Bool {
     :set_level(change) => targets.valves.get(change.opening) is some(valve)
       and valve.kind == :tide
       and Height.of(change.level) is not none
-      and Length.of(change.frames) is not none
+      and FrameCount.of(change.frames) is not none
     :set_tow(change) => {
       body = targets.bodies.get(change.prop) else return false
       if change.speed == 0 { return true }

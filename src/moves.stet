@@ -2,40 +2,39 @@
 
 import ./units { Height }
 
-// In frames.
-pub type Length = Int where 1 <= it <= 1_000_000
+pub type FrameCount = Int where 1 <= it <= 1_000_000
 
-// A move that has ended holds its last level.
+// Its times are in frames. A move that has ended holds its last level.
 pub type Move {
   pub readonly from: Height,
   pub readonly to: Height,
-  pub readonly length: Length,
+  pub readonly duration: FrameCount,
   pub readonly elapsed: Size,
-} where elapsed <= length
+} where elapsed <= duration
 
 pub fn Move.holding(level: Height) -> Move {
-  Move { from: level, to: level, length: 1, elapsed: 1 }
+  Move { from: level, to: level, duration: 1, elapsed: 1 }
 }
 
 pub fn Move.level(self) -> Height {
-  // It has come `elapsed / length` of the way, rounded toward where it began.
+  // It has come `elapsed / duration` of the way, rounded toward where it began.
   spec come = (result - @from).abs()
-  claim come * @length <= (@to - @from).abs() * @elapsed < (come + 1) * @length
+  claim come * @duration <= (@to - @from).abs() * @elapsed < (come + 1) * @duration
 
   // It never overshoots, and it's there on the last frame.
   claim min(@from, @to) <= result <= max(@from, @to)
   claim if @elapsed == 0 { result == @from }
-  claim if @elapsed == @length { result == @to }
+  claim if @elapsed == @duration { result == @to }
 
-  Height(@from + (Int(@to) - @from) * @elapsed / @length)
+  Height(@from + (Int(@to) - @from) * @elapsed / @duration)
 }
 
 // Starts again from the present level. That doesn't change until the next frame, so a move that's
 // replaced before then leaves no trace.
-pub fn Move.redirect(edit self, to: Height, length: Length) {
-  self = Move { from: @level(), to, length, elapsed: 0 }
+pub fn Move.redirect(edit self, to: Height, duration: FrameCount) {
+  self = Move { from: @level(), to, duration, elapsed: 0 }
 }
 
 pub fn Move.next_frame(edit self) {
-  if @elapsed < @length { @elapsed += 1 }
+  if @elapsed < @duration { @elapsed += 1 }
 }

@@ -31,6 +31,7 @@ pub type Rate = Int where 0 <= it <= max_depth
 // This keeps the units that pass in one frame within 64 bits.
 const max_total_cells = 1 << 32
 
+// An Opening as a running flood keeps it: checked, and with the rate and level that cues have set.
 pub type Valve {
   pub readonly kind: OpeningKind,
   pub readonly area: Area,

@@ -119,7 +119,7 @@ fn Glide.carried(self, current: F32, grip: F32, cell_size: CellSize) -> (Int, Gl
   (distance, Glide { speed, remainder: due - F32(distance) })
 }
 
-// A prop in the street.
+// A Prop as a running flood keeps it: where it is now, and how it's moving.
 pub type Body {
   footprint: Footprint,
   pub readonly draft: Draft,

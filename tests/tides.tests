@@ -100,7 +100,7 @@ test "a level cue replaces a move, the later of two wins, and a shut tide's leve
   }
 }
 
-test "a rate cue and a level cue on one frame both act, and a length of 1 acts at once" {
+test "a rate cue and a level cue on one frame both act, and a move of 1 frame acts at once" {
   var flood = tank(0, 0)
   sheet = [set_rate(0, 0, 100 * meter), set_level(0, 0, meter, 1)]
   expect stands_at(flood.run(1, if each(true, false) { sheet.reversed() } else { sheet }), meter)
