@@ -1,5 +1,6 @@
 // Props ride on the water, and don't push back on it.
 
+import ./footprints { Footprint, Span, span_around, span_within }
 import ./pace { Pace }
 import ./problem { Problem }
 import ./tows { Tow }
@@ -25,79 +26,6 @@ pub data Pose { x: Int, y: Int, z: Int, is_afloat: Bool }
 const lag_seconds = 0.5
 
 type Draft = Int where 1 <= it <= max_depth
-
-// The stretch of one axis that a footprint covers, which doesn't include `end`.
-type Span { start: Distance, end: Distance } where start < end
-
-fn Span.center(self) -> Distance {
-  claim 0 <= (@end - result) - (result - @start) <= 1
-
-  @start + (@end - @start) / 2
-}
-
-spec fn Span.size(self) -> Int { @end - @start }
-
-fn Span.overlaps(self, other: Span) -> Bool {
-  claim result == (max(@start, other.start) < min(@end, other.end))
-
-  @start < other.end and other.start < @end
-}
-
-// Returns all that it could cover after a move of up to `reach`, within `0..limit`.
-fn Span.widened(self, reach: CellSize, limit: Distance) -> Span {
-  proved require @end <= limit
-
-  Span { start: max(@start - reach, 0), end: min(@end + reach, limit) }
-}
-
-// Returns none unless the span lies within `0..limit`.
-fn span_within(start: Int, end: Int, limit: Distance) -> Span? {
-  if 0 <= start < end <= limit { Span { start, end } } else { none }
-}
-
-type Footprint { x: Span, y: Span }
-
-fn Footprint.overlaps(self, other: Footprint) -> Bool {
-  @x.overlaps(other.x) and @y.overlaps(other.y)
-}
-
-fn Footprint.along(self, direction: Direction) -> Span {
-  if direction == :x { @x } else { @y }
-}
-
-fn Footprint.with_span(self, direction: Direction, span: Span) -> Footprint {
-  if direction == :x { Footprint { x: span, y: @y } } else { Footprint { x: @x, y: span } }
-}
-
-// Whether the span covers any of a column, or of a row.
-spec fn Span.covers(self, line: Int, cell_size: CellSize) -> Bool {
-  @start < (line + 1) * cell_size and line * cell_size < @end
-}
-
-// Returns every cell that the footprint covers any of.
-fn Footprint.area(self, cell_size: CellSize) -> Area {
-  proved require @x.end <= 65_535 * cell_size and @y.end <= 65_535 * cell_size
-  claim every line: Int {
-    (result.left <= line < result.right) == @x.covers(line, cell_size)
-  }
-
-  claim every line: Int {
-    (result.top <= line < result.bottom) == @y.covers(line, cell_size)
-  }
-
-  Area {
-    left: @x.start / cell_size,
-    top: @y.start / cell_size,
-    right: (@x.end - 1) / cell_size + 1,
-    bottom: (@y.end - 1) / cell_size + 1,
-  }
-}
-
-fn Footprint.center_cell(self, water: Water, cell_size: CellSize) -> Size {
-  proved require @is_on(water, cell_size)
-
-  water.cell_at(@x.center() / cell_size, @y.center() / cell_size)
-}
 
 // How a prop is moving along one axis.
 type Glide {
@@ -125,10 +53,6 @@ pub type Body {
   pub readonly draft: Draft,
   x_glide: Glide = Glide {},
   y_glide: Glide = Glide {},
-}
-
-spec fn Footprint.is_on(self, water: Water, cell_size: CellSize) -> Bool {
-  @x.end <= water.columns * cell_size and @y.end <= water.rows * cell_size
 }
 
 pub spec fn Body.is_on(self, water: Water, cell_size: CellSize) -> Bool {
@@ -175,10 +99,6 @@ spec fn Body.is_like(self, other: Body) -> Bool {
   @draft == other.draft and @footprint.is_sized_as(other.footprint)
 }
 
-spec fn Footprint.is_sized_as(self, other: Footprint) -> Bool {
-  @x.size() == other.x.size() and @y.size() == other.y.size()
-}
-
 // Whether each towed prop is between where it was earlier and its spot.
 pub spec fn have_neared_spots(bodies: [Body], earlier: [Body], towing: [Tow?]) -> Bool {
   bodies.size == earlier.size == towing.size
@@ -190,8 +110,6 @@ spec fn Body.has_neared_spot(self, was: Body, tow: Tow?) -> Bool {
     active.is_neared(was.footprint.center(), @footprint.center())
   }
 }
-
-spec fn Footprint.center(self) -> (Int, Int) { (@x.center(), @y.center()) }
 
 // Whether each towed prop would start from rest if it were let go.
 pub spec fn are_still_if_towed(bodies: [Body], towing: [Tow?]) -> Bool {
@@ -227,12 +145,6 @@ pub fn bodies_for(props: [Prop], water: Water, cell_size: CellSize) -> List<Body
   }
 
   bodies
-}
-
-fn span_around(center: Int, size: Int, limit: Distance) -> Span? {
-  if not (0 <= center <= limit and 1 <= size <= limit) { return none }
-  start = center - size / 2
-  span_within(start, start + size, limit)
 }
 
 // Whether it would lie wholly on the grid with its center at `x` and `y`.
@@ -300,12 +212,6 @@ pub fn Body.pose(self, water: Water, cell_size: CellSize) -> Pose {
     z: max(floor, keel),
     is_afloat: keel >= floor,
   }
-}
-
-spec fn Footprint.is_in_pen(self, pen: Set<Int>, water: Water, cell_size: CellSize) -> Bool {
-  require @is_on(water, cell_size)
-
-  water.is_in_pen(@area(cell_size), pen)
 }
 
 // Whether all of a body is in a pen.
@@ -475,14 +381,6 @@ fn towed(
   whole_step else after_y else after_x else from
 }
 
-// The least footprint that covers two others.
-spec fn Footprint.joined(self, other: Footprint) -> Footprint {
-  Footprint {
-    x: Span { start: min(@x.start, other.x.start), end: max(@x.end, other.x.end) },
-    y: Span { start: min(@y.start, other.y.start), end: max(@y.end, other.y.end) },
-  }
-}
-
 spec fn is_clear_between(
   from: Footprint,
   to: Footprint,
@@ -508,20 +406,6 @@ spec fn is_clear_way(
   corner = Footprint { x: to.x, y: from.y }
   is_clear_between(from, corner, keel, water, cell_size)
     and is_clear_between(corner, to, keel, water, cell_size)
-}
-
-// None if that would be off any grid.
-spec fn Footprint.shifted(self, direction: Direction, distance: Int) -> Footprint? {
-  (dx, dy) = if direction == :x { (distance, 0) } else { (0, distance) }
-  if min(@x.start + dx, @y.start + dy) < 0
-      or max(@x.end + dx, @y.end + dy) > 65_535 * 1000 * meter {
-    return none
-  }
-
-  Footprint {
-    x: Span { start: @x.start + dx, end: @x.end + dx },
-    y: Span { start: @y.start + dy, end: @y.end + dy },
-  }
 }
 
 // Whether nothing's in a footprint's way. A prop that it already overlaps doesn't count.
