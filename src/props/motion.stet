@@ -75,7 +75,7 @@ fn Body.drifted(self, edit tow: Tow?, all: [Body], water: Water, pace: Pace) -> 
 
   // All that it passes over, along x and then along y, is at or below its keel.
   claim result.footprint == @footprint
-    or is_clear_way(
+    or keel_clears_both_legs(
       @footprint,
       result.footprint,
       @keel(water, pace.cell_size),
@@ -101,11 +101,11 @@ fn Body.drifted(self, edit tow: Tow?, all: [Body], water: Water, pace: Pace) -> 
 
   // Each axis is tried by itself, so a prop slides along what it can't pass.
   var next = Body { footprint: @footprint, draft: @draft }
-  if slid(next.footprint, :x, x_step, pose.z, all, water, cell_size) is some(footprint) {
+  if moved_along(next.footprint, :x, x_step, pose.z, all, water, cell_size) is some(footprint) {
     (next.footprint, next.x_glide) = (footprint, x_glide)
   }
 
-  if slid(next.footprint, :y, y_step, pose.z, all, water, cell_size) is some(footprint) {
+  if moved_along(next.footprint, :y, y_step, pose.z, all, water, cell_size) is some(footprint) {
     (next.footprint, next.y_glide) = (footprint, y_glide)
   }
 
@@ -125,7 +125,7 @@ fn towed(
   claim result.is_on(water, pace.cell_size) and result.is_sized_as(from)
   claim (tow.x, tow.y, tow.speed) == old (tow.x, tow.y, tow.speed)
   claim tow.is_neared(from.center(), result.center())
-  claim result == from or is_clear_way(from, result, keel, water, pace.cell_size)
+  claim result == from or keel_clears_both_legs(from, result, keel, water, pace.cell_size)
   claim every other in all {
     if other.footprint.overlaps(result) { other.footprint.overlaps(from) }
   }
@@ -148,16 +148,16 @@ fn towed(
 
   var sliding = copy tow
   (x_step, y_step) = tow.pull(x, y, pace)
-  after_x = slid(from, :x, x_step, keel, near, water, cell_size)
-  after_y = slid(after_x else from, :y, y_step, keel, near, water, cell_size)
+  after_x = moved_along(from, :x, x_step, keel, near, water, cell_size)
+  after_y = moved_along(after_x else from, :y, y_step, keel, near, water, cell_size)
 
   // If just one axis is blocked, the step is taken again as if the prop had no way to go along that
   // one, which leaves the whole speed for the other. If there's no room for that, the first try
   // stands.
   whole_step = if after_x is none and after_y is not none and y != tow.y {
-    slid(from, :y, sliding.pull(tow.x, y, pace).1, keel, near, water, cell_size)
+    moved_along(from, :y, sliding.pull(tow.x, y, pace).1, keel, near, water, cell_size)
   } else if after_y is none and after_x is not none and x != tow.x {
-    slid(from, :x, sliding.pull(x, tow.y, pace).0, keel, near, water, cell_size)
+    moved_along(from, :x, sliding.pull(x, tow.y, pace).0, keel, near, water, cell_size)
   } else {
     none
   }
@@ -166,54 +166,9 @@ fn towed(
   whole_step else after_y else after_x else from
 }
 
-spec fn is_clear_between(
-  from: Footprint,
-  to: Footprint,
-  keel: Int,
-  water: Water,
-  cell_size: CellSize,
-) -> Bool {
-  require from.is_on(water, cell_size), to.is_on(water, cell_size)
-
-  water.is_clear(from.joined(to).area(cell_size), keel)
-}
-
-// Whether nothing's above `keel` on the way along x, and then along y.
-spec fn is_clear_way(
-  from: Footprint,
-  to: Footprint,
-  keel: Int,
-  water: Water,
-  cell_size: CellSize,
-) -> Bool {
-  require from.is_on(water, cell_size), to.is_on(water, cell_size)
-
-  corner = Footprint { x: to.x, y: from.y }
-  is_clear_between(from, corner, keel, water, cell_size)
-    and is_clear_between(corner, to, keel, water, cell_size)
-}
-
-// Whether nothing's in a footprint's way. A prop that it already overlaps doesn't count.
-spec fn is_free_way(
-  from: Footprint,
-  to: Footprint,
-  keel: Int,
-  all: [Body],
-  water: Water,
-  cell_size: CellSize,
-) -> Bool {
-  require from.is_on(water, cell_size)
-
-  to.is_on(water, cell_size)
-    and is_clear_between(from, to, keel, water, cell_size)
-    and every other in all {
-      if other.footprint.overlaps(from.joined(to)) { other.footprint.overlaps(from) }
-    }
-}
-
 // Returns a footprint that's been moved by `distance`, or none if it would run into the grid's
 // edge, another prop, or anything that's higher than `keel`.
-fn slid(
+fn moved_along(
   from: Footprint,
   direction: Direction,
   distance: Int,
@@ -225,13 +180,13 @@ fn slid(
   proved require from.is_on(water, cell_size), -cell_size <= distance <= cell_size
   claim result
     == if from.shifted(direction, distance) is some(to)
-        and is_free_way(from, to, keel, all, water, cell_size) {
+        and nothing_blocks_leg(from, to, keel, all, water, cell_size) {
           to
         } else {
           none
         }
 
-  claim if result is some(to) { is_clear_way(from, to, keel, water, cell_size) }
+  claim if result is some(to) { keel_clears_both_legs(from, to, keel, water, cell_size) }
   claim if result is some(to) {
     every pen: Set<Int> {
       if from.is_in_pen(pen, water, cell_size) and water.encloses(pen, keel) {

@@ -105,3 +105,50 @@ pub spec fn Body.is_held_in_pen(self, pen: Set<Int>, water: Water, cell_size: Ce
   is_aground = @depth_at_center(water, cell_size) < @draft
   @is_in_pen(pen, water, cell_size) and (is_aground or water.encloses(pen, @keel(water, cell_size)))
 }
+
+// Whether no ground or barrier is above `keel` on a leg, which is a move along one axis.
+spec fn keel_clears_leg(
+  from: Footprint,
+  to: Footprint,
+  keel: Int,
+  water: Water,
+  cell_size: CellSize,
+) -> Bool {
+  require from.is_on(water, cell_size), to.is_on(water, cell_size)
+
+  water.is_clear(from.joined(to).area(cell_size), keel)
+}
+
+// The same, for a leg along x and then one along y.
+spec fn keel_clears_both_legs(
+  from: Footprint,
+  to: Footprint,
+  keel: Int,
+  water: Water,
+  cell_size: CellSize,
+) -> Bool {
+  require from.is_on(water, cell_size), to.is_on(water, cell_size)
+
+  corner = Footprint { x: to.x, y: from.y }
+  keel_clears_leg(from, corner, keel, water, cell_size)
+    and keel_clears_leg(corner, to, keel, water, cell_size)
+}
+
+// Whether the keel clears a leg, which also stays on the grid and meets no other prop. One that the
+// footprint already overlaps doesn't count.
+spec fn nothing_blocks_leg(
+  from: Footprint,
+  to: Footprint,
+  keel: Int,
+  all: [Body],
+  water: Water,
+  cell_size: CellSize,
+) -> Bool {
+  require from.is_on(water, cell_size)
+
+  to.is_on(water, cell_size)
+    and keel_clears_leg(from, to, keel, water, cell_size)
+    and every other in all {
+      if other.footprint.overlaps(from.joined(to)) { other.footprint.overlaps(from) }
+    }
+}
