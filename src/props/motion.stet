@@ -98,18 +98,13 @@ fn Body.drifted(self, edit tow: Tow?, all: [Body], water: Water, pace: Pace) -> 
   (x_current, y_current) = water.current_at(@footprint.center_cell(water, cell_size))
   (x_step, x_glide) = @x_glide.carried(x_current, grip, cell_size)
   (y_step, y_glide) = @y_glide.carried(y_current, grip, cell_size)
-
-  // Each axis is tried by itself, so a prop slides along what it can't pass.
-  var next = Body { footprint: @footprint, draft: @draft }
-  if moved_along(next.footprint, :x, x_step, pose.z, all, water, cell_size) is some(footprint) {
-    (next.footprint, next.x_glide) = (footprint, x_glide)
+  step = attempt(@footprint, x_step, y_step, pose.z, all, water, cell_size)
+  Body {
+    footprint: step.reached,
+    draft: @draft,
+    x_glide: if step.is_x_free { x_glide } else { Glide {} },
+    y_glide: if step.is_y_free { y_glide } else { Glide {} },
   }
-
-  if moved_along(next.footprint, :y, y_step, pose.z, all, water, cell_size) is some(footprint) {
-    (next.footprint, next.y_glide) = (footprint, y_glide)
-  }
-
-  next
 }
 
 // Returns where one step of a tow takes a footprint that's afloat.
@@ -136,7 +131,7 @@ fn towed(
     }
   }
 
-  (x, y, cell_size) = (from.x.center(), from.y.center(), pace.cell_size)
+  cell_size = pace.cell_size
 
   // A step may be tried three ways, so the long search of all the props is done just once.
   reach = Footprint {
@@ -146,24 +141,51 @@ fn towed(
 
   near = all.filter(other => other.footprint.overlaps(reach))
 
-  var sliding = copy tow
-  (x_step, y_step) = tow.pull(x, y, pace)
-  after_x = moved_along(from, :x, x_step, keel, near, water, cell_size)
-  after_y = moved_along(after_x else from, :y, y_step, keel, near, water, cell_size)
+  (x_pull, y_pull) = tow.straight_pulls(from.x.center(), from.y.center(), pace)
+  straight = attempt(from, x_pull.distance, y_pull.distance, keel, near, water, cell_size)
 
-  // If just one axis is blocked, the step is taken again as if the prop had no way to go along that
-  // one, which leaves the whole speed for the other. If there's no room for that, the first try
-  // stands.
-  whole_step = if after_x is none and after_y is not none and y != tow.y {
-    moved_along(from, :y, sliding.pull(tow.x, y, pace).1, keel, near, water, cell_size)
-  } else if after_y is none and after_x is not none and x != tow.x {
-    moved_along(from, :x, sliding.pull(x, tow.y, pace).0, keel, near, water, cell_size)
-  } else {
-    none
+  // A prop that's blocked along just one axis slides along the other, if it has room for that.
+  if straight.only_free_direction() is some(direction)
+      and tow.sliding_pull(direction, from.along(direction).center(), pace) is some(pull)
+      and moved_along(from, direction, pull.distance, keel, near, water, cell_size) is some(slid) {
+    tow.carry_over(direction, pull)
+    return slid
   }
 
-  if whole_step is not none { tow = sliding }
-  whole_step else after_y else after_x else from
+  tow.carry_over(:x, x_pull)
+  tow.carry_over(:y, y_pull)
+  straight.reached
+}
+
+// What came of trying a step.
+type Attempt { reached: Footprint, is_x_free: Bool, is_y_free: Bool }
+
+fn Attempt.only_free_direction(self) -> Direction? {
+  if @is_x_free == @is_y_free { none } else if @is_x_free { :x } else { :y }
+}
+
+// Tries a leg along x and then one along y, so that a prop that's blocked in one still takes the
+// other.
+inline fn attempt(
+  from: Footprint,
+  x_distance: Int,
+  y_distance: Int,
+  keel: Int,
+  all: [Body],
+  water: Water,
+  cell_size: CellSize,
+) -> Attempt {
+  proved require from.is_on(water, cell_size)
+  proved require -cell_size <= x_distance <= cell_size, -cell_size <= y_distance <= cell_size
+
+  after_x = moved_along(from, :x, x_distance, keel, all, water, cell_size)
+  corner = after_x else from
+  after_y = moved_along(corner, :y, y_distance, keel, all, water, cell_size)
+  Attempt {
+    reached: after_y else corner,
+    is_x_free: after_x is not none,
+    is_y_free: after_y is not none,
+  }
 }
 
 // Returns a footprint that's been moved by `distance`, or none if it would run into the grid's
