@@ -39,6 +39,13 @@ pub data Targets {
   cell_size: CellSize,
 }
 
+// Whether the prop that a tow names would lie wholly on the grid at its spot.
+fn Targets.is_spot_on_grid(self, change: TowChange) -> Bool {
+  require 0 <= change.prop < @bodies.size
+
+  @bodies[change.prop].fits_at(change.x, change.y, @water, @cell_size)
+}
+
 // Refuses a cue sheet if any cue on it is bad, so that a mistake shows up before it's due.
 pub fn check(sheet: [Cue], targets: Targets) fails Problem {
   if sheet.find_where(cue => not cue.is_valid(targets)) is some(index) { fail :bad_cue(index) }
@@ -58,10 +65,7 @@ pub fn Cue.is_valid(self, targets: Targets) -> Bool {
         and 1 <= change.frames <= 1_000_000
       :set_tow(change) => 0 <= change.prop < targets.bodies.size
         and 0 <= change.speed <= 5 * meter
-        and (change.speed == 0
-          or targets.bodies[change.prop].fits_at(
-            change.x, change.y, targets.water, targets.cell_size,
-          ))
+        and (change.speed == 0 or targets.is_spot_on_grid(change))
     })
 
   if @frame < 0 { return false }
@@ -76,10 +80,9 @@ pub fn Cue.is_valid(self, targets: Targets) -> Bool {
       and Height.of(change.level) is not none
       and FrameCount.of(change.frames) is not none
     :set_tow(change) => {
-      body = targets.bodies.get(change.prop) else return false
+      if not 0 <= change.prop < targets.bodies.size { return false }
       if change.speed == 0 { return true }
-      Speed.of(change.speed) is not none
-        and body.fits_at(change.x, change.y, targets.water, targets.cell_size)
+      Speed.of(change.speed) is not none and targets.is_spot_on_grid(change)
     }
   }
 }
