@@ -131,7 +131,7 @@ These are the times for a whole frame at 50 frames a second, which allows 20 ms.
 | 51 m square | 512 × 512, of 10 cm | 1.4 ms | 1.8 ms | 13 MB |
 | 102 m square | 1,024 × 1,024, of 10 cm | 6.4 ms | 7.7 ms | 50 MB |
 
-Each floating prop is checked against all the others. So 100 of them add almost nothing to a frame, 1,000 add 5 ms and 4,000 add 60 ms, whether they're towed or free. Making or restoring a mark takes about as long as two frames of 10 cm cells.
+Each floating prop is checked against all the others. So 100 of them add almost nothing to a frame, 1,000 add about 5 ms and 4,000 about 60 ms, whether they're towed or free. Making or restoring a mark takes about as long as two frames of 10 cm cells.
 
 ## What's proved
 These hold for every scene and cue sheet. They cover the Stet library, up to the C functions that it exports. A frame is worked out in one or more short *steps*, and in each the water flows, the openings run and then the props move.
@@ -139,7 +139,7 @@ These hold for every scene and cue sheet. They cover the Stet library, up to the
 **The scene and the cues**
 - A scene or a cue sheet is refused just when it's outside the limits in NOTES.md, and a refused sheet changes nothing. The exception is an unknown `kind`, which only the C++ classes refuse. The C functions abort on it.
 - A new flood has the scene's ground, water, openings, barriers and props, and no tows.
-- Each rate, top, level and tow follows the last cue on the sheet that sets it on the present frame. With no such cue it carries on, even if its own cue has been taken off the sheet.
+- Each rate, top, level and tow follows the last cue on the sheet that sets it on the present frame, and a speed of 0 ends a tow. With no such cue, each carries on, even if its own cue has been taken off the sheet.
 - No cue changes the ground, where the openings and barriers are, or a prop's size or draft.
 - A barrier stands between just those cells whose centers its line passes between. Where barriers overlap, the highest counts.
 - No index or sum goes out of range. The exceptions are counters and the sum of a frame's poured and drained units, which are checked as they run.

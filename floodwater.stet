@@ -360,6 +360,11 @@ spec fn Flood.has_moved_tides(self, sheet: [Cue], earlier: Flood, frames: Int) -
 }
 
 fn Flood.targets(self) -> Targets {
+  // The claim on which sheets `advance` refuses rests on this.
+  claim identical(result.valves, @valves) and identical(result.walls, @walls)
+  claim identical(result.bodies, @bodies) and identical(result.water, @water)
+  claim result.cell_size == @pace.cell_size
+
   Targets {
     valves: @valves,
     walls: @walls,

@@ -43,6 +43,9 @@ pub data Targets {
 fn Targets.is_spot_on_grid(self, change: TowChange) -> Bool {
   require 0 <= change.prop < @bodies.size
 
+  // The claim on `is_valid` rests on this.
+  claim result == @bodies[change.prop].fits_at(change.x, change.y, @water, @cell_size)
+
   @bodies[change.prop].fits_at(change.x, change.y, @water, @cell_size)
 }
 
